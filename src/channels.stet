@@ -1,0 +1,37 @@
+// Channels, as stretches of the spectrum.
+
+// Radio waves end at 3 THz.
+pub type Megahertz = Int where 1 <= it <= 3_000_000
+
+// Two ends agree on a channel when both its center and its width are equal.
+pub data Channel { center: Megahertz, width: Megahertz }
+
+pub Channel is Shown {
+  fn text(self) -> Text { "{@center} MHz ({@width} wide)" }
+}
+
+// The edges aren't part of a channel, so neighbors that only touch share nothing.
+spec fn Channel.uses(self, kilohertz: Int) -> Bool {
+  1000 * @center - 500 * @width < kilohertz < 1000 * @center + 500 * @width
+}
+
+pub spec fn share_a_frequency(a: Channel, b: Channel) -> Bool {
+  any kilohertz: Int { a.uses(kilohertz) and b.uses(kilohertz) }
+}
+
+pub fn Channel.overlaps(self, other: Channel) -> Bool {
+  claim result == share_a_frequency(self, other)
+
+  is_close = 2 * (@center - other.center).abs() < @width + other.width
+  spec lowest = max(1000 * @center - 500 * @width, 1000 * other.center - 500 * other.width) + 1
+  prove if is_close { @uses(lowest) and other.uses(lowest) }
+  is_close
+}
+
+// The center of a numbered Wi-Fi channel in the 2.4 GHz or the 5 GHz band.
+pub table center_of_number(number: Int) -> Megahertz? {
+  1..=13   => 2407 + 5 * number
+  14       => 2484
+  32..=177 => 5000 + 5 * number
+  else     => none
+}

@@ -1,0 +1,30 @@
+fn at(latitude: Latitude, longitude: Longitude) -> Position { Position { latitude, longitude } }
+
+test "the points of the compass" {
+  expect at(0.0, 0.0).bearing_to(at(1.0, 0.0)) == 0
+  expect at(0.0, 0.0).bearing_to(at(0.0, 1.0)) == 90
+  expect at(0.0, 0.0).bearing_to(at(-1.0, 0.0)) == 180
+  expect at(0.0, 0.0).bearing_to(at(0.0, -1.0)) == 270
+  expect at(0.0, 179.9).bearing_to(at(0.0, -179.9)) == 90
+}
+
+test "in Catalonia, a degree of longitude is shorter than one of latitude" {
+  here = at(42.0, 2.0)
+  expect here.meters_to(at(42.01, 2.0)).is_near(1111.95, 0.01)
+  expect here.meters_to(at(42.0, 2.01)).is_near(826.34, 0.01)
+  expect here.bearing_to(at(42.01, 2.01)) == 36.61
+}
+
+test "a place has no bearing from itself" (place: Position) {
+  expect place.bearing_to(place) is none
+  expect place.meters_to(place) == 0.0
+}
+
+test "any two places are a finite distance apart, and have a bearing" (a: Position, b: Position) {
+  expect 0.0 <= a.meters_to(b) <= 20_015_115.0
+  expect (a.bearing_to(b) is none) == (a == b)
+}
+
+test "opposite sides of the Earth" {
+  expect at(42.0, 2.0).meters_to(at(-42.0, -178.0)).is_near(20_015_114.0, 1.0)
+}

@@ -1,0 +1,144 @@
+// What a volunteer's file says about their roof and its radios.
+import unicode
+import ./beams { Beam, BeamWidth, Degrees, Direction }
+import ./channels { Channel, Megahertz }
+import ./earth { Latitude, Longitude, Position }
+import ./sections { Section }
+
+pub type Decibels = Decimal(1)
+pub type Rating = Decibels where -60 <= it <= 60  // An antenna's gain, or a radio's power.
+
+const default_power: Rating = 20
+const default_width: Megahertz = 20
+
+// A name as it was typed, and the key by which it's matched.
+pub data Name { text: Text, key: Text }
+pub data Partner { roof: Name, radio: Name }
+
+pub data Radio {
+  name: Name,
+  beam: Beam,
+  channel: Channel,
+  power: Rating,  // dBm
+  gain: Rating,   // dBi
+  partners: List<Partner>,
+}
+
+pub data Roof { name: Name, position: Position, homes: u32, is_gateway: Bool, radios: List<Radio> }
+
+pub fn parse_name(typed: Str) -> Name? {
+  text = unicode.trim(typed)
+  if text.is_empty() or text.has('/') or text.char_list().any(c => c.is_unsafe_to_print()) {
+    return none
+  }
+
+  // Editors curl the apostrophe in a name such as Ca l'Andreu.
+  Name { text, key: unicode.name_key(text.replace("’", "'")) }
+}
+
+fn parse_partner(text: Str) -> Partner? {
+  (roof, radio) = text.cut('/')
+  Partner { roof: try parse_name(roof), radio: try parse_name(try radio) }
+}
+
+// Catalan is written with a decimal comma.
+fn with_point(number: Str) -> Text { number.replace(",", ".") }
+
+fn parse_degrees(text: Str) -> Degrees? { Degrees.read(with_point(text)) }
+
+fn parse_rating(text: Str) -> Rating? { Rating.of(try Decibels.read(with_point(text))) }
+
+fn parse_megahertz(text: Str) -> Megahertz? {
+  Megahertz.of(try text.lower_ascii().trim_suffix("mhz").trim().to_int())
+}
+
+fn parse_yes_or_no(text: Str) -> Bool? {
+  match text.lower_ascii() {
+    "yes" => true
+    "no" => false
+    else => none
+  }
+}
+
+fn read_channel(section: Section) -> Channel {
+  width = section.optional(:width, parse_megahertz) else default_width
+  if section.find(:channel) is some(entry) and entry.value.lower_ascii().ends_with("mhz") {
+    return Channel { center: section.required(:channel, parse_megahertz), width }
+  }
+
+  center = section.required(:channel, text => channels.center_of_number(try text.to_int()))
+
+  // Some routers number a wide channel by its center, and others by one 20 MHz part of it. A wrong
+  // guess would blame a neighbor that it doesn't overlap.
+  if width > 20 and section.find(:channel) is some(entry) {
+    fail entry.mistake("give a channel that's wider than 20 MHz by its center, such as 5190 MHz")
+  }
+
+  Channel { center, width }
+}
+
+// The rule of thumb for an antenna's gain is 27,000 divided by its two beam widths. A dish's beam
+// is as tall as it's wide, and a sector's is taken to be 30 degrees tall.
+fn typical_gain(width: BeamWidth) -> Rating {
+  gain = 10.0 * (27_000.0 / (F64(width) * F64(min(width, 30)))).log10()
+
+  // The rule only passes 60 dBi for a beam that's narrower than any rooftop dish makes.
+  Decibels.from_float(min(gain, 60.0), :half_even) else panic("a beam has a width")
+}
+
+fn read_partners(section: Section, own_roof: Name) -> List<Partner> {
+  var partners = List<Partner>(), seen = Set<(Text, Text)>()
+  for entry in section.entries {
+    if entry.key is not :partner { continue }
+    partner = parse_partner(entry.value) else fail entry.bad_value()
+    if partner.roof.key == own_roof.key {
+      fail entry.mistake("a partner has to be on another roof")
+    }
+
+    if not seen.add((partner.roof.key, partner.radio.key)) {
+      fail entry.mistake("this partner was already named")
+    }
+
+    partners.push(partner)
+  }
+
+  partners
+}
+
+fn read_radio(section: Section, own_roof: Name) -> Radio {
+  name = section.required(:radio, parse_name)
+  direction = section.required(:direction, text => Direction.of(try parse_degrees(text)))
+  width = section.required(:beam, text => BeamWidth.of(try parse_degrees(text)))
+  Radio {
+    name,
+    beam: Beam { direction, width },
+    channel: read_channel(section),
+    power: section.optional(:power, parse_rating) else default_power,
+    gain: section.optional(:gain, parse_rating) else typical_gain(width),
+    partners: read_partners(section, own_roof),
+  }
+}
+
+// Fails with the first mistake that it finds.
+pub fn parse(file: [u8]) -> Roof {
+  parts = sections.split(file)
+  top = parts.roof
+  name = top.required(:roof, parse_name)
+  latitude = top.required(:latitude, text => Latitude.of(try with_point(text).to_float()))
+  longitude = top.required(:longitude, text => Longitude.of(try with_point(text).to_float()))
+  homes = top.required(:homes, text => u32.of(try text.to_int()))
+  is_gateway = top.optional(:gateway, parse_yes_or_no) else false
+
+  var radios = List<Radio>(), names = Set<Text>()
+  for section in parts.radios {
+    radio = read_radio(section, name)
+    if not names.add(radio.name.key) {
+      message = "this roof already has a radio named {radio.name.text}"
+      fail sections.Mistake { line: section.line, message }
+    }
+
+    radios.push(radio)
+  }
+
+  Roof { name, position: Position { latitude, longitude }, homes, is_gateway, radios }
+}

@@ -21,6 +21,7 @@ pub data Station {
 }
 
 pub data Valley { roofs: List<Roof>, stations: List<Station> }
+  where every at, station in stations { station.id == at }
 
 pub fn Station.names(self, other: Station) -> Bool { @targets.has(:station(other.id)) }
 

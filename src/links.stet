@@ -1,0 +1,94 @@
+// Pairs radios into links, and finds what keeps a link from working.
+import ./beams { Direction }
+import ./roofs { Decibels }
+import ./signal { Formula }
+import ./valley { Station, Target, Valley }
+
+pub type Defect =
+  | partner_is_missing
+  | not_named_back
+  | channels_differ
+  | same_position
+  | points_away(station: Size, bearing: Direction)  // The bearing is where it should point.
+  | too_weak(receiver: Size, strength: Decibels)
+
+// The station `near` names `far` as its partner.
+pub data Link { near: Size, far: Target, defects: List<Defect> }
+
+pub fn Link.works(self) -> Bool { @defects.is_empty() }
+
+pub spec fn has_in_beam(station: Station, other: Station) -> Bool {
+  station.position.bearing_to(other.position) is some(bearing) and station.radio.beam.holds(bearing)
+}
+
+fn aim_defect(station: Station, other: Station) -> Defect? {
+  claim (result is none) == has_in_beam(station, other)
+
+  bearing = station.position.bearing_to(other.position) else return :same_position
+  if station.radio.beam.covers(bearing) { none } else { :points_away(station.id, bearing) }
+}
+
+fn signal_defect(receiver: Station, transmitter: Station, formula: Formula) -> Defect? {
+  strength = formula.strength(transmitter, receiver)
+  if formula.is_audible(strength) { none } else { :too_weak(receiver.id, strength) }
+}
+
+fn find_defects(near: Station, far: Station, formula: Formula) -> List<Defect> {
+  claim result.is_empty()
+    == (far.names(near)
+      and near.radio.channel == far.radio.channel
+      and has_in_beam(near, far)
+      and has_in_beam(far, near)
+      and formula.strength(near, far) >= formula.sensitivity
+      and formula.strength(far, near) >= formula.sensitivity)
+
+  var defects = List<Defect>()
+  if not far.names(near) { defects.push(:not_named_back) }
+  if near.radio.channel != far.radio.channel { defects.push(:channels_differ) }
+
+  near_aim = aim_defect(near, far)
+  far_aim = aim_defect(far, near)
+  if near_aim is some(defect) { defects.push(defect) }
+  if far_aim is some(defect) { defects.push_unique(defect) }
+
+  // A weak signal is only news once both antennas point the right way.
+  if near_aim is none and far_aim is none {
+    if signal_defect(near, far, formula) is some(defect) { defects.push(defect) }
+    if signal_defect(far, near, formula) is some(defect) { defects.push(defect) }
+  }
+
+  defects
+}
+
+// Both ends exist, agree on the channel, and lie within each other's beam.
+pub spec fn Link.is_sound(self, stations: [Station]) -> Bool {
+  @far is :station(id)
+    and stations.get(@near) is some(near)
+    and stations.get(id) is some(far)
+    and near.radio.channel == far.radio.channel
+    and has_in_beam(near, far)
+    and has_in_beam(far, near)
+}
+
+// Two radios that name each other make one link, which is listed from the earlier of them.
+pub fn find(network: Valley, formula: Formula) -> List<Link> {
+  claim every link in result {
+    if link.works() { link.is_sound(network.stations) }
+  }
+
+  stations = network.stations
+  var links = List<Link>()
+  for near in stations {
+    for target in near.targets {
+      if target is :station(id) {
+        far = stations[id]
+        if far.id < near.id and far.names(near) { continue }
+        links.push(Link { near: near.id, far: target, defects: find_defects(near, far, formula) })
+      } else {
+        links.push(Link { near: near.id, far: target, defects: [:partner_is_missing] })
+      }
+    }
+  }
+
+  links
+}

@@ -170,3 +170,35 @@ pub fn Mesh.online(self, is_up: [Bool]) -> List<Bool> {
 
   is_online
 }
+
+pub proof fn more_hops_lose_no_route(mesh: Mesh, fewer: [Bool], more: [Bool]) {
+  require fewer.size == more.size,
+    every at in 0..fewer.size {
+      if fewer[at] { more[at] }
+    }
+
+  claim every roof: Int {
+    if mesh.has_route(fewer, roof) { mesh.has_route(more, roof) }
+  }
+
+  prove every steps: Steps {
+    every roof: Int {
+      if mesh.is_within(fewer, roof, steps.count) { mesh.is_within(more, roof, steps.count) }
+    }
+  } by {
+    more_hops_lose_no_chain(mesh, fewer, more, steps.count)
+  }
+}
+
+proof fn more_hops_lose_no_chain(mesh: Mesh, fewer: [Bool], more: [Bool], steps: Int) {
+  require fewer.size == more.size,
+    every at in 0..fewer.size {
+      if fewer[at] { more[at] }
+    }
+
+  claim every roof: Int {
+    if mesh.is_within(fewer, roof, steps) { mesh.is_within(more, roof, steps) }
+  }
+
+  if steps > 0 { more_hops_lose_no_chain(mesh, fewer, more, steps - 1) }
+}

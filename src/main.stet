@@ -2,17 +2,22 @@
 import cli
 import io
 import printf
+import ./audit
+import ./report { Report }
+import ./signal
 import ./valley { BadFiles, File }
 
 // Checks a community network's rooftop radio links.
 data Options {
   paths: Paths,  // a roof's file, or a folder of .roof files
+  all: Bool,     // list good links too, and don't shorten long lists
 }
 
 type Paths = List<cli.File> where it.size > 0
 
 Options is cli.Cli { paths as "PATH" }
 
+const exit_faults_found: u8 = 1
 const exit_cannot_check: u8 = 2
 const exit_output_lost: u8 = 3
 
@@ -49,10 +54,12 @@ fn main() -> u8 {
     return exit_cannot_check
   }
 
-  text = "{network.roofs.size} roofs, {network.stations.size} radios\n"
+  formula = signal.free_space
+  findings = audit.run(network, formula)
+  text = Report { network, findings, formula, shows_all: options.all }.text()
   io.with_stdout(add => add(text)) catch e {
     return io.report(exit_output_lost, "linkcheck: the report is incomplete: {e}")
   }
 
-  0
+  if findings.faults.is_empty() and findings.offline.is_empty() { 0 } else { exit_faults_found }
 }

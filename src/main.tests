@@ -10,12 +10,26 @@ fn with_tool(scene: fn()) {
   scenarios.run(main, autostart: false, files: files, scene)
 }
 
+const all_is_well = "2 roofs, 2 radios, 1 link: 1 good, 0 broken, 0 with interference.\n"
+  + "Every home has a working route to the internet.\n"
+
 test "a folder is the same as its roof files, and other files in it are ignored" with scenarios {
   with_tool(() => {
     write_file("net/README", "not a roof")
     write_file("net/._hub.roof", "not a roof")
-    expect run_command("net") == CommandResult { stdout: "2 roofs, 2 radios\n" }
+    expect run_command("net") == CommandResult { stdout: all_is_well }
     expect run_command("net/mas.ROOF net/hub.roof") == run_command("net")
+  })
+}
+
+test "a fault, or a roof that's cut off, exits with 1" with scenarios {
+  with_tool(() => {
+    expect run_command("net/hub.roof").exit_code == 1
+
+    write_file("net/alone.roof", roof("Alone", 5.0, 5.0))
+    result = run_command("net --all")
+    expect result.exit_code == 1
+    expect result.stdout.contains("now: 1 home (Alone).") and result.stdout.contains("Good links:")
   })
 }
 

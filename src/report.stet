@@ -1,0 +1,160 @@
+// Words an audit for the volunteers.
+import ./audit { Audit, Fault }
+import ./beams { Degrees, Direction }
+import ./interference { Heard }
+import ./links { Defect, Link }
+import ./signal { Formula }
+import ./valley { Station, Valley }
+
+const short_list = 5
+
+pub data Report { network: read Valley, findings: read Audit, formula: Formula, shows_all: Bool }
+
+pub fn Report.text(self) -> Text {
+  var lines = @summary()
+  for at, fault in @findings.faults {
+    lines.push("")
+    lines.push("{at + 1}. {@heading(fault)}")
+    for detail in @details(fault) { lines.push("   {detail}") }
+  }
+
+  if @shows_all { lines.append(@passing_links()) }
+  lines.join("\n") + "\n"
+}
+
+fn Report.summary(self) -> List<Text> {
+  link_count = @findings.links.size
+  broken = @findings.links.count(link => not link.works())
+  faulty = @findings.faults.size
+  sizes = [
+    @network.roofs.size.with_noun("roof", "roofs"),
+    @network.stations.size.with_noun("radio", "radios"),
+    link_count.with_noun("link", "links"),
+  ]
+  verdicts = "{link_count - faulty} good, {broken} broken, {faulty - broken} with interference"
+  ["{sizes.join(", ")}: {verdicts}.", @who_is_offline()]
+}
+
+fn Report.who_is_offline(self) -> Text {
+  if not @network.roofs.any(roof => roof.is_gateway) {
+    "No roof is a gateway, so no home has a route to the internet."
+  } else if @findings.offline.is_empty() {
+    "Every home has a working route to the internet."
+  } else {
+    homes = audit.count_homes(@network.roofs, @findings.offline)
+    "Cut off from the internet now: {@homes_at(homes, @findings.offline)}."
+  }
+}
+
+fn Report.heading(self, fault: Fault) -> Text {
+  link = @findings.links[fault.link]
+  "{@title(link)} {if link.works() { "has interference" } else { "is broken" }}."
+}
+
+fn Report.details(self, fault: Fault) -> List<Text> {
+  link = @findings.links[fault.link]
+  var lines: List<Text> = [@stakes(fault)]
+  for defect in link.defects { lines.push(@describe(link, defect)) }
+  if link.far is :station(id) {
+    near = @network.stations[link.near]
+    far = @network.stations[id]
+    lines.append(@interference_at(near, far, fault.heard_at_near))
+    lines.append(@interference_at(far, near, fault.heard_at_far))
+  }
+
+  lines
+}
+
+fn Report.stakes(self, fault: Fault) -> Text {
+  if fault.cut_off.is_empty() { return "No home is known to depend on it." }
+  "Cut off without it: {@homes_at(fault.homes, fault.cut_off)}."
+}
+
+fn Report.describe(self, link: Link, defect: Defect) -> Text {
+  near = @network.stations[link.near]
+  far = match link.far {
+    :station(id) => @network.stations[id]
+    :no_such_roof(partner) => return "No file describes a roof named {partner.roof.text}."
+    :no_such_radio(roof, partner) => {
+      return "{@network.roofs[roof].name.text} has no radio named {partner.radio.text}."
+    }
+  }
+
+  match defect {
+    :partner_is_missing => panic("a partner that was found isn't missing")
+    :not_named_back => "{far.label} doesn't name {near.label} as a partner."
+    :channels_differ =>
+      "{near.label} is on {near.radio.channel}, but {far.label} is on {far.radio.channel}."
+    :same_position => "Both roofs have the same position, so neither can be aimed at."
+    :points_away(id, bearing) => describe_aim(@network.stations[id], bearing)
+    :too_weak(id, strength) => {
+      receiver = @network.stations[id]
+      "{receiver.label} gets its partner at {strength} dBm, but needs {@formula.sensitivity} dBm."
+    }
+  }
+}
+
+fn describe_aim(station: Station, bearing: Direction) -> Text {
+  beam = station.radio.beam
+  "{station.label} points at {degrees(beam.direction)}, but its partner is at {degrees(bearing)}: "
+    + "{degrees(beam.angle_to(bearing))} off the center of its {degrees(beam.width)} beam."
+}
+
+fn degrees(angle: Degrees) -> Text { "{angle.text().without_trailing_zeros()}°" }
+
+fn Report.interference_at(self, receiver: Station, partner: Station, heard: [Heard]) -> List<Text> {
+  if heard.is_empty() { return [] }
+
+  wanted = @formula.strength(partner, receiver)
+  var lines: List<Text> = [
+    "{receiver.label}, on {receiver.radio.channel}, gets its partner at {wanted} dBm, and also hears:",
+  ]
+  shown = heard.first_items(@shown_of(heard.size))
+  for one in shown {
+    transmitter = @network.stations[one.transmitter]
+    lines.push("  {transmitter.label} at {one.strength} dBm, on {transmitter.radio.channel}")
+  }
+
+  if shown.size < heard.size { lines.push("  and {heard.size - shown.size} more") }
+  lines
+}
+
+fn Report.passing_links(self) -> List<Text> {
+  faulty = Set.of(@findings.faults.map(fault => fault.link))
+  var lines = List<Text>()
+  for at, link in @findings.links {
+    if faulty.has(at) { continue }
+    :station(id) = link.far else panic("a good link has two ends")
+    near = @network.stations[link.near]
+    far = @network.stations[id]
+    kilometers = (near.position.meters_to(far.position) / 1000.0).to_fixed(2)
+    strengths = "{@formula.strength(far, near)} and {@formula.strength(near, far)} dBm"
+    if lines.is_empty() { lines = ["", "Good links:"] }
+    lines.push(
+      "   {@title(link)}: {kilometers} km on {near.radio.channel}, received at {strengths}"
+    )
+  }
+
+  lines
+}
+
+fn Report.title(self, link: Link) -> Text {
+  far = match link.far {
+    :station(id) => @network.stations[id].label
+    :no_such_radio(_, partner) | :no_such_roof(partner) =>
+      "{partner.roof.text}/{partner.radio.text}"
+  }
+
+  "{@network.stations[link.near].label} <-> {far}"
+}
+
+fn Report.homes_at(self, homes: Int, chosen: [Size]) -> Text {
+  shown = chosen.first_items(@shown_of(chosen.size))
+  names = shown.map(roof => @network.roofs[roof].name.text).join(", ")
+  rest = if shown.size < chosen.size { " and {chosen.size - shown.size} more" } else { "" }
+  "{homes.with_noun("home", "homes")} ({names}{rest})"
+}
+
+fn Report.shown_of(self, count: Size) -> Size {
+  if @shows_all { count } else { min(count, short_list) }
+}

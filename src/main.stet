@@ -4,13 +4,19 @@ import io
 import printf
 import ./audit
 import ./report { Report }
-import ./signal
+import ./signal { Coefficient, Formula, Loss, Threshold, free_space }
 import ./valley { BadFiles, File }
 
 // Checks a community network's rooftop radio links.
+// A path loses base + distance * log10(km) + frequency * log10(MHz) decibels.
 data Options {
   paths: Paths,  // a roof's file, or a folder of .roof files
-  all: Bool,     // list good links too, and don't shorten long lists
+  all: Bool,  // list good links too, and don't shorten long lists
+  loss_base: Coefficient = free_space.base,  // the formula's base
+  loss_distance: Coefficient = free_space.distance,  // its factor for distance
+  loss_frequency: Coefficient = free_space.frequency,  // its factor for frequency
+  off_beam: Loss = free_space.off_beam,  // dB that an antenna loses outside its beam
+  sensitivity: Threshold = free_space.sensitivity,  // dBm of the weakest signal that's heard
 }
 
 type Paths = List<cli.File> where it.size > 0
@@ -20,6 +26,16 @@ Options is cli.Cli { paths as "PATH" }
 const exit_faults_found: u8 = 1
 const exit_cannot_check: u8 = 2
 const exit_output_lost: u8 = 3
+
+fn Options.formula(self) -> Formula {
+  Formula {
+    base: @loss_base,
+    distance: @loss_distance,
+    frequency: @loss_frequency,
+    off_beam: @off_beam,
+    sensitivity: @sensitivity,
+  }
+}
 
 // Editors and file managers leave hidden copies beside a file.
 fn is_roof_file(name: Str) -> Bool {
@@ -54,7 +70,7 @@ fn main() -> u8 {
     return exit_cannot_check
   }
 
-  formula = signal.free_space
+  formula = options.formula()
   findings = audit.run(network, formula)
   text = Report { network, findings, formula, shows_all: options.all }.text()
   io.with_stdout(add => add(text)) catch e {

@@ -33,6 +33,24 @@ test "a fault, or a roof that's cut off, exits with 1" with scenarios {
   })
 }
 
+test "options supply the formula" with scenarios {
+  with_tool(() => {
+    // 20 + 2 * 14.8 - (100 + 30 * log10(2) + 1 * log10(5180)) is -63.1.
+    formula = "--loss-base 100 --loss-distance 30 --loss-frequency 1"
+    expect run_command("net {formula} --sensitivity -63.1").exit_code == 0
+    expect run_command("net {formula} --sensitivity -63").stdout
+      .contains("at -63.1 dBm, but needs -63.0")
+
+    write_file(
+      "net/hub.roof",
+      roof("Hub", 0.0, 0.0) + radio("east", 90, 36, "Mas/west") + radio("back", 270, 36),
+    )
+    expect run_command("net").exit_code == 1
+    expect run_command("net --off-beam 40").exit_code == 0
+    expect run_command("net --off-beam -1").exit_code == 2
+  })
+}
+
 fn refusal(stderr: Str) -> CommandResult { CommandResult { exit_code: 2, stderr } }
 
 test "input that can't be used gets no report" with scenarios {

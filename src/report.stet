@@ -31,8 +31,12 @@ fn Report.summary(self) -> List<Text> {
     @network.stations.size.with_noun("radio", "radios"),
     link_count.with_noun("link", "links"),
   ]
-  verdicts = "{link_count - faulty} good, {broken} broken, {faulty - broken} with interference"
-  ["{sizes.join(", ")}: {verdicts}.", @who_is_offline()]
+  verdicts = [
+    "{(link_count - faulty).with_commas()} good",
+    "{broken.with_commas()} broken",
+    "{(faulty - broken).with_commas()} with interference",
+  ]
+  ["{sizes.join(", ")}: {verdicts.join(", ")}.", @who_is_offline()]
 }
 
 fn Report.who_is_offline(self) -> Text {
@@ -115,7 +119,10 @@ fn Report.interference_at(self, receiver: Station, partner: Station, heard: [Hea
     lines.push("  {transmitter.label} at {one.strength} dBm, on {transmitter.radio.channel}")
   }
 
-  if shown.size < heard.size { lines.push("  and {heard.size - shown.size} more") }
+  if shown.size < heard.size {
+    lines.push("  and {(heard.size - shown.size).with_commas()} more")
+  }
+
   lines
 }
 
@@ -151,7 +158,12 @@ fn Report.title(self, link: Link) -> Text {
 fn Report.homes_at(self, homes: Int, chosen: [Size]) -> Text {
   shown = chosen.first_items(@shown_of(chosen.size))
   names = shown.map(roof => @network.roofs[roof].name.text).join(", ")
-  rest = if shown.size < chosen.size { " and {chosen.size - shown.size} more" } else { "" }
+  rest = if shown.size < chosen.size {
+    " and {(chosen.size - shown.size).with_commas()} more"
+  } else {
+    ""
+  }
+
   "{homes.with_noun("home", "homes")} ({names}{rest})"
 }
 

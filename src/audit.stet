@@ -1,5 +1,5 @@
 // Puts the checks together, and ranks the faults.
-import ./interference { Heard }
+import ./interference { Heard, all_overlap }
 import ./links { Link }
 import ./outages
 import ./roofs { Roof }
@@ -32,6 +32,30 @@ fn hop_of(link: Link, stations: [Station]) -> Hop {
   }
 }
 
+fn mesh_of(network: Valley, all_links: [Link]) -> Mesh {
+  Mesh(
+    network.roofs.map(roof => roof.is_gateway),
+    all_links.map(link => hop_of(link, network.stations)),
+  )
+}
+
+// Each transmitter that's blamed overlaps the channel of the end that hears it.
+spec fn Fault.blames_fairly(self, all_links: [Link], stations: [Station]) -> Bool {
+  link = all_links.get(@link) else return false
+  :station(id) = link.far else return @heard_at_near.is_empty() and @heard_at_far.is_empty()
+  stations.get(link.near) is some(near)
+    and stations.get(id) is some(far)
+    and all_overlap(@heard_at_near, stations, near.radio.channel)
+    and all_overlap(@heard_at_far, stations, far.radio.channel)
+}
+
+// No roof that's called cut off has a working route around the link.
+spec fn Fault.counts_fairly(self, mesh: Mesh, works: [Bool]) -> Bool {
+  every roof in @cut_off {
+    not mesh.has_route(outages.with_hop(works, @link, false), roof)
+  }
+}
+
 // What the near end hears, and what the far end does.
 fn heard_on(link: Link, stations: [Station], formula: Formula) -> (List<Heard>, List<Heard>) {
   :station(id) = link.far else return ([], [])
@@ -53,6 +77,9 @@ fn find_faults(
   claim every at, link in all_links {
     link.works() or any fault in result { fault.link == at }
   }
+
+  claim every fault in result { fault.blames_fairly(all_links, network.stations) }
+  claim every fault in result { fault.counts_fairly(mesh, works) }
 
   var faults = List<Fault>()
   for at, link in all_links {
@@ -77,14 +104,16 @@ pub fn run(network: Valley, formula: Formula) -> Audit {
     link.is_sound(network.stations) or any fault in result.faults { fault.link == at }
   }
 
+  claim every fault in result.faults { fault.blames_fairly(result.links, network.stations) }
+  claim every fault in result.faults {
+    fault.counts_fairly(mesh_of(network, result.links), result.links.map(link => link.works()))
+  }
+
   claim every at in 1..result.faults.size { result.faults[at - 1].homes >= result.faults[at].homes }
 
   all_links = links.find(network, formula)
   works = all_links.map(link => link.works())
-  mesh = Mesh(
-    network.roofs.map(roof => roof.is_gateway),
-    all_links.map(link => hop_of(link, network.stations)),
-  )
+  mesh = mesh_of(network, all_links)
 
   // Among equals, a broken link comes first. The sort is stable, so the rest go by name.
   var faults = find_faults(network, all_links, mesh, works, formula)

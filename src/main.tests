@@ -33,6 +33,17 @@ test "a fault, or a roof that's cut off, exits with 1" with scenarios {
   })
 }
 
+const example_files = embed "../example/"
+const readme: [u8] = embed "../README.md"
+
+test "the example prints what README.md shows" with scenarios {
+  with_tool(() => {
+    for (name, bytes) in example_files { write_file("example/{name}", bytes) }
+    result = run_command("example")
+    expect result.exit_code == 1 and readme.contains("```text\n{result.stdout}```")
+  })
+}
+
 test "options supply the formula" with scenarios {
   with_tool(() => {
     // 20 + 2 * 14.8 - (100 + 30 * log10(2) + 1 * log10(5180)) is -63.1.

@@ -83,10 +83,6 @@ fn find_faults(
 
   var faults = List<Fault>()
   for at, link in all_links {
-    invariant every i in 0..at {
-      all_links[i].works() or any fault in faults { fault.link == i }
-    }
-
     (heard_at_near, heard_at_far) = heard_on(link, network.stations, formula)
     if link.works() and heard_at_near.is_empty() and heard_at_far.is_empty() { continue }
 

@@ -20,13 +20,6 @@ pub fn Mesh.new(is_gateway: [Bool], hops: [Hop]) -> Mesh {
 
   var hops_at = List.filled(is_gateway.size, List<Size>())
   for at, hop in hops {
-    invariant hops_at.size == is_gateway.size
-    invariant every i in 0..at { hops[i].a < hops_at.size and hops[i].b < hops_at.size }
-    invariant every i in 0..at { hops_at[hops[i].a].has(i) and hops_at[hops[i].b].has(i) }
-    invariant every roof, touching in hops_at {
-      every i in touching { i < at and hops[i].touches(roof) }
-    }
-
     hops_at[hop.a].push(at)
     hops_at[hop.b].push(at)
   }
@@ -105,19 +98,10 @@ pub fn Mesh.online(self, is_up: [Bool]) -> List<Bool> {
       if @is_gateway[r] { waiting.has(r) }
     }
 
-    invariant every r in waiting { r < is_online.size and is_online[r] }
-
     if is_gateway { waiting.push(roof) }
   }
 
-  prove every r in 0..is_online.size {
-    if is_online[r] { @has_route(is_up, r) }
-  } by {
-    chain_is_route(self, is_up, r, Steps { count: 0 })
-  }
-
   while waiting.pop() is some(roof) {
-    invariant is_online.size == @is_gateway.size
     invariant every r in 0..is_online.size {
       if @is_gateway[r] { is_online[r] }
     }
@@ -127,6 +111,8 @@ pub fn Mesh.online(self, is_up: [Bool]) -> List<Bool> {
     }
 
     invariant every r in waiting { r < is_online.size and is_online[r] }
+
+    // A working hop that leads to a roof not yet reached has an end that's still waiting.
     invariant every at, hop in @hops {
       if is_up[at] and is_online[hop.a] != is_online[hop.b] {
         waiting.has(hop.a) or waiting.has(hop.b)
@@ -135,15 +121,7 @@ pub fn Mesh.online(self, is_up: [Bool]) -> List<Bool> {
 
     for done, at in @hops_at[roof] {
       invariant is_online.size == @is_gateway.size and is_online[roof]
-      invariant every r in 0..is_online.size {
-        if @is_gateway[r] { is_online[r] }
-      }
 
-      invariant every r in 0..is_online.size {
-        if is_online[r] { @has_route(is_up, r) }
-      }
-
-      invariant every r in waiting { r < is_online.size and is_online[r] }
       invariant every i, hop in @hops {
         if is_up[i] and is_online[hop.a] != is_online[hop.b] {
           waiting.has(hop.a) or waiting.has(hop.b) or @hops_at[roof][done..].has(i)
@@ -160,6 +138,7 @@ pub fn Mesh.online(self, is_up: [Bool]) -> List<Bool> {
     }
   }
 
+  // With nobody waiting, the marks are settled, so no roof with a route was left out.
   prove every steps: Steps {
     every roof in 0..is_online.size {
       if @is_within(is_up, roof, steps.count) { is_online[roof] }

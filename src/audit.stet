@@ -56,6 +56,15 @@ spec fn Fault.counts_fairly(self, mesh: Mesh, works: [Bool]) -> Bool {
   }
 }
 
+// Faults go by most homes, then broken before interference, then by name.
+spec fn Fault.may_precede(self, next: Fault, all_links: [Link], network: Valley) -> Bool {
+  link = all_links.get(@link) else return false
+  next_link = all_links.get(next.link) else return false
+  if @homes != next.homes { return @homes > next.homes }
+  if link.works() != next_link.works() { return next_link.works() }
+  link.name_keys(network) <= next_link.name_keys(network)
+}
+
 // What the near end hears, and what the far end does.
 fn heard_on(link: Link, stations: [Station], formula: Formula) -> (List<Heard>, List<Heard>) {
   :station(id) = link.far else return ([], [])
@@ -106,6 +115,14 @@ pub fn run(network: Valley, formula: Formula) -> Audit {
   }
 
   claim every at in 1..result.faults.size { result.faults[at - 1].homes >= result.faults[at].homes }
+  claim every at in 1..result.faults.size {
+    result.faults[at - 1].may_precede(result.faults[at], result.links, network)
+  }
+
+  // The good links are listed in this order.
+  claim every at in 1..result.links.size {
+    result.links[at - 1].name_keys(network) <= result.links[at].name_keys(network)
+  }
 
   all_links = links.find(network, formula)
   works = all_links.map(link => link.works())

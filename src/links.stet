@@ -17,6 +17,18 @@ pub data Link { near: Size, far: Target, defects: List<Defect> }
 
 pub fn Link.works(self) -> Bool { @defects.is_empty() }
 
+// Links go by the names in their headings, and a partner that doesn't exist by what was typed.
+pub fn Link.name_keys(self, network: Valley) -> (Str, Str, Str, Str) {
+  (near_roof, near_radio) = network.name_keys(@near)
+  (far_roof, far_radio) = match @far {
+    :station(id) => network.name_keys(id)
+    :no_such_radio(_, partner) | :no_such_roof(partner) =>
+      (partner.roof.key[..], partner.radio.key[..])
+  }
+
+  (near_roof, near_radio, far_roof, far_radio)
+}
+
 pub spec fn has_in_beam(station: Station, other: Station) -> Bool {
   station.position.bearing_to(other.position) is some(bearing) and station.radio.beam.holds(bearing)
 }

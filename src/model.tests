@@ -192,6 +192,7 @@ test "the report agrees with the model" (plans: Plans) {
     }
 
   faults = pairs
+    .sorted_by(pair => (pair.near.label[..], pair.far.label[..]))
     .filter_map(pair => expected_fault(pair, pairs, antennas))
     .sorted_by(fault => (-fault.homes, fault.works))
   expect blocks.size == 1 + faults.size

@@ -25,6 +25,12 @@ pub data Valley { roofs: List<Roof>, stations: List<Station> }
 
 pub fn Station.names(self, other: Station) -> Bool { @targets.has(:station(other.id)) }
 
+// The keys of the names of a station's roof and its radio.
+pub fn Valley.name_keys(self, id: Size) -> (Str, Str) {
+  station = @stations[id]
+  (@roofs[station.roof].name.key, station.radio.name.key)
+}
+
 // Roofs and radios are put in order of their names, so that the order of the files doesn't matter.
 fn Valley.of(take all_roofs: List<Roof>) -> Valley {
   all_roofs.sort_by(roof => roof.name.key[..])

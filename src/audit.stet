@@ -128,8 +128,10 @@ pub fn run(network: Valley, formula: Formula) -> Audit {
   works = all_links.map(link => link.works())
   mesh = mesh_of(network, all_links)
 
-  // Among equals, a broken link comes first. The sort is stable, so the rest go by name.
+  // Among equals, a broken link comes first, and the rest go by name.
   var faults = find_faults(network, all_links, mesh, works, formula)
-  faults.sort_by(fault => (-fault.homes, works[fault.link]))
+  faults.sort_by(
+    fault => (-fault.homes, works[fault.link], all_links[fault.link].name_keys(network))
+  )
   Audit { links: all_links, faults, offline: outages.offline(mesh, works) }
 }

@@ -83,9 +83,14 @@ pub spec fn Link.is_sound(self, stations: [Station]) -> Bool {
 }
 
 // Two radios that name each other make one link, which is listed from the earlier of them.
+// The links come in order of their names.
 pub fn find(network: Valley, formula: Formula) -> List<Link> {
   claim every link in result {
     if link.works() { link.is_sound(network.stations) }
+  }
+
+  claim every at in 1..result.size {
+    result[at - 1].name_keys(network) <= result[at].name_keys(network)
   }
 
   stations = network.stations
@@ -102,5 +107,6 @@ pub fn find(network: Valley, formula: Formula) -> List<Link> {
     }
   }
 
+  links.sort_by(link => link.name_keys(network))
   links
 }

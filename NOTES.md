@@ -1,27 +1,24 @@
 # Notes
 
 ## Open questions about the spec
-- **Which formula is the "supplied" one?** The spec gives none. The program uses the usual
-  log-distance formula, with free space as its default, and options supply other coefficients.
-- **What does a link that's already broken cost?** The spec asks who "would lose their route". A
-  home counts against a link if it has no working route without that link, and either the link
-  would give it one, or every planned route of the home needs the link. Without that last part,
-  two broken links in a row would each look harmless.
-- **Is a link with interference a working route?** Here it is. It's reported and ranked as a fault,
-  but nobody is called cut off because of it.
-- **Are the channel and the beams all that a link needs?** The spec says "only when". Here each end
-  also has to name the other as a partner, and to hear it.
-- **Do heights matter?** The spec names none, so beams are horizontal and hills block nothing.
+None.
 
 ## Rules that must always hold
 1. A link passes only when both ends agree on the channel and each lies within the other's beam.
 2. Channels that don't overlap are never blamed for interference.
 3. No outside transmitter that my receiver would hear on an overlapping channel is missed.
 4. A home counts as cut off only when no other working route remains.
-5. Every fault is reported, and those that would cut off the most homes come first.
+5. Every fault is reported. Faults go by most homes, then broken before interference, then by name.
 6. A mistake in my file is pointed out, and never turned into a verdict on the network.
+7. The report is the same in whatever order I give my files, their radios or a radio's partners.
 
 ## Other rules
+- The formula is log-distance loss, with free space as its default, and options for other numbers.
+- A home counts against a link if it has no working route without it, and either that link would
+  give it one, or every planned route needs it.
+- A link with interference is a fault, and still a working route.
+- A link's ends also have to name and to hear each other.
+- Heights and terrain are ignored.
 - If any file has a mistake, there's no report. The first mistake found in each file is listed.
 - A partner that doesn't exist is a broken link, and not a mistake in a file. Such a link isn't
   checked for interference. If the partner's roof is unknown too, no home is counted against it.
@@ -34,7 +31,10 @@
   outside each other's beams unless a beam is 360°. Roofs at the same position can't be linked.
 - A weak signal is only reported once both antennas point the right way.
 - A missing gain is 10 × log10(27000 / (beam × the lesser of beam and 30)) dBi, up to 60.
-- Among faults with equal homes, broken links come first, and then they go by name.
+- "By name" means by a link's heading: the first end's roof, then its radio, then the second end's
+  roof, then its radio. A partner that doesn't exist goes by the name that was typed. The good links
+  that `--all` lists go by name too.
+- Names are ordered as in a list of roofs: case doesn't count, and Mas comes before Mas Nou.
 - A home that's two or more repairs away from each of several separate planned routes may count
   against none of those links. It's still listed as cut off now.
 - Names match whatever their case, and whether an apostrophe is curled. Accents count. A name can't

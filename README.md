@@ -75,9 +75,12 @@ Proved, for every check that runs to its end:
 - No roof is counted as cut off by a fault while another working route remains, and the search for
   routes finds one exactly when there is one. Turning links into pairs of roofs, and adding up the
   homes, are only tested.
-- Faults are in order of their counts of homes, with the most first.
+- Faults go by most homes, then broken before interference, then by name, and the list that the good
+  links are taken from goes by name. That those names are the heading's, in its order and whatever
+  their case, is only tested.
 
-Reading the files, pairing radios into links, and the report's text are only tested. The tests also
+Reading the files, pairing radios into links, and the report's text are only tested. So is the rule
+that the order of the files, their radios and their partners doesn't change the report. The tests also
 compare the printed report with a plain model on generated valleys, and run a chain of 3,000 roofs.
 Time and memory grow with the square of the network: that chain takes half a second, and one of
 10,000 roofs takes 6 seconds and 600 MB.

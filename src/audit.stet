@@ -1,5 +1,5 @@
 // Puts the checks together, and ranks the faults.
-import ./interference { Heard, all_overlap }
+import ./interference { Heard, all_overlap, is_all_that_interferes }
 import ./links { Link }
 import ./outages
 import ./roofs { Roof }
@@ -49,6 +49,21 @@ spec fn Fault.blames_fairly(self, all_links: [Link], stations: [Station]) -> Boo
     and all_overlap(@heard_at_far, stations, far.radio.channel)
 }
 
+// Both ends are searched, and each one's list is exactly what interferes with it.
+spec fn Fault.blames_exactly(
+  self,
+  all_links: [Link],
+  stations: [Station],
+  formula: Formula,
+) -> Bool {
+  link = all_links.get(@link) else return false
+  :station(id) = link.far else return @heard_at_near.is_empty() and @heard_at_far.is_empty()
+  stations.get(link.near) is some(near)
+    and stations.get(id) is some(far)
+    and is_all_that_interferes(@heard_at_near, near, far, stations, formula)
+    and is_all_that_interferes(@heard_at_far, far, near, stations, formula)
+}
+
 // No roof that's called cut off has a working route around the link.
 spec fn Fault.counts_fairly(self, mesh: Mesh, works: [Bool]) -> Bool {
   every roof in @cut_off {
@@ -88,6 +103,7 @@ fn find_faults(
   }
 
   claim every fault in result { fault.blames_fairly(all_links, network.stations) }
+  claim every fault in result { fault.blames_exactly(all_links, network.stations, formula) }
   claim every fault in result { fault.counts_fairly(mesh, works) }
 
   var faults = List<Fault>()
@@ -110,6 +126,10 @@ pub fn run(network: Valley, formula: Formula) -> Audit {
   }
 
   claim every fault in result.faults { fault.blames_fairly(result.links, network.stations) }
+  claim every fault in result.faults {
+    fault.blames_exactly(result.links, network.stations, formula)
+  }
+
   claim every fault in result.faults {
     fault.counts_fairly(mesh_of(network, result.links), result.links.map(link => link.works()))
   }

@@ -19,15 +19,52 @@ fn is_outsider(station: Station, near: Station, far: Station) -> Bool {
     and not takes_turns_with(station, far)
 }
 
-spec fn interferes(
+// The claims' own word on who's inside a link: an end, and any radio that's on its channel, names
+// it and is named by it. It calls nothing that the search does, so that a slip there can't change
+// it.
+spec fn belongs_with(station: Station, end: Station) -> Bool {
+  station.id == end.id
+    or (station.radio.channel == end.radio.channel
+      and station.targets.has(:station(end.id))
+      and end.targets.has(:station(station.id)))
+}
+
+pub spec fn interferes(
   transmitter: Station,
   receiver: Station,
   partner: Station,
   formula: Formula,
 ) -> Bool {
   share_a_frequency(transmitter.radio.channel, receiver.radio.channel)
-    and is_outsider(transmitter, receiver, partner)
+    and not belongs_with(transmitter, receiver)
+    and not belongs_with(transmitter, partner)
     and formula.strength(transmitter, receiver) >= formula.sensitivity
+}
+
+// The list has every transmitter that interferes and no other, once each, at its own strength, and
+// loudest first.
+pub spec fn is_all_that_interferes(
+  heard: [Heard],
+  receiver: Station,
+  partner: Station,
+  stations: [Station],
+  formula: Formula,
+) -> Bool {
+  (every at, station in stations {
+    if interferes(station, receiver, partner, formula) {
+      any one in heard { one.transmitter == at }
+    }
+  })
+    and (every one in heard {
+      stations.get(one.transmitter) is some(blamed)
+        and interferes(blamed, receiver, partner, formula)
+        and one.strength == formula.strength(blamed, receiver)
+    })
+    and every at, one in heard {
+      every earlier in 0..at {
+        heard[earlier].transmitter != one.transmitter and heard[earlier].strength >= one.strength
+      }
+    }
 }
 
 pub spec fn all_overlap(heard: [Heard], stations: [Station], channel: Channel) -> Bool {
@@ -45,11 +82,7 @@ pub fn heard_by(
   formula: Formula,
 ) -> List<Heard> {
   claim all_overlap(result, stations, receiver.radio.channel)
-  claim every at, station in stations {
-    if interferes(station, receiver, partner, formula) {
-      any one in result { one.transmitter == at }
-    }
-  }
+  claim is_all_that_interferes(result, receiver, partner, stations, formula)
 
   var heard = List<Heard>()
   for at, station in stations {
@@ -57,6 +90,16 @@ pub fn heard_by(
       if interferes(stations[i], receiver, partner, formula) {
         any one in heard { one.transmitter == i }
       }
+    }
+
+    invariant every one in heard {
+      one.transmitter < at
+        and interferes(stations[one.transmitter], receiver, partner, formula)
+        and one.strength == formula.strength(stations[one.transmitter], receiver)
+    }
+
+    invariant every i, one in heard {
+      every earlier in 0..i { heard[earlier].transmitter != one.transmitter }
     }
 
     if not station.radio.channel.overlaps(receiver.radio.channel) { continue }

@@ -1,5 +1,5 @@
 // Puts the checks together, and ranks the faults.
-import ./interference { Heard, all_overlap, is_all_that_interferes }
+import ./interference { Heard, all_overlap, interferes, is_all_that_interferes }
 import ./links { Link }
 import ./outages
 import ./roofs { Roof }
@@ -39,6 +39,18 @@ fn mesh_of(network: Valley, all_links: [Link]) -> Mesh {
   )
 }
 
+// The link is broken, or some transmitter interferes with one end or the other.
+spec fn is_faulty(link: Link, stations: [Station], formula: Formula) -> Bool {
+  opaque
+  if not link.works() { return true }
+  link.far is :station(id)
+    and stations.get(link.near) is some(near)
+    and stations.get(id) is some(far)
+    and any station in stations {
+      interferes(station, near, far, formula) or interferes(station, far, near, formula)
+    }
+}
+
 // Each transmitter that's blamed overlaps the channel of the end that hears it.
 spec fn Fault.blames_fairly(self, all_links: [Link], stations: [Station]) -> Bool {
   link = all_links.get(@link) else return false
@@ -56,6 +68,7 @@ spec fn Fault.blames_exactly(
   stations: [Station],
   formula: Formula,
 ) -> Bool {
+  opaque
   link = all_links.get(@link) else return false
   :station(id) = link.far else return @heard_at_near.is_empty() and @heard_at_far.is_empty()
   stations.get(link.near) is some(near)
@@ -91,6 +104,33 @@ fn heard_on(link: Link, stations: [Station], formula: Formula) -> (List<Heard>, 
   )
 }
 
+// Returns none if the link at this position is good.
+fn fault_of(
+  at: Size,
+  network: Valley,
+  all_links: [Link],
+  mesh: Mesh,
+  works: [Bool],
+  formula: Formula,
+) -> Fault? {
+  require at < all_links.size
+  claim (result is not none) == is_faulty(all_links[at], network.stations, formula)
+  claim if result is some(fault) {
+    fault.link == at
+      and fault.blames_fairly(all_links, network.stations)
+      and fault.blames_exactly(all_links, network.stations, formula)
+      and fault.counts_fairly(mesh, works)
+  }
+
+  link = all_links[at]
+  (heard_at_near, heard_at_far) = heard_on(link, network.stations, formula)
+  if link.works() and heard_at_near.is_empty() and heard_at_far.is_empty() { return none }
+
+  cut_off = outages.cut_off_by(mesh, works, at)
+  homes = count_homes(network.roofs, cut_off)
+  Fault { link: at, heard_at_near, heard_at_far, cut_off, homes }
+}
+
 fn find_faults(
   network: Valley,
   all_links: [Link],
@@ -99,24 +139,38 @@ fn find_faults(
   formula: Formula,
 ) -> List<Fault> {
   claim every at, link in all_links {
-    link.works() or any fault in result { fault.link == at }
+    is_faulty(link, network.stations, formula) == any fault in result { fault.link == at }
   }
 
+  claim result.all_distinct(fault => fault.link)
   claim every fault in result { fault.blames_fairly(all_links, network.stations) }
   claim every fault in result { fault.blames_exactly(all_links, network.stations, formula) }
   claim every fault in result { fault.counts_fairly(mesh, works) }
 
   var faults = List<Fault>()
-  for at, link in all_links {
-    (heard_at_near, heard_at_far) = heard_on(link, network.stations, formula)
-    if link.works() and heard_at_near.is_empty() and heard_at_far.is_empty() { continue }
+  for at in 0..all_links.size {
+    invariant every fault in faults { fault.link < at }
+    invariant every fault in faults { fault.blames_exactly(all_links, network.stations, formula) }
+    invariant every i in 0..at {
+      is_faulty(all_links[i], network.stations, formula) == any fault in faults { fault.link == i }
+    }
 
-    cut_off = outages.cut_off_by(mesh, works, at)
-    homes = count_homes(network.roofs, cut_off)
-    faults.push(Fault { link: at, heard_at_near, heard_at_far, cut_off, homes })
+    if fault_of(at, network, all_links, mesh, works, formula) is some(fault) { faults.push(fault) }
   }
 
   faults
+}
+
+// Among equals, a broken link comes first, and the rest go by name.
+fn rank(edit faults: List<Fault>, all_links: [Link], network: Valley) {
+  claim is_permutation(faults, old faults)
+  claim every at in 1..faults.size { faults[at - 1].homes >= faults[at].homes }
+  claim every at in 1..faults.size { faults[at - 1].may_precede(faults[at], all_links, network) }
+
+  faults.sort_by(fault => {
+    link = all_links[fault.link]
+    (-fault.homes, link.works(), link.name_keys(network))
+  })
 }
 
 pub fn run(network: Valley, formula: Formula) -> Audit {
@@ -124,6 +178,14 @@ pub fn run(network: Valley, formula: Formula) -> Audit {
   claim every at, link in result.links {
     link.is_sound(network.stations) or any fault in result.faults { fault.link == at }
   }
+
+  // A link is a fault, once, exactly when it's broken or has interference.
+  claim every link in result.links { link.works() == link.should_work(network.stations, formula) }
+  claim every at, link in result.links {
+    is_faulty(link, network.stations, formula) == any fault in result.faults { fault.link == at }
+  }
+
+  claim result.faults.all_distinct(fault => fault.link)
 
   claim every fault in result.faults { fault.blames_fairly(result.links, network.stations) }
   claim every fault in result.faults {
@@ -147,11 +209,13 @@ pub fn run(network: Valley, formula: Formula) -> Audit {
   all_links = links.find(network, formula)
   works = all_links.map(link => link.works())
   mesh = mesh_of(network, all_links)
-
-  // Among equals, a broken link comes first, and the rest go by name.
   var faults = find_faults(network, all_links, mesh, works, formula)
-  faults.sort_by(
-    fault => (-fault.homes, works[fault.link], all_links[fault.link].name_keys(network))
+  spec unranked = faults
+  rank(edit faults, all_links, network)
+  proof permutation_all(
+    faults,
+    unranked,
+    fault => fault.blames_exactly(all_links, network.stations, formula),
   )
   Audit { links: all_links, faults, offline: outages.offline(mesh, works) }
 }

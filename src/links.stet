@@ -45,14 +45,19 @@ fn signal_defect(receiver: Station, transmitter: Station, formula: Formula) -> D
   if formula.is_audible(strength) { none } else { :too_weak(receiver.id, strength) }
 }
 
+// All that a link asks of its ends, given that the near one names the far one.
+spec fn can_talk(near: Station, far: Station, formula: Formula) -> Bool {
+  opaque
+  far.targets.has(:station(near.id))
+    and near.radio.channel == far.radio.channel
+    and has_in_beam(near, far)
+    and has_in_beam(far, near)
+    and formula.strength(near, far) >= formula.sensitivity
+    and formula.strength(far, near) >= formula.sensitivity
+}
+
 fn find_defects(near: Station, far: Station, formula: Formula) -> List<Defect> {
-  claim result.is_empty()
-    == (far.names(near)
-      and near.radio.channel == far.radio.channel
-      and has_in_beam(near, far)
-      and has_in_beam(far, near)
-      and formula.strength(near, far) >= formula.sensitivity
-      and formula.strength(far, near) >= formula.sensitivity)
+  claim result.is_empty() == can_talk(near, far, formula)
 
   var defects = List<Defect>()
   if not far.names(near) { defects.push(:not_named_back) }
@@ -82,21 +87,27 @@ pub spec fn Link.is_sound(self, stations: [Station]) -> Bool {
     and has_in_beam(far, near)
 }
 
-// Two radios that name each other make one link, which is listed from the earlier of them.
-// The links come in order of their names.
-pub fn find(network: Valley, formula: Formula) -> List<Link> {
-  claim every link in result {
-    if link.works() { link.is_sound(network.stations) }
-  }
+// The ends exist, name each other, agree on the channel, face each other and hear each other.
+pub spec fn Link.should_work(self, stations: [Station], formula: Formula) -> Bool {
+  @far is :station(id)
+    and stations.get(@near) is some(near)
+    and stations.get(id) is some(far)
+    and near.targets.has(@far)
+    and can_talk(near, far, formula)
+}
 
-  claim every at in 1..result.size {
-    result[at - 1].name_keys(network) <= result[at].name_keys(network)
-  }
+// Two radios that name each other make one link, which is listed from the earlier of them.
+fn pair_up(network: Valley, formula: Formula) -> List<Link> {
+  claim every link in result { link.works() == link.should_work(network.stations, formula) }
 
   stations = network.stations
   var links = List<Link>()
   for near in stations {
+    invariant every link in links { link.works() == link.should_work(stations, formula) }
+
     for target in near.targets {
+      invariant every link in links { link.works() == link.should_work(stations, formula) }
+
       if target is :station(id) {
         far = stations[id]
         if far.id < near.id and far.names(near) { continue }
@@ -107,6 +118,21 @@ pub fn find(network: Valley, formula: Formula) -> List<Link> {
     }
   }
 
+  links
+}
+
+// The links come in order of their names.
+pub fn find(network: Valley, formula: Formula) -> List<Link> {
+  claim every link in result {
+    if link.works() { link.is_sound(network.stations) }
+  }
+
+  claim every link in result { link.works() == link.should_work(network.stations, formula) }
+  claim every at in 1..result.size {
+    result[at - 1].name_keys(network) <= result[at].name_keys(network)
+  }
+
+  var links = pair_up(network, formula)
   links.sort_by(link => link.name_keys(network))
   links
 }

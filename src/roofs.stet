@@ -15,16 +15,33 @@ const default_width: Megahertz = 20
 pub data Name { text: Text, key: Text }
 pub data Partner { roof: Name, radio: Name }
 
-pub data Radio {
-  name: Name,
-  beam: Beam,
-  channel: Channel,
-  power: Rating,  // dBm
-  gain: Rating,   // dBi
-  partners: List<Partner>,
+pub type Radio {
+  pub readonly name: Name,
+  pub readonly beam: Beam,
+  pub readonly channel: Channel,
+  pub readonly power: Rating,  // dBm
+  pub readonly gain: Rating,   // dBi
+  pub readonly partners: List<Partner>,
 }
+  claim has_no_repeats(@partners)
 
-pub data Roof { name: Name, position: Position, homes: u32, is_gateway: Bool, radios: List<Radio> }
+pub type Roof {
+  pub readonly name: Name,
+  pub readonly position: Position,
+  pub readonly homes: u32,
+  pub readonly is_gateway: Bool,
+  pub readonly radios: List<Radio>,
+}
+  claim @radios.all_distinct(radio => radio.name.key)
+
+pub spec fn has_no_repeats(partners: [Partner]) -> Bool {
+  every at, partner in partners {
+    every earlier in 0..at {
+      partners[earlier].roof.key != partner.roof.key
+        or partners[earlier].radio.key != partner.radio.key
+    }
+  }
+}
 
 pub fn parse_name(typed: Str) -> Name? {
   text = unicode.trim(typed)
@@ -86,9 +103,22 @@ fn typical_gain(width: BeamWidth) -> Rating {
   Decibels.from_float(min(gain, 60.0), :half_even) else panic("a beam has a width")
 }
 
+// Each of the section's `partner:` lines gives one partner, and nothing else does.
+spec fn are_partners_in(partners: [Partner], section: Section) -> Bool {
+  opaque
+  lines = section.entries.filter(entry => entry.key is :partner)
+  partners.size == lines.size
+    and every at, line in lines { parse_partner(line.value) == partners[at] }
+}
+
 fn read_partners(section: Section, own_roof: Name) -> List<Partner> {
+  claim if succeeds { are_partners_in(result, section) }
+  claim if succeeds { has_no_repeats(result) }
+
   var partners = List<Partner>(), seen = Set<(Text, Text)>()
   for entry in section.entries {
+    invariant every partner in partners { seen.has((partner.roof.key, partner.radio.key)) }
+
     if entry.key is not :partner { continue }
     partner = parse_partner(entry.value) else fail entry.bad_value()
     if partner.roof.key == own_roof.key {
@@ -106,6 +136,8 @@ fn read_partners(section: Section, own_roof: Name) -> List<Partner> {
 }
 
 fn read_radio(section: Section, own_roof: Name) -> Radio {
+  claim if succeeds { are_partners_in(result.partners, section) }
+
   name = section.required(:radio, parse_name)
   direction = section.required(:direction, text => Direction.of(try parse_degrees(text)))
   width = section.required(:beam, text => BeamWidth.of(try parse_degrees(text)))
@@ -121,6 +153,13 @@ fn read_radio(section: Section, own_roof: Name) -> Radio {
 
 // Fails with the first mistake that it finds.
 pub fn parse(file: [u8]) -> Roof {
+  // Each `radio:` section gives one radio, which has that section's partners.
+  claim if succeeds {
+    sections.split(file) returns given
+      and result.radios.size == given.radios.size
+      and every at, radio in result.radios { are_partners_in(radio.partners, given.radios[at]) }
+  }
+
   parts = sections.split(file)
   top = parts.roof
   name = top.required(:roof, parse_name)
@@ -131,6 +170,8 @@ pub fn parse(file: [u8]) -> Roof {
 
   var radios = List<Radio>(), names = Set<Text>()
   for section in parts.radios {
+    invariant every radio in radios { names.has(radio.name.key) }
+
     radio = read_radio(section, name)
     if not names.add(radio.name.key) {
       message = "this roof already has a radio named {radio.name.text}"

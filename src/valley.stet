@@ -20,8 +20,53 @@ pub data Station {
   targets: List<Target>,
 }
 
-pub data Valley { roofs: List<Roof>, stations: List<Station> }
-  where every at, station in stations { station.id == at }
+pub type Valley { pub readonly roofs: List<Roof>, pub readonly stations: List<Station> }
+  claim @roofs.all_distinct(roof => roof.name.key)
+  claim are_radios_of(@stations, @roofs)
+  claim every station in @stations { station.has_right_targets(@stations, @roofs) }
+
+// Each radio is one station, which stands on that radio's roof, and there are no other stations.
+pub spec fn are_radios_of(stations: [Station], all_roofs: [Roof]) -> Bool {
+  (every at, station in stations {
+    station.id == at
+      and all_roofs.get(station.roof) is some(roof)
+      and identical(station.position, roof.position)
+      and roof.radios.has(station.radio)
+  })
+    and stations.all_distinct(station => (station.roof, station.radio.name.key))
+    and every at, roof in all_roofs {
+      every radio in roof.radios {
+        any station in stations { station.roof == at and station.radio == radio }
+      }
+    }
+}
+
+// The target is the radio that the partner names. It's only called missing if there's none.
+pub spec fn leads_to(
+  partner: Partner,
+  target: Target,
+  stations: [Station],
+  all_roofs: [Roof],
+) -> Bool {
+  match target {
+    :station(id) => stations.get(id) is some(station)
+      and all_roofs.get(station.roof) is some(roof)
+      and roof.name.key == partner.roof.key
+      and station.radio.name.key == partner.radio.key
+    :no_such_radio(at, typed) => typed == partner
+      and all_roofs.get(at) is some(roof)
+      and roof.name.key == partner.roof.key
+      and every radio in roof.radios { radio.name.key != partner.radio.key }
+    :no_such_roof(typed) => typed == partner
+      and every roof in all_roofs { roof.name.key != partner.roof.key }
+  }
+}
+
+// Each of the radio's partners has one target.
+pub spec fn Station.has_right_targets(self, stations: [Station], all_roofs: [Roof]) -> Bool {
+  @targets.size == @radio.partners.size
+    and every at, target in @targets { leads_to(@radio.partners[at], target, stations, all_roofs) }
+}
 
 pub fn Station.names(self, other: Station) -> Bool { @targets.has(:station(other.id)) }
 
@@ -33,31 +78,102 @@ pub fn Valley.name_keys(self, id: Size) -> (Str, Str) {
 
 // Roofs and radios are put in order of their names, so that the order of the files doesn't matter.
 fn Valley.of(take all_roofs: List<Roof>) -> Valley {
+  proved require all_roofs.all_distinct(roof => roof.name.key)
+  claim is_permutation(result.roofs, old all_roofs)
+
   all_roofs.sort_by(roof => roof.name.key[..])
+  var stations = place_radios(all_roofs)
+  all_targets = look_up_all(stations, all_roofs)
+  for at, targets in take all_targets { stations[at].targets = targets }
+
+  Valley { roofs: all_roofs, stations }
+}
+
+// The stations have no targets yet.
+fn place_radios(all_roofs: [Roof]) -> List<Station> {
+  claim are_radios_of(result, all_roofs)
+
   var stations = List<Station>()
-  var roof_ids = Map<Text, Size>(), station_ids = Map<(Text, Text), Size>()
   for roof_id, roof in all_roofs {
-    roof_ids[roof.name.key] = roof_id
-    for radio in roof.radios.sorted_by(radio => radio.name.key[..]) {
-      id = stations.size
-      station_ids[(roof.name.key, radio.name.key)] = id
-      label = "{roof.name.text}/{radio.name.text}"
+    invariant are_radios_of(stations, all_roofs[..roof_id])
+
+    radios = roof.radios.sorted_by(radio => radio.name.key[..])
+    spec earlier = stations
+    for done, radio in radios {
+      invariant stations.size == earlier.size + done
+      invariant every at in 0..earlier.size { identical(stations[at], earlier[at]) }
+      invariant every at in earlier.size..stations.size {
+        stations[at].id == at
+          and stations[at].roof == roof_id
+          and identical(stations[at].position, roof.position)
+          and stations[at].radio == radios[at - earlier.size]
+      }
+
       stations.push(Station {
-        id,
-        label,
+        id: stations.size,
+        label: "{roof.name.text}/{radio.name.text}",
         roof: roof_id,
         position: roof.position,
         radio,
         targets: [],
       })
     }
+
+    prove radios.all_distinct(radio => radio.name.key)
+    prove every radio in radios { roof.radios.has(radio) }
+    prove every radio in roof.radios { radios.has(radio) }
+    prove every at, radio in radios {
+      stations[earlier.size + at].roof == roof_id and stations[earlier.size + at].radio == radio
+    }
+
+    prove every radio in roof.radios {
+      any station in stations { station.roof == roof_id and station.radio == radio }
+    }
+
+    prove every station in earlier { station.roof < roof_id }
+    prove stations.all_distinct(station => (station.roof, station.radio.name.key))
   }
 
-  for edit station in stations {
-    station.targets = station.radio.partners.map(partner => look_up(partner, roof_ids, station_ids))
+  stations
+}
+
+// For each station, where each of its partners leads.
+fn look_up_all(stations: [Station], all_roofs: [Roof]) -> List<List<Target>> {
+  proved require are_radios_of(stations, all_roofs)
+  claim result.size == stations.size
+  claim every at, station in stations {
+    result[at].size == station.radio.partners.size and every i, target in result[at] {
+      leads_to(station.radio.partners[i], target, stations, all_roofs)
+    }
   }
 
-  Valley { roofs: all_roofs, stations }
+  var roof_ids = Map<Text, Size>(), station_ids = Map<(Text, Text), Size>()
+  for at, roof in all_roofs {
+    invariant every key, id in roof_ids { id < at and all_roofs[id].name.key == key }
+    invariant every i in 0..at { roof_ids.has(all_roofs[i].name.key) }
+
+    roof_ids[roof.name.key] = at
+  }
+
+  for at, station in stations {
+    invariant every key, id in station_ids {
+      id < at and key == (all_roofs[stations[id].roof].name.key, stations[id].radio.name.key)
+    }
+
+    invariant every i in 0..at {
+      station_ids.has((all_roofs[stations[i].roof].name.key, stations[i].radio.name.key))
+    }
+
+    station_ids[(all_roofs[station.roof].name.key, station.radio.name.key)] = at
+  }
+
+  prove every partner: Partner {
+    leads_to(partner, look_up(partner, roof_ids, station_ids), stations, all_roofs)
+  }
+
+  stations.map(
+    station => station.radio.partners.map(partner => look_up(partner, roof_ids, station_ids))
+  )
 }
 
 fn look_up(
@@ -76,7 +192,11 @@ pub fn load(files: [File]) -> Valley {
   claim if succeeds { result.roofs.size == files.size }
 
   var all_roofs = List<Roof>(), messages = List<Text>(), file_of_roof = Map<Text, Text>()
-  for file in files {
+  for at, file in files {
+    invariant all_roofs.size + messages.size == at
+    invariant every roof in all_roofs { file_of_roof.has(roof.name.key) }
+    invariant all_roofs.all_distinct(roof => roof.name.key)
+
     roof = roofs.parse(file.bytes) catch mistake {
       messages.push("{file.name}:{mistake.line}: {mistake.message}")
       continue

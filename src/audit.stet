@@ -174,6 +174,8 @@ fn rank(edit faults: List<Fault>, all_links: [Link], network: Valley) {
 }
 
 pub fn run(network: Valley, formula: Formula) -> Audit {
+  claim links.has_one_link_per_partner(result.links, network.stations)
+
   // A link that isn't among the faults has passed.
   claim every at, link in result.links {
     link.is_sound(network.stations) or any fault in result.faults { fault.link == at }

@@ -96,16 +96,62 @@ pub spec fn Link.should_work(self, stations: [Station], formula: Formula) -> Boo
     and can_talk(near, far, formula)
 }
 
+// The link is the one that a station asks for by naming the target, seen from either end.
+spec fn Link.answers(self, station: Size, target: Target) -> Bool {
+  (@near == station and @far == target) or (target == :station(@near) and @far == :station(station))
+}
+
+// Every partner that a station names has a link, no link is made up, and none is there twice.
+pub spec fn has_one_link_per_partner(links: [Link], stations: [Station]) -> Bool {
+  (every station in stations {
+    every target in station.targets {
+      any link in links { link.answers(station.id, target) }
+    }
+  })
+    and (every link in links {
+      stations.get(link.near) is some(near) and near.targets.has(link.far)
+    })
+    and every at, link in links {
+      every other in 0..links.size { other == at or not links[other].answers(link.near, link.far) }
+    }
+}
+
+// The near end names the far one, and the link isn't listed from there instead.
+spec fn is_listed(near: Int, far: Target, stations: [Station]) -> Bool {
+  stations.get(near) is some(station)
+    and station.targets.has(far)
+    and not (far is :station(id) and id < near and stations[id].targets.has(:station(station.id)))
+}
+
+// Each of these targets that's listed from the near end has its link.
+spec fn covers(links: [Link], near: Int, targets: [Target], stations: [Station]) -> Bool {
+  every far in targets {
+    not is_listed(near, far, stations)
+      or any link in links { link.near == near and link.far == far }
+  }
+}
+
 // Two radios that name each other make one link, which is listed from the earlier of them.
 fn pair_up(network: Valley, formula: Formula) -> List<Link> {
+  claim has_one_link_per_partner(result, network.stations)
   claim every link in result { link.works() == link.should_work(network.stations, formula) }
 
   stations = network.stations
   var links = List<Link>()
-  for near in stations {
+  for at, near in stations {
+    invariant every link in links { link.near < at and is_listed(link.near, link.far, stations) }
+    invariant links.all_distinct(link => (link.near, link.far))
+    invariant every id in 0..at { covers(links, id, stations[id].targets, stations) }
     invariant every link in links { link.works() == link.should_work(stations, formula) }
 
-    for target in near.targets {
+    // A radio names no partner twice, so each of its lines has a link of its own.
+    prove near.targets.all_distinct(target => target)
+    for done, target in near.targets {
+      invariant every link in links { link.near <= at and is_listed(link.near, link.far, stations) }
+      invariant every link in links { link.near < at or near.targets[..done].has(link.far) }
+      invariant links.all_distinct(link => (link.near, link.far))
+      invariant every id in 0..at { covers(links, id, stations[id].targets, stations) }
+      invariant covers(links, at, near.targets[..done], stations)
       invariant every link in links { link.works() == link.should_work(stations, formula) }
 
       if target is :station(id) {
@@ -123,6 +169,7 @@ fn pair_up(network: Valley, formula: Formula) -> List<Link> {
 
 // The links come in order of their names.
 pub fn find(network: Valley, formula: Formula) -> List<Link> {
+  claim has_one_link_per_partner(result, network.stations)
   claim every link in result {
     if link.works() { link.is_sound(network.stations) }
   }

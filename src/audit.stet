@@ -2,6 +2,7 @@
 import ./interference { Heard, all_overlap, interferes, is_all_that_interferes }
 import ./links { Link }
 import ./outages
+import ./reach { has_route, is_mesh_of }
 import ./roofs { Roof }
 import ./routes { Hop, Mesh }
 import ./signal { Formula }
@@ -33,10 +34,17 @@ fn hop_of(link: Link, stations: [Station]) -> Hop {
 }
 
 fn mesh_of(network: Valley, all_links: [Link]) -> Mesh {
+  claim is_mesh_of(result, network, all_links)
+
   Mesh(
     network.roofs.map(roof => roof.is_gateway),
     all_links.map(link => hop_of(link, network.stations)),
   )
+}
+
+// The mesh and the list of the hops that work are true to the valley.
+spec fn is_model_of(mesh: Mesh, works: [Bool], network: Valley, all_links: [Link]) -> Bool {
+  is_mesh_of(mesh, network, all_links) and reach.is_situation(works, all_links, :today)
 }
 
 // The link is broken, or some transmitter interferes with one end or the other.
@@ -78,9 +86,9 @@ spec fn Fault.blames_exactly(
 }
 
 // No roof that's called cut off has a working route around the link.
-spec fn Fault.counts_fairly(self, mesh: Mesh, works: [Bool]) -> Bool {
+spec fn Fault.counts_fairly(self, all_links: [Link], network: Valley) -> Bool {
   every roof in @cut_off {
-    not mesh.has_route(outages.with_hop(works, @link, false), roof)
+    not has_route(network, all_links, :today_without(@link), roof)
   }
 }
 
@@ -114,12 +122,13 @@ fn fault_of(
   formula: Formula,
 ) -> Fault? {
   require at < all_links.size
+  proved require is_model_of(mesh, works, network, all_links)
   claim (result is not none) == is_faulty(all_links[at], network.stations, formula)
   claim if result is some(fault) {
     fault.link == at
       and fault.blames_fairly(all_links, network.stations)
       and fault.blames_exactly(all_links, network.stations, formula)
-      and fault.counts_fairly(mesh, works)
+      and fault.counts_fairly(all_links, network)
   }
 
   link = all_links[at]
@@ -127,6 +136,13 @@ fn fault_of(
   if link.works() and heard_at_near.is_empty() and heard_at_far.is_empty() { return none }
 
   cut_off = outages.cut_off_by(mesh, works, at)
+  proof reach.mesh_has_same_routes(
+    mesh,
+    outages.with_hop(works, at, false),
+    network,
+    all_links,
+    :today_without(at),
+  )
   homes = count_homes(network.roofs, cut_off)
   Fault { link: at, heard_at_near, heard_at_far, cut_off, homes }
 }
@@ -138,6 +154,7 @@ fn find_faults(
   works: [Bool],
   formula: Formula,
 ) -> List<Fault> {
+  proved require is_model_of(mesh, works, network, all_links)
   claim every at, link in all_links {
     is_faulty(link, network.stations, formula) == any fault in result { fault.link == at }
   }
@@ -145,7 +162,7 @@ fn find_faults(
   claim result.all_distinct(fault => fault.link)
   claim every fault in result { fault.blames_fairly(all_links, network.stations) }
   claim every fault in result { fault.blames_exactly(all_links, network.stations, formula) }
-  claim every fault in result { fault.counts_fairly(mesh, works) }
+  claim every fault in result { fault.counts_fairly(all_links, network) }
 
   var faults = List<Fault>()
   for at in 0..all_links.size {
@@ -194,9 +211,7 @@ pub fn run(network: Valley, formula: Formula) -> Audit {
     fault.blames_exactly(result.links, network.stations, formula)
   }
 
-  claim every fault in result.faults {
-    fault.counts_fairly(mesh_of(network, result.links), result.links.map(link => link.works()))
-  }
+  claim every fault in result.faults { fault.counts_fairly(result.links, network) }
 
   claim every at in 1..result.faults.size { result.faults[at - 1].homes >= result.faults[at].homes }
   claim every at in 1..result.faults.size {

@@ -33,7 +33,7 @@ spec fn Hop.other_end(self, roof: Int) -> Int {
   if @a == roof { @b } else { @a }
 }
 
-spec fn Mesh.is_within(self, is_up: [Bool], roof: Int, steps: Int) -> Bool {
+pub spec fn Mesh.is_within(self, is_up: [Bool], roof: Int, steps: Int) -> Bool {
   if steps <= 0 { return @is_gateway.get(roof) == true }
   any at in 0..@hops.size {
     is_up.get(at) == true
@@ -42,7 +42,7 @@ spec fn Mesh.is_within(self, is_up: [Bool], roof: Int, steps: Int) -> Bool {
   }
 }
 
-spec data Steps { count: Int }  // Unlike an Int's, this count has no limit.
+pub spec data Steps { count: Int }  // Unlike an Int's, this count has no limit.
 
 // Some chain of hops that are all up leads from the roof to a gateway.
 pub spec fn Mesh.has_route(self, is_up: [Bool], roof: Int) -> Bool {

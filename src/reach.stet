@@ -1,0 +1,112 @@
+// What the audit's claims mean by a route, in terms of the valley's own roofs and links. None of
+// this runs, and none of it uses the code that builds a mesh, so a slip there can't change the
+// rule.
+import ./links { Link }
+import ./routes { Mesh, Steps }
+import ./valley { Station, Valley }
+
+// Which links carry traffic. A link is known by its position in the audit's links.
+pub spec type Situation =
+  | today
+  | today_with(link: Int)
+  | today_without(link: Int)
+  | all_mended
+  | all_mended_without(link: Int)
+
+spec fn Situation.has_up(self, at: Int, link: Link) -> Bool {
+  match self {
+    :today => link.works()
+    :today_with(mended) => at == mended or link.works()
+    :today_without(failed) => at != failed and link.works()
+    :all_mended => true
+    :all_mended_without(failed) => at != failed
+  }
+}
+
+// The link was meant to lead from the first roof to the second. One to an unknown roof gets no
+// further than its own.
+spec fn leads(link: Link, stations: [Station], from: Int, to: Int) -> Bool {
+  stations.get(link.near) is some(near) and near.roof == from and match link.far {
+    :station(id) => stations.get(id) is some(far) and far.roof == to
+    :no_such_radio(roof, _) => roof == to
+    :no_such_roof(_) => from == to
+  }
+}
+
+spec fn is_within(
+  network: Valley,
+  all_links: [Link],
+  situation: Situation,
+  roof: Int,
+  steps: Int,
+) -> Bool {
+  if steps <= 0 {
+    return network.roofs.get(roof) is some(last) and last.is_gateway
+  }
+
+  any at, link in all_links {
+    situation.has_up(at, link) and any next in 0..network.roofs.size {
+      (leads(link, network.stations, roof, next) or leads(link, network.stations, next, roof))
+        and is_within(network, all_links, situation, next, steps - 1)
+    }
+  }
+}
+
+// Some chain of links that all carry traffic leads from the roof to a gateway.
+pub spec fn has_route(network: Valley, all_links: [Link], situation: Situation, roof: Int) -> Bool {
+  opaque
+  any steps: Steps { is_within(network, all_links, situation, roof, steps.count) }
+}
+
+// The mesh has the valley's gateways, and a hop between the roofs of each link.
+pub spec fn is_mesh_of(mesh: Mesh, network: Valley, all_links: [Link]) -> Bool {
+  mesh.is_gateway.size == network.roofs.size
+    and mesh.hops.size == all_links.size
+    and (every at, roof in network.roofs { mesh.is_gateway[at] == roof.is_gateway })
+    and every at, hop in mesh.hops { leads(all_links[at], network.stations, hop.a, hop.b) }
+}
+
+pub spec fn is_situation(is_up: [Bool], all_links: [Link], situation: Situation) -> Bool {
+  is_up.size == all_links.size
+    and every at, link in all_links { is_up[at] == situation.has_up(at, link) }
+}
+
+pub proof fn mesh_has_same_routes(
+  mesh: Mesh,
+  is_up: [Bool],
+  network: Valley,
+  all_links: [Link],
+  situation: Situation,
+) {
+  require is_mesh_of(mesh, network, all_links), is_situation(is_up, all_links, situation)
+  claim every roof in 0..network.roofs.size {
+    mesh.has_route(is_up, roof) == has_route(network, all_links, situation, roof)
+  }
+
+  prove every steps: Steps {
+    every roof in 0..network.roofs.size {
+      mesh.is_within(is_up, roof, steps.count)
+        == is_within(network, all_links, situation, roof, steps.count)
+    }
+  } by {
+    mesh_has_same_chains(mesh, is_up, network, all_links, situation, steps.count)
+  }
+}
+
+proof fn mesh_has_same_chains(
+  mesh: Mesh,
+  is_up: [Bool],
+  network: Valley,
+  all_links: [Link],
+  situation: Situation,
+  steps: Int,
+) {
+  require is_mesh_of(mesh, network, all_links), is_situation(is_up, all_links, situation)
+  claim every roof in 0..network.roofs.size {
+    mesh.is_within(is_up, roof, steps) == is_within(network, all_links, situation, roof, steps)
+  }
+
+  if steps > 0 {
+    mesh_has_same_chains(mesh, is_up, network, all_links, situation, steps - 1)
+  }
+}

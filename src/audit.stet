@@ -1,8 +1,8 @@
 // Puts the checks together, and ranks the faults.
 import ./interference { Heard, all_overlap, interferes, is_all_that_interferes }
 import ./links { Link }
-import ./outages
-import ./reach { has_route, is_mesh_of }
+import ./outages { needs, with_hop }
+import ./reach { has_route, is_mesh_of, mesh_has_same_routes }
 import ./roofs { Roof }
 import ./routes { Hop, Mesh }
 import ./signal { Formula }
@@ -20,6 +20,8 @@ pub data Fault {
 pub data Audit { links: List<Link>, faults: List<Fault>, offline: List<Size> }
 
 pub fn count_homes(all_roofs: [Roof], chosen: [Size]) -> Int {
+  claim result == homes_under(chosen, all_roofs)
+
   chosen.sum(roof => Int(all_roofs[roof].homes))
 }
 
@@ -92,6 +94,98 @@ spec fn Fault.counts_fairly(self, all_links: [Link], network: Valley) -> Bool {
   }
 }
 
+// The roof has no working route without the link, and either that link would give it one, or every
+// planned route needs it.
+spec fn depends_on(roof: Int, link: Int, all_links: [Link], network: Valley) -> Bool {
+  not has_route(network, all_links, :today_without(link), roof)
+    and (has_route(network, all_links, :today_with(link), roof)
+      or (has_route(network, all_links, :all_mended, roof)
+        and not has_route(network, all_links, :all_mended_without(link), roof)))
+}
+
+proof fn mesh_has_same_dependents(
+  mesh: Mesh,
+  works: [Bool],
+  network: Valley,
+  all_links: [Link],
+  at: Size,
+) {
+  require is_model_of(mesh, works, network, all_links)
+  claim every roof in 0..network.roofs.size {
+    depends_on(roof, at, all_links, network)
+      == (needs(mesh, works, at, roof) or needs(mesh, List.filled(works.size, true), at, roof))
+  }
+
+  mended = List.filled(works.size, true)
+  mesh_has_same_routes(mesh, with_hop(works, at, true), network, all_links, :today_with(at))
+  mesh_has_same_routes(mesh, with_hop(works, at, false), network, all_links, :today_without(at))
+  mesh_has_same_routes(mesh, with_hop(mended, at, true), network, all_links, :all_mended)
+  mesh_has_same_routes(
+    mesh,
+    with_hop(mended, at, false),
+    network,
+    all_links,
+    :all_mended_without(at),
+  )
+  routes.more_hops_lose_no_route(mesh, with_hop(works, at, false), with_hop(mended, at, false))
+}
+
+// These are roofs of the valley, in its order, and none is there twice.
+spec fn are_roofs_of(chosen: [Size], network: Valley) -> Bool {
+  (every roof in chosen { roof < network.roofs.size })
+    and every at in 1..chosen.size { chosen[at - 1] < chosen[at] }
+}
+
+spec fn homes_under(chosen: [Size], all_roofs: [Roof]) -> Int {
+  chosen.sum(at => if all_roofs.get(at) is some(roof) { Int(roof.homes) } else { 0 })
+}
+
+// Just the roofs that depend on the link are listed, and each one's homes are counted once.
+spec fn Fault.counts_exactly(self, all_links: [Link], network: Valley) -> Bool {
+  opaque
+  are_roofs_of(@cut_off, network)
+    and @homes == homes_under(@cut_off, network.roofs)
+    and every roof in 0..network.roofs.size {
+      @cut_off.has(roof) == depends_on(roof, @link, all_links, network)
+    }
+}
+
+// All that's claimed of each fault by itself.
+spec fn Fault.is_accurate(self, all_links: [Link], network: Valley, formula: Formula) -> Bool {
+  opaque
+  @blames_fairly(all_links, network.stations)
+    and @blames_exactly(all_links, network.stations, formula)
+    and @counts_fairly(all_links, network)
+    and @counts_exactly(all_links, network)
+}
+
+proof fn order_changes_no_fault(
+  ranked: [Fault],
+  unranked: [Fault],
+  all_links: [Link],
+  network: Valley,
+  formula: Formula,
+) {
+  require is_permutation(ranked, unranked)
+  require every fault in unranked { fault.is_accurate(all_links, network, formula) }
+  claim every fault in ranked { fault.is_accurate(all_links, network, formula) } by {
+    if unranked.find(fault) is some(at) {
+      equal_faults_are_alike(fault, unranked[at], all_links, network, formula)
+    }
+  }
+}
+
+proof fn equal_faults_are_alike(
+  a: Fault,
+  b: Fault,
+  all_links: [Link],
+  network: Valley,
+  formula: Formula,
+) {
+  require identical(a, b), b.is_accurate(all_links, network, formula)
+  claim a.is_accurate(all_links, network, formula)
+}
+
 // Faults go by most homes, then broken before interference, then by name.
 spec fn Fault.may_precede(self, next: Fault, all_links: [Link], network: Valley) -> Bool {
   link = all_links.get(@link) else return false
@@ -103,6 +197,9 @@ spec fn Fault.may_precede(self, next: Fault, all_links: [Link], network: Valley)
 
 // What the near end hears, and what the far end does.
 fn heard_on(link: Link, stations: [Station], formula: Formula) -> (List<Heard>, List<Heard>) {
+  claim (link.works() and result.0.is_empty() and result.1.is_empty())
+    == not is_faulty(link, stations, formula)
+
   :station(id) = link.far else return ([], [])
   near = stations[link.near]
   far = stations[id]
@@ -125,24 +222,15 @@ fn fault_of(
   proved require is_model_of(mesh, works, network, all_links)
   claim (result is not none) == is_faulty(all_links[at], network.stations, formula)
   claim if result is some(fault) {
-    fault.link == at
-      and fault.blames_fairly(all_links, network.stations)
-      and fault.blames_exactly(all_links, network.stations, formula)
-      and fault.counts_fairly(all_links, network)
+    fault.link == at and fault.is_accurate(all_links, network, formula)
   }
 
   link = all_links[at]
   (heard_at_near, heard_at_far) = heard_on(link, network.stations, formula)
   if link.works() and heard_at_near.is_empty() and heard_at_far.is_empty() { return none }
 
+  proof mesh_has_same_dependents(mesh, works, network, all_links, at)
   cut_off = outages.cut_off_by(mesh, works, at)
-  proof reach.mesh_has_same_routes(
-    mesh,
-    outages.with_hop(works, at, false),
-    network,
-    all_links,
-    :today_without(at),
-  )
   homes = count_homes(network.roofs, cut_off)
   Fault { link: at, heard_at_near, heard_at_far, cut_off, homes }
 }
@@ -160,14 +248,12 @@ fn find_faults(
   }
 
   claim result.all_distinct(fault => fault.link)
-  claim every fault in result { fault.blames_fairly(all_links, network.stations) }
-  claim every fault in result { fault.blames_exactly(all_links, network.stations, formula) }
-  claim every fault in result { fault.counts_fairly(all_links, network) }
+  claim every fault in result { fault.is_accurate(all_links, network, formula) }
 
   var faults = List<Fault>()
   for at in 0..all_links.size {
     invariant every fault in faults { fault.link < at }
-    invariant every fault in faults { fault.blames_exactly(all_links, network.stations, formula) }
+    invariant every fault in faults { fault.is_accurate(all_links, network, formula) }
     invariant every i in 0..at {
       is_faulty(all_links[i], network.stations, formula) == any fault in faults { fault.link == i }
     }
@@ -212,6 +298,13 @@ pub fn run(network: Valley, formula: Formula) -> Audit {
   }
 
   claim every fault in result.faults { fault.counts_fairly(result.links, network) }
+  claim every fault in result.faults { fault.counts_exactly(result.links, network) }
+
+  // A roof is listed as cut off now exactly when it has no working route.
+  claim are_roofs_of(result.offline, network)
+  claim every roof in 0..network.roofs.size {
+    result.offline.has(roof) == not has_route(network, result.links, :today, roof)
+  }
 
   claim every at in 1..result.faults.size { result.faults[at - 1].homes >= result.faults[at].homes }
   claim every at in 1..result.faults.size {
@@ -229,10 +322,7 @@ pub fn run(network: Valley, formula: Formula) -> Audit {
   var faults = find_faults(network, all_links, mesh, works, formula)
   spec unranked = faults
   rank(edit faults, all_links, network)
-  proof permutation_all(
-    faults,
-    unranked,
-    fault => fault.blames_exactly(all_links, network.stations, formula),
-  )
+  proof order_changes_no_fault(faults, unranked, all_links, network, formula)
+  proof mesh_has_same_routes(mesh, works, network, all_links, :today)
   Audit { links: all_links, faults, offline: outages.offline(mesh, works) }
 }

@@ -50,6 +50,7 @@ pub spec fn is_all_that_interferes(
   stations: [Station],
   formula: Formula,
 ) -> Bool {
+  opaque
   (every at, station in stations {
     if interferes(station, receiver, partner, formula) {
       any one in heard { one.transmitter == at }

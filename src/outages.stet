@@ -11,7 +11,7 @@ pub fn with_hop(is_up: [Bool], hop: Size, is_hop_up: Bool) -> List<Bool> {
 }
 
 // The roof has a route while the hop is up, and none while it's down.
-spec fn needs(mesh: Mesh, is_up: [Bool], hop: Size, roof: Int) -> Bool {
+pub spec fn needs(mesh: Mesh, is_up: [Bool], hop: Size, roof: Int) -> Bool {
   mesh.has_route(with_hop(is_up, hop, true), roof)
     and not mesh.has_route(with_hop(is_up, hop, false), roof)
 }
@@ -25,6 +25,7 @@ pub fn cut_off_by(mesh: Mesh, works: [Bool], hop: Size) -> List<Size> {
       == (needs(mesh, works, hop, roof) or needs(mesh, List.filled(works.size, true), hop, roof))
   }
 
+  claim every roof in result { roof < mesh.is_gateway.size }
   claim every at in 1..result.size { result[at - 1] < result[at] }
 
   mended = List.filled(works.size, true)
@@ -49,6 +50,9 @@ pub fn offline(mesh: Mesh, works: [Bool]) -> List<Size> {
   claim every roof in 0..mesh.is_gateway.size {
     result.has(roof) == not mesh.has_route(works, roof)
   }
+
+  claim every roof in result { roof < mesh.is_gateway.size }
+  claim every at in 1..result.size { result[at - 1] < result[at] }
 
   is_online = mesh.online(works)
   roofs_where(mesh, roof => not is_online[roof])

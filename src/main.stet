@@ -60,6 +60,20 @@ fn complain(message: Str) {
 }
 
 fn main() -> u8 {
+  // If a file can't be used, the network isn't judged.
+  claim before audit.run(network, _) { valley.load(_) returned network }
+  claim before io.with_stdout(_) { audit.run(_, _) returned _ }
+  claim if valley.load failed { result == 2 }
+
+  // Unless the report was lost, the exit code says whether anything was found.
+  claim every audit.run(_, _) returned findings {
+    if io.with_stdout returned _ {
+      result == if findings.faults.size + findings.offline.size == 0 { 0 } else { 1 }
+    } else {
+      result == 3
+    }
+  }
+
   options = cli.read<Options>("linkcheck") catch e { return cli.report(e) }
   network = valley.load(options.paths.flat_map(read_path)) catch e {
     match e {

@@ -187,15 +187,55 @@ fn look_up(
   :station(id)
 }
 
+// For the claims: the roof that a file describes, or none if it has a mistake.
+fn roof_in(file: File) -> Roof? {
+  roofs.parse(file.bytes) catch _ { return none }
+}
+
+// The file has no mistake, and no earlier file describes the same roof.
+spec fn is_usable(files: [File], at: Int) -> Bool {
+  files.get(at) is some(file)
+    and roof_in(file) is some(roof)
+    and every i in 0..at { roof_in(files[i])?.name.key != roof.name.key }
+}
+
+spec fn is_named_in(messages: [Text], file: File) -> Bool {
+  any message in messages { message.starts_with(file.name) }
+}
+
 // One bad file refuses them all, since its roof could be the route that keeps others online.
 pub fn load(files: [File]) -> Valley {
+  claim succeeds == every at in 0..files.size { is_usable(files, at) }
+  claim if fails BadFiles(bad) {
+    every at, file in files { is_usable(files, at) or is_named_in(bad.messages, file) }
+  }
+
+  // The valley has each file's roof, and no others.
   claim if succeeds { result.roofs.size == files.size }
+  claim if succeeds {
+    every file in files {
+      any roof in result.roofs { identical(roof_in(file), some(roof)) }
+    }
+  }
 
   var all_roofs = List<Roof>(), messages = List<Text>(), file_of_roof = Map<Text, Text>()
   for at, file in files {
     invariant all_roofs.size + messages.size == at
     invariant every roof in all_roofs { file_of_roof.has(roof.name.key) }
     invariant all_roofs.all_distinct(roof => roof.name.key)
+    invariant messages.is_empty() == every i in 0..at { is_usable(files, i) }
+    invariant every i in 0..at { is_usable(files, i) or is_named_in(messages, files[i]) }
+    invariant every key, _ in file_of_roof {
+      any i in 0..at { roof_in(files[i])?.name.key == key }
+    }
+
+    invariant every i in 0..at {
+      if roof_in(files[i]) is some(roof) { file_of_roof.has(roof.name.key) }
+    }
+
+    invariant if messages.is_empty() {
+      every i in 0..at { identical(roof_in(files[i]), some(all_roofs[i])) }
+    }
 
     roof = roofs.parse(file.bytes) catch mistake {
       messages.push("{file.name}:{mistake.line}: {mistake.message}")

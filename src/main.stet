@@ -42,12 +42,14 @@ fn is_roof_file(name: Str) -> Bool {
   name.lower_ascii().ends_with(".roof") and not name.starts_with(".")
 }
 
+fn is_folder(path: Path) -> Bool { io.stat(path)?.kind == :folder }
+
 fn read_path(named: cli.File) -> List<File> {
   path = named.path()
-  if io.stat(path)?.kind != :folder { return [File { name: named.text(), bytes: io.read(path) }] }
+  if not is_folder(path) { return [File { name: named.text(), bytes: io.read(path) }] }
 
   folder = named.text().trim_suffix("/")
-  names = io.list_names(path).filter(is_roof_file)
+  names = io.list_names(path).filter(name => is_roof_file(name) and not is_folder("{path}/{name}"))
   if names.is_empty() {
     fail BadFiles { messages: ["{folder}: this folder has no .roof files"] }
   }

@@ -22,6 +22,17 @@ test "a folder is the same as its roof files, and other files in it are ignored"
   })
 }
 
+test "a subfolder isn't read, even if it's named like a roof's file" with scenarios {
+  with_tool(() => {
+    write_file("net/2025/hub.roof", "not a roof")
+    write_file("net/old.roof/hub.roof", "not a roof")
+    expect run_command("net") == CommandResult { stdout: all_is_well }
+
+    write_file("docs/old.roof/hub.roof", "not a roof")
+    expect run_command("docs") == refusal("linkcheck: docs: this folder has no .roof files\n")
+  })
+}
+
 test "a fault, or a roof that's cut off, exits with 1" with scenarios {
   with_tool(() => {
     expect run_command("net/hub.roof").exit_code == 1

@@ -28,3 +28,20 @@ expect_text err 'no such file or folder'
 
 expect_exit 0 "$PROGRAM" --help
 expect_text out usage
+
+# A roof that can't be read is never left out, since it could be the route that keeps others online.
+printf 'roof: Mas\nlatitude: 42\nlongitude: 3\nhomes: 1\n' > outside.roof
+ln -s ../outside.roof net/mas.roof
+expect_exit 2 "$PROGRAM" net
+expect_text err 'net/mas.roof: access is denied'
+rm net/mas.roof
+
+ln -s gone net/mas.roof
+expect_exit 2 "$PROGRAM" net
+expect_text err 'net/mas.roof: no such file or folder'
+rm net/mas.roof
+
+if [ -w /dev/full ]; then
+  expect_exit 3 sh -c '"$PROGRAM" net > /dev/full'
+  expect_text err 'the report is incomplete'
+fi

@@ -1,3 +1,4 @@
+import ./drawn { LinkCount, RoofCount, Site }
 import ./samples { radio, roof, valley_of }
 
 test "partners are looked up by name, whatever the order of the files" {
@@ -17,4 +18,33 @@ test "every bad file is named" {
       "2.roof: the roof a is also described in 0.roof",
     ],
   }
+}
+
+test "a drawn valley reads back as it was written, with points or with commas" (
+  seed: u64,
+  roof_count: RoofCount,
+  link_count: LinkCount,
+) {
+  drawing = drawn.draw(seed, roof_count, link_count)
+  network = valley_of(drawing.files())
+  expect drawing.sites == network.roofs.map(it => Site {
+    name: it.name.text,
+    latitude: it.position.latitude,
+    longitude: it.position.longitude,
+    homes: it.homes,
+    is_gateway: it.is_gateway,
+  })
+
+  expect network.stations.map(it => it.label) == drawing.antennas.map(it => it.label)
+  for at, antenna in drawing.antennas {
+    found = network.stations[at].radio
+    expect found.beam.direction.units == antenna.direction
+      and found.beam.width.units == antenna.beam
+    expect found.channel.center == antenna.band.center and found.channel.width == antenna.band.width
+    expect found.power.units == (antenna.power else 200)
+    if antenna.gain is some(gain) { expect found.gain.units == gain }
+    expect found.partners.map(it => "{it.roof.text}/{it.radio.text}") == antenna.names
+  }
+
+  expect valley_of(drawing.files().map(file => file.replace(".", ","))) == network
 }

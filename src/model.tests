@@ -1,207 +1,312 @@
-// Compares the printed report with a slow and obvious model, on small generated valleys. The model
-// uses flat geometry, and none of the program's rules.
+// Compares the whole printed report with a slow and obvious model, on small drawn valleys. The
+// model has its own geometry, and uses none of the program's rules.
+import random
 import ./audit
+import ./drawn { Antenna, Band, Drawing, LinkCount, RoofCount, Site, decibels, degrees, nearest }
 import ./report { Report }
+import ./roofs { Decibels }
 import ./samples
-import ./signal
+import ./signal { Coefficient, Formula }
 
-// In order of their names. Distances are in kilometers, and Hub is the gateway.
-table Place | title: Str | east: F64 | north: F64 | homes: Int {
-  a         | "A"        | 1.0       | 0.0        | 1
-  b         | "B"        | 1.0       | 1.0        | 2
-  c         | "C"        | 0.0       | 2.0        | 4
-  d         | "D"        | -1.0      | 1.0        | 8
-  hub       | "Hub"      | 0.0       | 0.0        | 16
-}
+// The formula's coefficients are in hundredths, and the rest in tenths of a decibel.
+data Numbers { base: Int, distance: Int, frequency: Int, off_beam: Int, sensitivity: Int }
 
-type Number = Int where 0 <= it <= 5
-type Flaw = unnoticed_turn | wrong_way | wrong_channel | one_sided
+fn draw_numbers(seed: u64) -> Numbers {
+  var rng = random.new(~seed)
+  if rng.chance(0.3) {
+    return Numbers {
+      base: 32_45,
+      distance: 20_00,
+      frequency: 20_00,
+      off_beam: 250,
+      sensitivity: -850,
+    }
+  }
 
-// A dish at `from`, and at `to` either another dish or that roof's one omnidirectional radio.
-data Plan { from: Place, to: Place, number: Number, uses_omni: Bool, flaw: Flaw? }
-type Plans = List<Plan> where it.size <= 9
-
-data Antenna {
-  label: Text,
-  place: Place,
-  direction: Int,
-  beam: Int,
-  channel: Int,
-  names: List<Text> = [],
-}
-
-fn bearing(from: Place, to: Place) -> F64 {
-  (to.east - from.east).atan2(to.north - from.north).to_degrees()
-}
-
-fn dish(name: Str, from: Place, to: Place, turn: Int, channel: Int) -> Antenna {
-  aim = bearing(from, to).round().to_int() else panic("a bearing is finite")
-  Antenna {
-    label: "{from.title}/{name}",
-    place: from,
-    direction: (aim + turn).floor_mod(360),
-    beam: 30,
-    channel,
+  Numbers {
+    base: rng.between(20_00, 45_00),
+    distance: rng.between(15_00, 35_00),
+    frequency: rng.between(17_00, 23_00),
+    off_beam: rng.between(0, 400),
+    sensitivity: rng.between(-1000, -700),
   }
 }
 
-fn build(plans: [Plan]) -> List<Antenna> {
-  var antennas = Map<Text, Antenna>()
-  for at, plan in plans {
-    if plan.from == plan.to { continue }
-    channel = if plan.uses_omni { 36 } else { [36, 38, 40, 44, 100, 104][plan.number] }
-    turn = match plan.flaw {
-      some(:unnoticed_turn) => 10
-      some(:wrong_way) => 90
-      else => 0
-    }
+fn Numbers.formula(self) -> Formula {
+  Formula {
+    base: Coefficient.units(@base),
+    distance: Coefficient.units(@distance),
+    frequency: Coefficient.units(@frequency),
+    off_beam: Decibels.units(@off_beam),
+    sensitivity: Decibels.units(@sensitivity),
+  }
+}
 
-    var near = dish(
-      "r{at}",
-      plan.from,
-      plan.to,
-      turn,
-      if plan.flaw == :wrong_channel { channel + 1 } else { channel },
+fn off_center(one: Antenna, bearing: Int) -> Int {
+  min((bearing - one.direction).floor_mod(360_00), (one.direction - bearing).floor_mod(360_00))
+}
+
+fn sees(one: Antenna, other: Antenna) -> Bool {
+  bearing = one.site.bearing_to(other.site) else return one.beam == 360_00
+  off_center(one, bearing) * 2 <= one.beam
+}
+
+fn Numbers.gain(self, one: Antenna, other: Antenna) -> Int {
+  beam = F64(one.beam) / 100.0
+  full = one.gain else nearest(100.0 * (27000.0 / beam / min(beam, 30.0)).log10())
+  if sees(one, other) { full } else { full - @off_beam }
+}
+
+fn Numbers.signal(self, receiver: Antenna, sender: Antenna) -> Int {
+  kilometers = max(sender.site.kilometers_to(receiver.site), 0.003)
+  loss = F64(@base)
+    + F64(@distance) * kilometers.log10()
+    + F64(@frequency) * F64(sender.band.center).log10()
+  (sender.power else 200) + @gain(sender, receiver) + @gain(receiver, sender) - nearest(loss / 10.0)
+}
+
+fn channel_of(one: Antenna) -> Text { "{one.band.center} MHz ({one.band.width} wide)" }
+
+// The half megahertz that a band fills, each by its lower edge.
+fn halves_of(band: Band) -> List<Int> {
+  List.filled_by(2 * band.width, at => 2 * band.center - band.width + at)
+}
+
+fn overlap(a: Band, b: Band) -> Bool { Set.of(halves_of(a)).has_any(Set.of(halves_of(b))) }
+
+fn agree(a: Antenna, b: Antenna) -> Bool {
+  channel_of(a) == channel_of(b) and a.names.has(b.label) and b.names.has(a.label)
+}
+
+// The near end names a partner, which may not exist.
+data Pair { near: Antenna, name: Text, far: Antenna?, defects: List<Text> }
+
+fn Pair.works(self) -> Bool { @defects.is_empty() }
+
+fn Pair.title(self) -> Text { "{@near.label} <-> {@name}" }
+
+fn Pair.far_roof(self) -> Str { @name.cut('/').0 }
+
+data Model { drawing: Drawing, numbers: Numbers, shows_all: Bool }
+
+fn Model.defects(self, near: Antenna, far: Antenna) -> List<Text> {
+  var lines = List<Text>()
+  if not far.names.has(near.label) {
+    lines.push("{far.label} doesn't name {near.label} as a partner.")
+  }
+
+  if channel_of(near) != channel_of(far) {
+    lines.push("{near.label} is on {channel_of(near)}, but {far.label} is on {channel_of(far)}.")
+  }
+
+  for (one, other) in [(near, far), (far, near)] {
+    bearing = one.site.bearing_to(other.site)
+      else return lines + ["Both roofs have the same position, so neither can be aimed at."]
+    strength = @numbers.signal(one, other)
+    if not sees(one, other) {
+      lines.push(
+        "{one.label} points at {degrees(one.direction)}°, but its partner is at {degrees(bearing)}°: "
+          + "{degrees(off_center(one, bearing))}° off the center of its {degrees(one.beam)}° beam."
+      )
+    } else if sees(other, one) and strength < @numbers.sensitivity {
+      needed = decibels(@numbers.sensitivity)
+      lines.push(
+        "{one.label} gets its partner at {decibels(strength)} dBm, but needs {needed} dBm."
+      )
+    }
+  }
+
+  lines
+}
+
+fn Model.missing(self, name: Str) -> Text {
+  (roof, some(radio)) = name.cut('/') else panic("a partner is ROOF/RADIO")
+  if @drawing.sites.any(site => site.name == roof) {
+    "{roof} has no radio named {radio}."
+  } else {
+    "No file describes a roof named {roof}."
+  }
+}
+
+// In order of their titles.
+fn Model.pairs(self) -> List<Pair> {
+  var pairs = List<Pair>()
+  for near in @drawing.antennas {
+    for name in near.names.sorted() {
+      if pairs.any(pair => pair.title() == "{name} <-> {near.label}") { continue }
+      pairs.push(match @drawing.antennas.first_where(one => one.label == name) {
+        some(far) => Pair { near, name, far, defects: @defects(near, far) }
+        none => Pair { near, name, far: none, defects: [@missing(name)] }
+      })
+    }
+  }
+
+  pairs
+}
+
+fn Model.shown(self, count: Int) -> Int {
+  if @shows_all or count <= 5 { count } else { 5 }
+}
+
+fn Model.noise_at(self, end: Antenna, partner: Antenna) -> List<Text> {
+  culprits = @drawing.antennas
+    .filter(
+      one => one != end and one != partner and not agree(one, end) and not agree(one, partner)
     )
-    far = if plan.uses_omni {
-      Antenna { label: "{plan.to.title}/omni", place: plan.to, direction: 0, beam: 360, channel }
-    } else {
-      dish("r{at}", plan.to, plan.from, 0, channel)
-    }
+    .filter(
+      one => overlap(one.band, end.band) and @numbers.signal(end, one) >= @numbers.sensitivity
+    )
+    .sorted_by(one => -@numbers.signal(end, one))
+  if culprits.is_empty() { return [] }
 
-    near.names.push(far.label)
-    edit stored = antennas.get_or_insert(far.label, far)
-    if plan.flaw != :one_sided { stored.names.push(near.label) }
-    antennas[near.label] = near
+  wanted = decibels(@numbers.signal(end, partner))
+  var lines: List<Text> = [
+    "{end.label}, on {channel_of(end)}, gets its partner at {wanted} dBm, and also hears:",
+  ]
+  shown = @shown(culprits.size)
+  for one in culprits[..shown] {
+    lines.push("  {one.label} at {decibels(@numbers.signal(end, one))} dBm, on {channel_of(one)}")
   }
 
-  antennas.values().sorted_by(antenna => antenna.label[..])
+  if shown < culprits.size { lines.push("  and {culprits.size - shown} more") }
+  lines
 }
 
-fn file_of(place: Place, antennas: [Antenna]) -> Text {
-  var text = samples.roof(place.title, place.east, place.north, place.homes)
-  for one in antennas.filter(antenna => antenna.place == place) {
-    text.add("radio: {one.label.trim_prefix("{place.title}/")}\ndirection: {one.direction}\n")
-    text.add("beam: {one.beam}\nchannel: {one.channel}\ngain: 15\n")
-    for name in one.names { text.add("partner: {name}\n") }
+// Spreads from the gateways over the pairs, for as many rounds as there are roofs.
+fn Model.offline(self, pairs: [Pair]) -> List<Site> {
+  var online = Set.of(@drawing.sites.filter(site => site.is_gateway).map(site => site.name))
+  for _ in @drawing.sites {
+    for pair in pairs {
+      if not @drawing.sites.any(site => site.name == pair.far_roof()) { continue }
+      if online.has(pair.near.site.name) { online.add(pair.far_roof()) }
+      if online.has(pair.far_roof()) { online.add(pair.near.site.name) }
+    }
+  }
+
+  @drawing.sites.filter(site => not online.has(site.name))
+}
+
+fn Model.lost_without(self, pair: Pair, pairs: [Pair]) -> List<Site> {
+  others = pairs.filter(other => other.title() != pair.title())
+  working = others.filter(other => other.works())
+  @offline(working).filter(site => {
+    not @offline(working + [pair]).has(site)
+      or (@offline(others).has(site) and not @offline(pairs).has(site))
+  })
+}
+
+fn counted(count: Int, noun: Str) -> Text { "{count} {noun}{if count == 1 { "" } else { "s" }}" }
+
+fn Model.homes_at(self, sites: [Site]) -> Text {
+  shown = @shown(sites.size)
+  names = sites[..shown].map(site => site.name).join(", ")
+  rest = if shown < sites.size { " and {sites.size - shown} more" } else { "" }
+  "{counted(sites.sum(site => site.homes), "home")} ({names}{rest})."
+}
+
+data Finding { homes: Int, works: Bool, lines: List<Text> }
+
+fn Model.finding(self, pair: Pair, pairs: [Pair]) -> Finding? {
+  var details = copy pair.defects
+  if pair.far is some(far) {
+    details += @noise_at(pair.near, far) + @noise_at(far, pair.near)
+  }
+
+  if details.is_empty() { return none }
+
+  lost = @lost_without(pair, pairs)
+  var lines: List<Text> = [
+    "{pair.title()} {if pair.works() { "has interference" } else { "is broken" }}.",
+    if lost.is_empty() {
+      "No home is known to depend on it."
+    } else {
+      "Cut off without it: {@homes_at(lost)}"
+    },
+  ]
+  Finding { homes: lost.sum(site => site.homes), works: pair.works(), lines: lines + details }
+}
+
+fn Model.good_line(self, pair: Pair) -> Text {
+  near = pair.near
+  far = pair.far else panic("a good link has two ends")
+  "   {pair.title()}: {near.site.kilometers_to(far.site).to_fixed(2)} km on {channel_of(near)}, "
+    + "received at {decibels(@numbers.signal(near, far))} and {decibels(@numbers.signal(far, near))} dBm\n"
+}
+
+fn Model.report(self) -> Text {
+  pairs = @pairs()
+  faults = pairs.filter_map(pair => @finding(pair, pairs)).sorted_by(it => (-it.homes, it.works))
+  good = pairs.filter(pair => @finding(pair, pairs) is none)
+  offline = @offline(pairs.filter(pair => pair.works()))
+
+  var text = "{counted(@drawing.sites.size, "roof")}, {counted(@drawing.antennas.size, "radio")}, "
+  text.add(
+    "{counted(pairs.size, "link")}: {good.size} good, {faults.count(it => not it.works)} broken, "
+  )
+  text.add("{faults.count(it => it.works)} with interference.\n")
+  text.add(
+    if offline.size == @drawing.sites.size {
+      "No roof is a gateway, so no home has a route to the internet.\n"
+    } else if offline.is_empty() {
+      "Every home has a working route to the internet.\n"
+    } else {
+      "Cut off from the internet now: {@homes_at(offline)}\n"
+    }
+  )
+
+  for at, fault in faults { text.add("\n{at + 1}. {fault.lines.join("\n   ")}\n") }
+  if @shows_all and not good.is_empty() {
+    text.add("\nGood links:\n" + good.map(pair => @good_line(pair)).join(""))
   }
 
   text
 }
 
-fn sees(one: Antenna, other: Antenna) -> Bool {
-  if one.beam == 360 { return true }
-  off_axis = (bearing(one.place, other.place) - F64(one.direction)).to_radians()
-  one.place != other.place and off_axis.cos() >= (15.0).to_radians().cos()
-}
-
-fn hears(receiver: Antenna, sender: Antenna) -> Bool {
-  km = (receiver.place.east - sender.place.east).hypot(receiver.place.north - sender.place.north)
-  loss = 32.45 + 20.0 * max(km, 0.003).log10() + 20.0 * F64(5000 + 5 * sender.channel).log10()
-  gains = [sees(receiver, sender), sees(sender, receiver)].sum(does => if does { 15 } else { -10 })
-  F64(20 + gains) - loss >= -85.0
-}
-
-fn agree(a: Antenna, b: Antenna) -> Bool {
-  a.channel == b.channel and a.names.has(b.label) and b.names.has(a.label)
-}
-
-data Pair { near: Antenna, far: Antenna }
-
-fn Pair.works(self) -> Bool {
-  agree(@near, @far)
-    and sees(@near, @far)
-    and sees(@far, @near)
-    and hears(@near, @far)
-    and hears(@far, @near)
-}
-
-fn Pair.culprits(self, antennas: [Antenna]) -> List<Text> {
-  outsiders = antennas.filter(
-    one => one != @near and one != @far and not agree(one, @near) and not agree(one, @far)
-  )
-  [@near, @far].flat_map(end => {
-    outsiders
-      .filter(one => (one.channel - end.channel).abs() < 4 and hears(end, one))
-      .map(one => one.label)
-  })
-}
-
-fn reaches_hub(place: Place, pairs: [Pair], visited: [Place] = []) -> Bool {
-  if place is :hub { return true }
-  not visited.has(place) and pairs.any(pair => {
-    (pair.near.place == place and reaches_hub(pair.far.place, pairs, visited + [place]))
-      or (pair.far.place == place and reaches_hub(pair.near.place, pairs, visited + [place]))
-  })
-}
-
-fn homes_text(places: [Place]) -> Text {
-  homes = places.sum(place => place.homes)
-  "{homes} {if homes == 1 { "home" } else { "homes" }} ({places.map(place => place.title).join(", ")})."
-}
-
-data Expected { homes: Int, works: Bool, heading: Text, stakes: Text, culprits: List<Text> }
-
-fn expected_fault(pair: Pair, pairs: [Pair], antennas: [Antenna]) -> Expected? {
-  culprits = pair.culprits(antennas)
-  if pair.works() and culprits.is_empty() { return none }
-
-  others = pairs.filter(other => other != pair)
-  working = others.filter(other => other.works())
-  lost = Place.all.filter(place => {
-    not reaches_hub(place, working)
-      and (reaches_hub(place, working + [pair])
-        or (reaches_hub(place, pairs) and not reaches_hub(place, others)))
-  })
-
-  verdict = if pair.works() { "has interference" } else { "is broken" }
-  Expected {
-    homes: lost.sum(place => place.homes),
-    works: pair.works(),
-    heading: "{pair.near.label} <-> {pair.far.label} {verdict}.",
-    stakes: if lost.is_empty() {
-      "No home is known to depend on it."
-    } else {
-      "Cut off without it: {homes_text(lost)}"
-    },
-    culprits: culprits.sorted(),
-  }
-}
-
-test "the report agrees with the model" (plans: Plans) {
-  antennas = build(plans)
-  var pairs = List<Pair>()
-  for near in antennas {
-    for name in near.names {
-      far = antennas.first_where(one => one.label == name) else panic("every partner was built")
-      if not pairs.has(Pair { near: far, far: near }) { pairs.push(Pair { near, far }) }
-    }
+// Returns the report that both agree on.
+fn compare(seed: u64, roof_count: RoofCount, link_count: LinkCount, shows_all: Bool) -> Text {
+  model = Model {
+    drawing: drawn.draw(seed, roof_count, link_count),
+    numbers: draw_numbers(seed),
+    shows_all,
   }
 
-  network = samples.valley_of(Place.all.map(place => file_of(place, antennas)))
-  findings = audit.run(network, signal.free_space)
-  text = Report { network, findings, formula: signal.free_space, shows_all: true }.text()
-  blocks = text.split_text("\n\n").filter(block => not block.starts_with("Good links:"))
+  network = samples.valley_of(model.drawing.files())
+  formula = model.numbers.formula()
+  findings = audit.run(network, formula)
+  text = Report { network, findings, formula, shows_all }.text()
+  expect text == model.report()
+  text
+}
 
-  offline = Place.all.filter(place => not reaches_hub(place, pairs.filter(pair => pair.works())))
-  expect blocks[0].lines()[1]
-    == if offline.is_empty() {
-      "Every home has a working route to the internet."
-    } else {
-      "Cut off from the internet now: {homes_text(offline)}"
-    }
+test "the report agrees with the model" (
+  seed: u64,
+  roof_count: RoofCount,
+  link_count: LinkCount,
+  shows_all: Bool,
+) {
+  _ = compare(seed, roof_count, link_count, shows_all)
+}
 
-  faults = pairs
-    .sorted_by(pair => (pair.near.label[..], pair.far.label[..]))
-    .filter_map(pair => expected_fault(pair, pairs, antennas))
-    .sorted_by(fault => (-fault.homes, fault.works))
-  expect blocks.size == 1 + faults.size
-  for at, fault in faults {
-    lines = blocks[at + 1].lines()
-    expect lines[0] == "{at + 1}. {fault.heading}"
-    expect lines[1].trim() == fault.stakes
-    blamed =
-      lines.filter(line => line.starts_with("     ")).map(line => Text(line.trim().cut(' ').0))
-    expect blamed.sorted() == fault.culprits
+// Generated counts lean toward small valleys, in which little can go wrong.
+test "it agrees on busy valleys, which have every kind of finding between them" {
+  reports = List.filled_by(120, at => compare(u64(at), 4 + at % 5, 7 + at % 6, at % 4 == 0))
+  for phrase in [
+    "doesn't name",
+    "wide), but",
+    "have the same position",
+    "off the center",
+    "but needs",
+    "has no radio named",
+    "No file describes",
+    "has interference",
+    "Cut off without it",
+    "No home is known",
+    " more\n",
+    " more).",
+    "No roof is a gateway",
+    "Every home has",
+    "Good links:",
+  ] {
+    expect (phrase, reports.any(text => text.contains(phrase))) == (phrase, true)
   }
 }

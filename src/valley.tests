@@ -48,3 +48,39 @@ test "a drawn valley reads back as it was written, with points or with commas" (
 
   expect valley_of(drawing.files().map(file => file.replace(".", ","))) == network
 }
+
+type Slip = no_value | bad_value | misspelled_key | no_colon | doubled | dropped
+
+// Returns none if the file would still be right.
+fn spoiled(line: Str, slip: Slip) -> Text? {
+  key = line.cut(':').0
+  match slip {
+    :no_value => "{key}:"
+    :bad_value => "{line} x/y/z"
+    :misspelled_key => "x{line}"
+    :no_colon => line.replace(":", "")
+    :doubled => "{line}\n{line}"
+    :dropped => if key is "gateway" | "width" | "power" | "gain" | "partner" { none } else { "" }
+  }
+}
+
+test "a slip on any line of any file refuses the valley, and is pointed out" {
+  files = drawn.draw(u64(each(0..4)), 3, 4).files()
+  slip = each(Slip.all)
+  for file_number, file in files {
+    for at, line in file.lines() {
+      var texts = copy files, lines = file.lines().map(it => Text(it))
+      lines[at] = spoiled(line, slip) else continue
+      texts[file_number] = lines.join("\n")
+      place = match slip {
+        :dropped => "{file_number}.roof:"  // What's missing has no line of its own.
+        :doubled if not line.starts_with("radio:") => "{file_number}.roof:{at + 2}: "
+        else => "{file_number}.roof:{at + 1}: "
+      }
+
+      expect valley_of(texts) fails BadFiles(bad)
+        and bad.messages is [only]
+        and only.starts_with(place)
+    }
+  }
+}

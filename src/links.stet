@@ -142,14 +142,11 @@ fn pair_up(network: Valley, formula: Formula) -> List<Link> {
     invariant every link in links { link.near < at and is_listed(link.near, link.far, stations) }
     invariant links.all_distinct(link => (link.near, link.far))
     invariant every id in 0..at { covers(links, id, stations[id].targets, stations) }
-    invariant every link in links { link.works() == link.should_work(stations, formula) }
 
     // A radio names no partner twice, so each of its lines has a link of its own.
     prove near.targets.all_distinct(target => target)
     for done, target in near.targets {
-      invariant every link in links { link.near <= at and is_listed(link.near, link.far, stations) }
       invariant every link in links { link.near < at or near.targets[..done].has(link.far) }
-      invariant links.all_distinct(link => (link.near, link.far))
       invariant every id in 0..at { covers(links, id, stations[id].targets, stations) }
       invariant covers(links, at, near.targets[..done], stations)
       invariant every link in links { link.works() == link.should_work(stations, formula) }

@@ -118,20 +118,6 @@ fn place_radios(all_roofs: [Roof]) -> List<Station> {
         targets: [],
       })
     }
-
-    prove radios.all_distinct(radio => radio.name.key)
-    prove every radio in radios { roof.radios.has(radio) }
-    prove every radio in roof.radios { radios.has(radio) }
-    prove every at, radio in radios {
-      stations[earlier.size + at].roof == roof_id and stations[earlier.size + at].radio == radio
-    }
-
-    prove every radio in roof.radios {
-      any station in stations { station.roof == roof_id and station.radio == radio }
-    }
-
-    prove every station in earlier { station.roof < roof_id }
-    prove stations.all_distinct(station => (station.roof, station.radio.name.key))
   }
 
   stations

@@ -66,21 +66,35 @@ trees are ignored. NOTES.md has the finer rules.
 ## What's proved, and what's tested
 
 Proved, for every check that runs to its end:
-- A link passes only when both ends agree on the channel, and each one's bearing lies within the
-  other's beam. Working out bearings from positions is only tested.
+- The network is judged only if every file parses and describes a roof of its own, and then it has
+  just those roofs. Otherwise each bad file gets a message, and the exit code is 2. Finding the files,
+  and what counts as a mistake in one, are only tested.
+- Each `partner:` line has exactly one link, which two radios share if they name each other, and there
+  are no other links. It leads to the radio that was named, and a partner is only called missing if
+  there's none. Splitting a file into lines and sections, and which spellings are one name, are only
+  tested.
+- A link works exactly when its ends exist, name each other, agree on the channel, lie within each
+  other's beams and hear each other. Which reasons are given for a broken one is only tested.
 - A transmitter is never blamed unless it shares a frequency with the end that hears it.
-- The search for what one receiver hears misses no outside transmitter that overlaps and is loud
-  enough. The estimate of its strength, who counts as an outsider, and that both ends of each link
-  are searched, are only tested.
-- No roof is counted as cut off by a fault while another working route remains, and the search for
-  routes finds one exactly when there is one. Turning links into pairs of roofs, and adding up the
-  homes, are only tested.
+- If both ends of a link exist, each one's list has every outside transmitter that overlaps and is
+  loud enough, and no other, once each and loudest first.
+- A link is a fault, and listed once, exactly when it's broken or has interference.
+- No roof is counted as cut off by a fault while another working route remains. Every roof that
+  depends on the link, by the rule in NOTES.md, is counted, and the fault's homes are those roofs' sum.
+- A roof is listed as cut off now exactly when no chain of working links leads from it to a gateway.
 - Faults go by most homes, then broken before interference, then by name, and the list that the good
   links are taken from goes by name. That those names are the heading's, in its order and whatever
   their case, is only tested.
+- Once the report is written, the exit code is 0 if there's no fault and no roof is cut off, and
+  otherwise 1.
 
-Reading the files, pairing radios into links, and the report's text are only tested. So is the rule
-that the order of the files, their radios and their partners doesn't change the report. The tests also
-compare the printed report with a plain model on generated valleys, and run a chain of 3,000 roofs.
-Time and memory grow with the square of the network: that chain takes half a second, and one of
-10,000 roofs takes 6 seconds and 600 MB.
+The proofs take bearings and signal strengths as the program works them out. That arithmetic is only
+tested, and so are the options that supply the formula. The proofs stop at the findings, so the
+report's text is only tested. So is the rule that the order of the files, their radios and their
+partners doesn't change the report. Indexes and sums that aren't proved safe are checked at run time.
+
+The tests compare the whole report with a plain model, which has its own geometry, on valleys of up
+to 8 roofs and 12 planned links. Those are drawn with varied places, gateways, channel widths, powers,
+beams, formulas and missing partners. Other tests put a slip on each line of a few such valleys, and
+run a chain of 3,000 roofs. Time and memory grow with the square of the network: that chain takes
+under a second, and one of 10,000 roofs takes 6 to 9 seconds and 600 MB.

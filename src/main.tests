@@ -295,3 +295,26 @@ test "a link goes by the end that's shown first" with scenarios {
     """
   expect run_on(files) == CommandResult { exit_code: 1, stdout }
 }
+
+// Ermita and Vila, with a link on this channel. Bar's hotspot is between them.
+fn linked_on(channel: Str) -> List<Text> {
+  pair: List<Text> = [
+    ermita(["Vila/ermita"]),
+    roof_at("Vila", 42.11, 2.3) + dish_to_ermita(180, 5500),
+  ]
+  pair.map(file => file.replace("5500 MHz", channel)) + [bar]
+}
+
+test "a channel's number isn't taken for a frequency" with scenarios {
+  expect run_on(linked_on("100")).stdout.contains("Bar/wifi at")
+
+  message = "100 MHz is too low for a center, so leave out MHz if it's a channel's number"
+  expect run_on(linked_on("100 MHz"))
+    == refusal("linkcheck: valley/0.roof:9: {message}\nlinkcheck: valley/1.roof:9: {message}\n")
+}
+
+test "a width in kHz doesn't get another band blamed" with scenarios {
+  message = "a channel that's 20000 MHz wide would reach below 0 MHz"
+  expect run_on(linked_on("2412 MHz\nwidth: 20000"))
+    == refusal("linkcheck: valley/0.roof:10: {message}\nlinkcheck: valley/1.roof:10: {message}\n")
+}

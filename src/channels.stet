@@ -15,6 +15,12 @@ spec fn Channel.uses(self, kilohertz: Int) -> Bool {
   1000 * @center - 500 * @width < kilohertz < 1000 * @center + 500 * @width
 }
 
+// The channel takes up only frequencies that exist, and its center can't be a channel's number that
+// was given a unit by mistake.
+pub spec fn Channel.is_plausible(self) -> Bool {
+  not @uses(0) and center_of_number(@center) is none
+}
+
 pub spec fn share_a_frequency(a: Channel, b: Channel) -> Bool {
   any kilohertz: Int { a.uses(kilohertz) and b.uses(kilohertz) }
 }

@@ -24,6 +24,7 @@ pub type Radio {
   pub readonly partners: List<Partner>,
 }
   claim has_no_repeats(@partners)
+  claim @channel.is_plausible()
 
 pub type Roof {
   pub readonly name: Name,
@@ -78,6 +79,8 @@ fn parse_yes_or_no(text: Str) -> Bool? {
 }
 
 fn read_channel(section: Section) -> Channel {
+  claim if succeeds { result.is_plausible() }
+
   width = section.optional(:width, parse_megahertz) else default_width
   if section.find(:channel) is some(entry) and entry.value.lower_ascii().ends_with("mhz") {
     return Channel { center: section.required(:channel, parse_megahertz), width }

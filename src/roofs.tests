@@ -62,3 +62,10 @@ test "a file that's incomplete, ambiguous or repeats itself is refused" {
   expect mistake_in(top + radio + "partner: B/x\npartner: b/X")
     == "10: this partner was already named"
 }
+
+test "any channel of a band that's used on roofs is read as it was given" {
+  center = each(433, 868, 2412, 3650, 5180, 6115, 24_100, 60_480)
+  width = each(1, 20, 40, 320)
+  radio = parse(top + dish + "channel: {center} MHz\nwidth: {width}").radios[0]
+  expect radio.channel == Channel { center, width }
+}

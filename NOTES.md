@@ -25,6 +25,8 @@ None.
 - A radio with no partner can interfere with others, but what it hears isn't reported.
 - Radios that name each other on one channel take turns. So a sector's clients aren't blamed for
   interfering with that sector's other links.
+- A center of 177 MHz or less is a mistake, since it's likely to be a channel's number. So is a width
+  that would reach below 0 MHz.
 - Channels that only touch don't overlap. Any overlap counts in full.
 - A beam includes its edges. Bearings are rounded to 0.01°, and signals to 0.1 dB.
 - Radios on one roof are wired together, and can't be partners. They count as 3 m apart, and as

@@ -69,6 +69,8 @@ Proved, for every check that runs to its end:
 - The network is judged only if every file parses and describes a roof of its own, and then it has
   just those roofs. Otherwise each bad file gets a message, and the exit code is 2. Finding the files,
   and what counts as a mistake in one, are only tested.
+- No radio is accepted with a center that's a Wi-Fi channel's number, such as `36 MHz`, or with a
+  channel that reaches below 0 MHz. That real channels are accepted is only tested.
 - Each `partner:` line has exactly one link, which two radios share if they name each other, and there
   are no other links. It leads to the radio that was named, and a partner is only called missing if
   there's none. Splitting a file into lines and sections, and which spellings are one name, are only

@@ -34,6 +34,8 @@ pub fn Channel.overlaps(self, other: Channel) -> Bool {
   is_close
 }
 
+pub const highest_number = 177
+
 // The center of a numbered Wi-Fi channel in the 2.4 GHz or the 5 GHz band.
 pub table center_of_number(number: Int) -> Megahertz? {
   1..=13   => 2407 + 5 * number

@@ -83,7 +83,19 @@ fn read_channel(section: Section) -> Channel {
 
   width = section.optional(:width, parse_megahertz) else default_width
   if section.find(:channel) is some(entry) and entry.value.lower_ascii().ends_with("mhz") {
-    return Channel { center: section.required(:channel, parse_megahertz), width }
+    center = section.required(:channel, parse_megahertz)
+    if center <= channels.highest_number {
+      fail entry.mistake(
+        "{center} MHz is too low for a center, so leave out MHz if it's a channel's number"
+      )
+    }
+
+    if width > 2 * center {
+      culprit = section.find(:width) else panic("the default width fits any center")
+      fail culprit.mistake("a channel that's {width} MHz wide would reach below 0 MHz")
+    }
+
+    return Channel { center, width }
   }
 
   center = section.required(:channel, text => channels.center_of_number(try text.to_int()))

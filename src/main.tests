@@ -318,3 +318,12 @@ test "a width in kHz doesn't get another band blamed" with scenarios {
   expect run_on(linked_on("2412 MHz\nwidth: 20000"))
     == refusal("linkcheck: valley/0.roof:10: {message}\nlinkcheck: valley/1.roof:10: {message}\n")
 }
+
+test "a partner is found when its name only looks the same" with scenarios {
+  typed = each("Ca l‘Andreu", "Ca\u{a0}l'Andreu", "Ca  l'Andreu", "Ca l'An\u{ad}dreu\u{200b}")
+  files = [
+    ermita(["{typed}/ermita"]),
+    roof_at("Ca l'Andreu", 42.11, 2.3) + dish_to_ermita(180, 5500),
+  ]
+  expect run_on(files) == CommandResult { stdout: all_is_well }
+}

@@ -1,3 +1,5 @@
+import random
+
 const top = "roof: Can Puig\nlatitude: 41,93\nlongitude: 2.25\nhomes: 3\n"
 const dish = "radio: nord\ndirection: 12.5\nbeam: 10\n"
 
@@ -68,4 +70,68 @@ test "any channel of a band that's used on roofs is read as it was given" {
   width = each(1, 20, 40, 320)
   radio = parse(top + dish + "channel: {center} MHz\nwidth: {width}").radios[0]
   expect radio.channel == Channel { center, width }
+}
+
+// Every character of a kind, apart from those that no name may hold.
+fn chars_where(is_wanted: fn(Char) -> Bool) -> List<Text> {
+  var found = List<Text>()
+  for code in 0..=0x10ffff {
+    if Char.of(u32(code)) is some(c) and is_wanted(c) and not c.is_unsafe_to_print() {
+      found.push("{c}")
+    }
+  }
+
+  found
+}
+
+const apostrophes: List<Text> = ["'", "‘", "’", "ʼ"]
+
+fn key_of(typed: Str) -> Text { parse_name(typed)?.key else panic("a name") }
+
+test "no kind of space or invisible character makes another name, or is a name" {
+  for space in chars_where(c => c.is_space()) {
+    expect key_of("Can{space}Puig") == "can puig" and key_of("Can {space}Puig") == "can puig"
+  }
+
+  for unseen in chars_where(unicode.is_default_ignorable) {
+    expect key_of("{unseen} Moli{unseen}\u{301} {unseen} Nou{unseen}") == "molí nou"
+    expect parse_name("{unseen} {unseen}") is none
+  }
+}
+
+// These all read differently, though some are close.
+const plain_names: List<Text> = [
+  "Ca l'Àngel",
+  "Ca l'Angel",
+  "Ca lÀngel",
+  "Cal'Àngel",
+  "Ca l' Àngel",
+  "Mas d'en Pla",
+  "Mas d'en Pla 2",
+  "Mas d'en Plaç",
+]
+
+// The name as some editor, keyboard or web page might give it.
+fn retyped(name: Str, edit rng: random.Rng) -> Text {
+  var text = ""
+  for c in name.chars {
+    ways: List<Text> = match c {
+      ' ' => [" ", "  ", "\u{a0}", "\u{202f} "]
+      '\'' => copy apostrophes
+      else => ["{c}", unicode.upper("{c}"), unicode.nfd("{c}"), "{c}\u{ad}", "\u{feff}{c}"]
+    }
+
+    text.add(ways[rng.below(ways.size)])
+  }
+
+  text
+}
+
+test "two names match exactly when they read the same, however each was typed" (seed: u64) {
+  var rng = random.new(seed)
+  for one in plain_names {
+    for other in plain_names {
+      expect (key_of(retyped(one, edit rng)) == key_of(retyped(other, edit rng))) == (one == other)
+    }
+  }
 }

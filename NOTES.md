@@ -39,7 +39,8 @@ None.
 - Names are ordered as in a list of roofs: case doesn't count, and Mas comes before Mas Nou.
 - A home that's two or more repairs away from each of several separate planned routes may count
   against none of those links. It's still listed as cut off now.
-- Names match whatever their case, and whether an apostrophe is curled. Accents count. A name can't
-  hold `/` or `#`, which begins a comment.
+- Names match whatever their case, and whether an apostrophe is curled. Any run of spaces counts as
+  one, and invisible characters don't count. Accents do. A name can't hold `/` or `#`, which begins a
+  comment.
 - A number can have a decimal comma. Angles take two decimals, and power and gain take one.
 - In a folder, hidden files and subfolders aren't read, and a symbolic link can't lead out of it.

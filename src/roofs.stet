@@ -44,14 +44,26 @@ pub spec fn has_no_repeats(partners: [Partner]) -> Bool {
   }
 }
 
+// Names that read the same have one key. Editors curl the apostrophe in a name such as Ca l'Andreu,
+// and a name that's pasted may bring other kinds of space, or characters that can't be seen.
+fn key_for(name: Str) -> Text {
+  var plain = ""
+  for c in name.chars {
+    if unicode.is_default_ignorable(c) { continue }
+    plain.push_char(if c is '‘' | '’' | 'ʼ' { '\'' } else { c })
+  }
+
+  unicode.name_key(unicode.words(plain).join(" "))
+}
+
 pub fn parse_name(typed: Str) -> Name? {
   text = unicode.trim(typed)
-  if text.is_empty() or text.has('/') or text.char_list().any(c => c.is_unsafe_to_print()) {
+  key = key_for(text)
+  if key.is_empty() or text.has('/') or text.char_list().any(c => c.is_unsafe_to_print()) {
     return none
   }
 
-  // Editors curl the apostrophe in a name such as Ca l'Andreu.
-  Name { text, key: unicode.name_key(text.replace("’", "'")) }
+  Name { text, key }
 }
 
 fn parse_partner(text: Str) -> Partner? {

@@ -327,3 +327,12 @@ test "a partner is found when its name only looks the same" with scenarios {
   ]
   expect run_on(files) == CommandResult { stdout: all_is_well }
 }
+
+test "a comment doesn't swallow the lines that an editor shows below it" with scenarios {
+  hotspot = "# for customers\n" + antenna("wifi", 0, 360, 5500, [])
+  pasted =
+    roof_at("Bar", 42.105, 2.3, gateway: "yes") + hotspot.replace("\n", each("\r", "\u{2028}"))
+  files = linked_on("100")[..2] + [pasted]
+  expect run_on(files)
+    == refusal("linkcheck: valley/2.roof:6: each line has to end with LF or CR LF\n")
+}

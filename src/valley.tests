@@ -84,3 +84,36 @@ test "a slip on any line of any file refuses the valley, and is pointed out" {
     }
   }
 }
+
+// All that Unicode counts as the end of a line.
+const line_ends: List<Text> = [
+  "\n",
+  "\r\n",
+  "\r",
+  "\u{b}",
+  "\u{c}",
+  "\u{85}",
+  "\u{2028}",
+  "\u{2029}",
+]
+
+test "however a line ends, the next one is read or its file is refused, and is never lost" {
+  files = drawn.draw(u64(each(0..3)), 3, 4).files()
+  network = valley_of(files)
+  line_end = each(line_ends)
+  comment = each("", " # a note")
+  for file_number, file in files {
+    lines = file.lines()
+    for at in 1..lines.size {
+      var texts = copy files
+      texts[file_number] = lines[..at].join("\n") + comment + line_end + lines[at..].join("\n")
+      if line_end.ends_with("\n") {
+        expect valley_of(texts) == network
+      } else {
+        expect valley_of(texts) fails BadFiles(bad)
+          and bad.messages is [only]
+          and only.starts_with("{file_number}.roof:{at}: ")
+      }
+    }
+  }
+}

@@ -43,4 +43,5 @@ None.
   one, and invisible characters don't count. Accents do. A name can't hold `/` or `#`, which begins a
   comment.
 - A number can have a decimal comma. Angles take two decimals, and power and gain take one.
+- Lines end with LF or CR LF. Any other break within a line is a mistake, even in a comment.
 - In a folder, hidden files and subfolders aren't read, and a symbolic link can't lead out of it.

@@ -63,8 +63,17 @@ fn Section.add(edit self, take entry: Entry) {
 
 fn quoted(text: Str) -> Text { "\"{printf.replace_control_chars(text)}\"" }
 
+fn breaks_line(c: Char) -> Bool {
+  c is '\r' | '\u{b}' | '\u{c}' | '\u{85}' | '\u{2028}' | '\u{2029}'
+}
+
 // Returns none for a line that's blank, or only has a comment.
 fn parse_line(line: Int, bytes: [u8]) -> Entry? {
+  // Editors disagree on whether these begin a new line, and so on whether they end a comment.
+  if unicode.trim(bytes.utf8_lossy()).char_list().any(breaks_line) {
+    fail Mistake { line, message: "each line has to end with LF or CR LF" }
+  }
+
   text = bytes.cut('#').0.utf8() else fail Mistake { line, message: "this line isn't UTF-8" }
   content = unicode.trim(text)
   if content.is_empty() { return none }

@@ -14,6 +14,11 @@ test "comments, capitals, a byte-order mark and CR LF are accepted" {
   expect sections.roof.entries == [Entry { line: 2, key: :roof, value: "Can Puig" }]
 }
 
+test "a comment needn't be UTF-8, and a stray break is harmless if nothing follows it" {
+  sections = split(concat(["homes: 1 # Pla", [0xe7, 0x85], "a\r\r\n\u{c}\n"]))
+  expect sections.roof.entries == [Entry { line: 1, key: :homes, value: "1" }]
+}
+
 test "a line that's out of place is a mistake" {
   expect mistake_in("\nroof A") == "2: expected `key: value`, not \"roof A\""
   expect mistake_in("homes: 1\nhomes: 2") == "2: homes was already given on line 1"

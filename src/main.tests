@@ -1,5 +1,5 @@
 // These tests run the real main on a simulated machine.
-import server/scenarios { CommandResult, run_command, start_command, write_file }
+import server/scenarios { CommandResult, main_host, run_command, start_command, write_file }
 import ./samples { radio, roof }
 
 // Runs a test's commands on a machine whose folder net has two roofs with a good link.
@@ -86,6 +86,21 @@ test "input that can't be used gets no report" with scenarios {
     expect run_command("net/") == refusal(
       "linkcheck: net/a.roof:2: latitude should be degrees north, from -90 to 90, not \"north\"\n"
         + "linkcheck: net/b.roof:1: this roof has no `roof:` line\n"
+    )
+  })
+}
+
+test "a file that can't be read doesn't hide what's wrong with the others" with scenarios {
+  with_tool(() => {
+    write_file("net/a.roof", "")
+    write_file("net/z.roof", "homes")
+    main_host().edit_disk(disk => { disk.denied = ["net/hub.roof"] })
+    expect run_command("x docs net") == refusal(
+      "linkcheck: x: no such file or folder\n"
+        + "linkcheck: docs: this folder has no .roof files\n"
+        + "linkcheck: net/a.roof:1: this roof has no `roof:` line\n"
+        + "linkcheck: net/hub.roof: access is denied\n"
+        + "linkcheck: net/z.roof:1: expected `key: value`, not \"homes\"\n"
     )
   })
 }

@@ -62,6 +62,11 @@ fn complain(message: Str) {
 }
 
 fn main() -> u8 {
+  // Whatever is wrong with one file, they all get to `load`, which names each bad one. If there's
+  // none, the network is judged.
+  claim not cli.read returned _ or valley.load called
+  claim not valley.load returned _ or audit.run called
+
   // If a file can't be used, the network isn't judged.
   claim before audit.run(network, _) { valley.load(_) returned network }
   claim before io.with_stdout(_) { audit.run(_, _) returned _ }

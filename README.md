@@ -66,9 +66,9 @@ trees are ignored. NOTES.md has the finer rules.
 ## What's proved, and what's tested
 
 Proved, for every check that runs to its end:
-- The network is judged only if every file parses and describes a roof of its own, and then it has
-  just those roofs. Otherwise each bad file gets a message, and the exit code is 2. Finding the files,
-  and what counts as a mistake in one, are only tested.
+- The network is judged exactly when every file can be read, parses and describes a roof of its own,
+  and then it has just those roofs. Otherwise there's a message for each bad file, and the exit code
+  is 2. Finding the files, what counts as a mistake in one, and printing the messages are only tested.
 - No radio is accepted with a center that's a Wi-Fi channel's number, such as `36 MHz`, or with a
   channel that reaches below 0 MHz. That real channels are accepted is only tested.
 - Each `partner:` line has exactly one link, which two radios share if they name each other, and there

@@ -5,7 +5,7 @@ import printf
 import ./audit
 import ./report { Report }
 import ./signal { Coefficient, Formula, Loss, Threshold, free_space }
-import ./valley { BadFiles, File }
+import ./valley { File }
 
 // Checks a community network's rooftop radio links.
 // A path loses base + distance * log10(km) + frequency * log10(MHz) decibels.
@@ -44,17 +44,39 @@ fn is_roof_file(name: Str) -> Bool {
 
 fn is_folder(path: Path) -> Bool { io.stat(path)?.kind == :folder }
 
-fn read_path(named: cli.File) -> List<File> {
-  path = named.path()
-  if not is_folder(path) { return [File { name: named.text(), bytes: io.read(path) }] }
+fn unreadable(error: io.Error) -> File {
+  File { name: error.path, contents: :unreadable("{error.reason}") }
+}
 
-  folder = named.text().trim_suffix("/")
-  names = io.list_names(path).filter(name => is_roof_file(name) and not is_folder("{path}/{name}"))
-  if names.is_empty() {
-    fail BadFiles { messages: ["{folder}: this folder has no .roof files"] }
+fn read_file(path: Path, name: Str) -> File {
+  bytes = io.read(path) catch e { return unreadable(e) }
+  File { name, contents: :bytes(bytes) }
+}
+
+// Returns none for a subfolder.
+fn read_entry(path: Path, name: Str) -> File? {
+  is_subfolder = is_folder(path) catch e { return unreadable(e) }
+  if is_subfolder { none } else { read_file(path, name) }
+}
+
+fn read_folder(path: Path, name: Str) -> List<File> {
+  entries = io.list_names(path) catch e { return [unreadable(e)] }
+  files = entries.filter(is_roof_file)
+    .filter_map(entry => read_entry("{path}/{entry}", "{name.trim_suffix("/")}/{entry}"))
+  if files.is_empty() {
+    return [File { name, contents: :unreadable("this folder has no .roof files") }]
   }
 
-  names.map(name => File { name: "{folder}/{name}", bytes: io.read("{path}/{name}") })
+  files
+}
+
+fn read_path(named: cli.File) -> List<File> {
+  // A path that gives no file is a mistake, and is never passed over.
+  claim not result.is_empty()
+
+  path = named.path()
+  is_a_folder = is_folder(path) catch e { return [unreadable(e)] }
+  if is_a_folder { read_folder(path, named.text()) } else { [read_file(path, named.text())] }
 }
 
 fn complain(message: Str) {
@@ -82,12 +104,8 @@ fn main() -> u8 {
   }
 
   options = cli.read<Options>("linkcheck") catch e { return cli.report(e) }
-  network = valley.load(options.paths.flat_map(read_path)) catch e {
-    match e {
-      BadFiles(bad) => for message in bad.messages { complain(message) }
-      io.Error(error) => complain("{error.unquoted()}")
-    }
-
+  network = valley.load(options.paths.flat_map(read_path)) catch bad {
+    for message in bad.messages { complain(message) }
     return exit_cannot_check
   }
 

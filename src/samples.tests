@@ -20,6 +20,6 @@ pub fn radio(name: Str, direction: Int, channel: Int, partners: Str = "") -> Tex
 pub fn valley_of(texts: [Text]) -> Valley {
   valley.load(List.filled_by(texts.size, at => valley.File {
     name: "{at}.roof",
-    bytes: copy texts[at].bytes,
+    contents: :bytes(copy texts[at].bytes),
   }))
 }

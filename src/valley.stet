@@ -2,7 +2,8 @@
 import ./earth { Position }
 import ./roofs { Partner, Radio, Roof }
 
-pub data File { name: Text, bytes: List<u8> }
+pub type Contents = bytes(List<u8>) | unreadable(reason: Text)
+pub data File { name: Text, contents: Contents }
 
 // One line for each file that can't be used.
 pub data BadFiles { messages: List<Text> }
@@ -173,9 +174,10 @@ fn look_up(
   :station(id)
 }
 
-// For the claims: the roof that a file describes, or none if it has a mistake.
+// For the claims: the roof that a file describes, or none if it's unreadable or has a mistake.
 fn roof_in(file: File) -> Roof? {
-  roofs.parse(file.bytes) catch _ { return none }
+  :bytes(bytes) = file.contents else return none
+  roofs.parse(bytes) catch _ { return none }
 }
 
 // The file has no mistake, and no earlier file describes the same roof.
@@ -223,7 +225,15 @@ pub fn load(files: [File]) -> Valley {
       every i in 0..at { identical(roof_in(files[i]), some(all_roofs[i])) }
     }
 
-    roof = roofs.parse(file.bytes) catch mistake {
+    bytes = match file.contents {
+      :bytes(given) => given
+      :unreadable(reason) => {
+        messages.push("{file.name}: {reason}")
+        continue
+      }
+    }
+
+    roof = roofs.parse(bytes) catch mistake {
       messages.push("{file.name}:{mistake.line}: {mistake.message}")
       continue
     }

@@ -1,0 +1,48 @@
+#!/usr/bin/env python3
+# Checks that time grows no faster than the square of the network. At this size, that's a few
+# seconds, and the cube is minutes. The limit is on processor time, so a busy machine doesn't matter.
+import os
+import resource
+import subprocess
+
+count = 6000
+limit_in_seconds = 40
+
+
+def roof(name, north, gateway="no"):
+    return f"roof: {name}\nlatitude: {42 + north / 1e6:.6f}\nlongitude: 2\nhomes: 1\ngateway: {gateway}\n"
+
+
+def radio(name, direction, megahertz, partners):
+    settings = f"radio: {name}\ndirection: {direction}\nbeam: 20\nchannel: {megahertz} MHz\n"
+    return settings + "".join(f"partner: {partner}\n" for partner in partners)
+
+
+def limit_time():
+    resource.setrlimit(resource.RLIMIT_CORE, (0, 0))
+    resource.setrlimit(resource.RLIMIT_CPU, (limit_in_seconds, limit_in_seconds))
+
+
+def check(shape, files, good, broken):
+    os.mkdir(shape)
+    for at, text in enumerate(files):
+        with open(f"{shape}/{at}.roof", "w") as file:
+            file.write(text)
+
+    run = subprocess.run([os.environ["PROGRAM"], shape], capture_output=True, text=True, preexec_fn=limit_time)
+    assert run.returncode >= 0, f"{shape}: stopped by signal {-run.returncode}, so probably out of time"
+    assert run.returncode == (1 if broken else 0), f"{shape}: {run.stderr}"
+    summary = run.stdout.splitlines()[0]
+    assert summary.endswith(f": {good:,} good, {broken:,} broken, 0 with interference."), summary
+
+
+hub = roof("Hub", -1000, "yes")
+clients = [f"R{at}/south" for at in range(count)]
+
+check(
+    "one-sector",
+    [hub + radio("north", 0, 5180, clients)]
+    + [roof(f"R{at}", at) + radio("south", 180, 5180, ["Hub/north"]) for at in range(count)],
+    good=count,
+    broken=0,
+)

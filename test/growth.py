@@ -46,3 +46,35 @@ check(
     good=count,
     broken=0,
 )
+
+# The sector's name comes last here, so it's the far end of each link.
+check(
+    "one-sector-at-the-far-end",
+    [roof("Torre", -1000, "yes") + radio("north", 0, 5180, clients)]
+    + [roof(f"R{at}", at) + radio("south", 180, 5180, ["Torre/north"]) for at in range(count)],
+    good=count,
+    broken=0,
+)
+
+check(
+    "many-radios-on-one-roof",
+    [hub + "".join(radio(f"n{at}", 0, 5180 + 20 * at, [clients[at]]) for at in range(count))]
+    + [roof(f"R{at}", at) + radio("south", 0, 5180 + 20 * at, [f"Hub/n{at}"]) for at in range(count)],
+    good=0,
+    broken=count,
+)
+
+check("many-missing-partners", [hub + radio("north", 0, 5180, clients)], good=0, broken=count)
+
+# Each radio names all the others. That's about as many links as above.
+side = int((2 * count) ** 0.5)
+check(
+    "everyone-names-everyone",
+    [
+        roof(f"R{at}", at, "yes" if at == 0 else "no")
+        + radio("south", 180, 5180, clients[:at] + clients[at + 1 : side])
+        for at in range(side)
+    ],
+    good=0,
+    broken=side * (side - 1) // 2,
+)

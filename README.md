@@ -98,5 +98,6 @@ partners doesn't change the report. Indexes and sums that aren't proved safe are
 The tests compare the whole report with a plain model, which has its own geometry, on valleys of up
 to 8 roofs and 12 planned links. Those are drawn with varied places, gateways, channel widths, powers,
 beams, formulas and missing partners. Other tests put a slip on each line of a few such valleys, and
-run a chain of 3,000 roofs. Time and memory grow with the square of the network: that chain takes
-under a second, and one of 10,000 roofs takes 6 to 9 seconds and 600 MB.
+run a chain of 3,000 roofs, a sector with 6,000 clients and other lopsided networks. Time and memory
+grow with the square of the network: that chain takes under a second, that sector about 2 seconds,
+and a chain of 10,000 roofs takes 6 to 9 seconds and 600 MB.

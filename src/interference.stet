@@ -2,21 +2,21 @@
 import ./channels { Channel, share_a_frequency }
 import ./roofs { Decibels }
 import ./signal { Formula }
-import ./valley { Station }
+import ./valley { Station, Target }
 
 pub data Heard { transmitter: Size, strength: Decibels }
 
-// Partners on one channel take turns to transmit, as a sector and its clients do.
-fn takes_turns_with(station: Station, other: Station) -> Bool {
-  station.radio.channel == other.radio.channel and station.names(other) and other.names(station)
-}
+// One end of a link. A sector may have many partners, and every station is looked for among them.
+data End { station: read Station, partners: Set<Target> }
 
-// Whether a station is neither an end of the link, nor takes turns with one.
-fn is_outsider(station: Station, near: Station, far: Station) -> Bool {
-  station.id != near.id
-    and station.id != far.id
-    and not takes_turns_with(station, near)
-    and not takes_turns_with(station, far)
+fn End.of(station: Station) -> End { End { station, partners: Set.of(station.targets) } }
+
+// Partners on one channel take turns to transmit, as a sector and its clients do.
+fn End.is_or_takes_turns_with(self, other: Station) -> Bool {
+  other.id == @station.id
+    or (other.radio.channel == @station.radio.channel
+      and other.names(@station)
+      and @partners.has(:station(other.id)))
 }
 
 // The claims' own word on who's inside a link: an end, and any radio that's on its channel, names
@@ -85,6 +85,8 @@ pub fn heard_by(
   claim all_overlap(result, stations, receiver.radio.channel)
   claim is_all_that_interferes(result, receiver, partner, stations, formula)
 
+  near = End.of(receiver)
+  far = End.of(partner)
   var heard = List<Heard>()
   for at, station in stations {
     invariant every i in 0..at {
@@ -104,7 +106,7 @@ pub fn heard_by(
     }
 
     if not station.radio.channel.overlaps(receiver.radio.channel) { continue }
-    if not is_outsider(station, receiver, partner) { continue }
+    if near.is_or_takes_turns_with(station) or far.is_or_takes_turns_with(station) { continue }
     strength = formula.strength(station, receiver)
     if formula.is_audible(strength) { heard.push(Heard { transmitter: at, strength }) }
   }

@@ -49,3 +49,11 @@ test "a sector has a link with each of its partners" {
   expect defects_of(radio("x", 90, 36, "B/x B/y"), good_b + radio("y", 270, 40, "A/x"))
     == [[], [:channels_differ]]
 }
+
+test "roofs at one position that's written in two ways can't be linked" {
+  (here, there) =
+    each(("10\nlongitude: 180", "10\nlongitude: -180"), ("90\nlongitude: 0", "90\nlongitude: 50"))
+  a = "roof: A\nhomes: 1\nlatitude: {here}\n" + good_a.replace("beam: 30", "beam: 360")
+  b = "roof: B\nhomes: 1\nlatitude: {there}\n" + good_b.replace("beam: 30", "beam: 360")
+  expect find(valley_of([a, b]), signal.free_space).map(link => link.defects) == [[:same_position]]
+}

@@ -25,6 +25,21 @@ test "any two places are a finite distance apart, and have a bearing" (a: Positi
   expect (a.bearing_to(b) is none) == (a == b)
 }
 
+test "on a grid that has the poles and both edges of the map, just what's apart has a bearing" {
+  var places = List<Position>()
+  for latitude in [-90.0, -89.999, 0.0, 42.0, 89.999, 90.0] {
+    for longitude in [-180.0, -179.999, -2.0, 0.0, 2.0, 179.999, 180.0] {
+      places.push(at(latitude, longitude))
+    }
+  }
+
+  for a in places {
+    for b in places {
+      expect (a, b, a.bearing_to(b) is none) == (a, b, a.meters_to(b) < 0.000001)
+    }
+  }
+}
+
 test "opposite sides of the Earth" {
   expect at(42.0, 2.0).meters_to(at(-42.0, -178.0)).is_near(20_015_114.0, 1.0)
 }

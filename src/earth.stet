@@ -18,10 +18,18 @@ pub fn Position.meters_to(self, other: Position) -> F64 {
   2.0 * radius_in_meters * min(haversine, 1.0).sqrt().asin()
 }
 
+// All longitudes meet at a pole, and 180 degrees east is 180 degrees west.
+fn Position.is_same_place(self, other: Position) -> Bool {
+  @latitude == other.latitude
+    and (@longitude == other.longitude
+      or @latitude.abs() == 90.0
+      or (@longitude.abs() == 180.0 and other.longitude.abs() == 180.0))
+}
+
 // The direction in which the other place lies, to the nearest hundredth of a degree. There is none
 // if both are the same place.
 pub fn Position.bearing_to(self, other: Position) -> Direction? {
-  if self == other { return none }
+  if @is_same_place(other) { return none }
 
   here = @latitude.to_radians()
   there = other.latitude.to_radians()

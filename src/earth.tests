@@ -22,7 +22,11 @@ test "a place has no bearing from itself" (place: Position) {
 
 test "any two places are a finite distance apart, and have a bearing" (a: Position, b: Position) {
   expect 0.0 <= a.meters_to(b) <= 20_015_115.0
-  expect (a.bearing_to(b) is none) == (a == b)
+
+  // Only a place on the edge of the map can be written in two ways.
+  is_on_edge = a.latitude.abs() == 90.0 or a.longitude.abs() == 180.0
+  if a == b or not is_on_edge { expect (a.bearing_to(b) is none) == (a == b) }
+  if a.bearing_to(b) is none { expect a.meters_to(b) < 0.000001 }
 }
 
 test "on a grid that has the poles and both edges of the map, just what's apart has a bearing" {

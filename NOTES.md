@@ -1,7 +1,20 @@
 # Notes
 
 ## Open questions about the spec
-None.
+- **Should every receiver be checked for interference?** The spec and rule 3 say "a receiver", but
+  only the ends of a link whose radios both exist are checked. So two hotspots on one channel, 10 m
+  apart, get a clean report, and a radio whose partner is missing has nothing listed until that's
+  mended. Listing those would need a kind of fault that isn't a link's, and could blame a partner
+  whose name was only misspelled.
+- **Does a client still take turns while its own link is broken?** Here it does. So a client that
+  points away from its sector, and straight at another client, is reported as broken, but the other
+  client's link is called good. Blaming it would add faults that vanish once it's turned round.
+- **Should homes count against a link that's one of several repairs?** By the rule below, 50 homes
+  with two planned routes, each broken twice, count against no link, so those faults rank last. One
+  misspelled radio behind a broken link does the same, since it makes two broken links side by side.
+  The alternative is to count a home against each link on its routes that need the fewest repairs.
+- **Which bands does the network use?** Any center above 177 MHz is accepted, so `518 MHz` for
+  `5180 MHz`, at both ends, passes and hides the link's interference. A list of bands would catch it.
 
 ## Rules that must always hold
 1. A link passes only when both ends agree on the channel and each lies within the other's beam.
@@ -19,7 +32,8 @@ None.
 - A link with interference is a fault, and still a working route.
 - A link's ends also have to name and to hear each other.
 - Heights and terrain are ignored.
-- If any file has a mistake, there's no report. The first mistake found in each file is listed.
+- If any file has a mistake or can't be read, there's no report. Each such file is listed, with the
+  first mistake found in it.
 - A partner that doesn't exist is a broken link, and not a mistake in a file. Such a link isn't
   checked for interference. If the partner's roof is unknown too, no home is counted against it.
 - A radio with no partner can interfere with others, but what it hears isn't reported.
@@ -42,6 +56,7 @@ None.
 - Names match whatever their case, and whether an apostrophe is curled. Any run of spaces counts as
   one, and invisible characters don't count. Accents do. A name can't hold `/` or `#`, which begins a
   comment.
-- A number can have a decimal comma. Angles take two decimals, and power and gain take one.
+- A number in a file can have a decimal comma, but an option's can't. Angles take two decimals, and
+  power and gain take one.
 - Lines end with LF or CR LF. Any other break within a line is a mistake, even in a comment.
 - In a folder, hidden files and subfolders aren't read, and a symbolic link can't lead out of it.

@@ -26,7 +26,7 @@ Cut off from the internet now: 3 homes (Ca l'Andreu, La Granja).
 
 `--all` lists the good links too, and doesn't shorten lists to five. The exit code is 0 if all is
 well, 1 if there's a fault or a roof is cut off, 2 if the input can't be used, and 3 if the
-report couldn't be written.
+report couldn't be written. A closed pipe, as with `| head`, ends it quietly with 141.
 
 ## A roof's file
 
@@ -54,6 +54,7 @@ radio: ermita               # repeat from here for each radio
 A link **works** if its ends name each other, have the same center and width, lie within each
 other's beams, and hear each other. Otherwise it's **broken**. It has **interference** if either end
 hears an outside transmitter on an overlapping channel. A link with interference still carries traffic.
+What a hotspot hears isn't checked, and nor is a link whose partner is missing.
 
     signal in dBm = power + both antennas' gains - loss
     loss = 32.45 + 20 × log10(km) + 20 × log10(MHz)

@@ -84,8 +84,8 @@ fn complain(message: Str) {
 }
 
 fn main() -> u8 {
-  // Whatever is wrong with one file, they all get to `load`, which names each bad one. If there's
-  // none, the network is judged.
+  // No trouble with a path ends the run before `load`, which names each bad file that it's given.
+  // If there's none, the network is judged.
   claim not cli.read returned _ or valley.load called
   claim not valley.load returned _ or audit.run called
 

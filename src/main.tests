@@ -351,3 +351,138 @@ test "a comment doesn't swallow the lines that an editor shows below it" with sc
   expect run_on(files)
     == refusal("linkcheck: valley/2.roof:6: each line has to end with LF or CR LF\n")
 }
+
+// A radio that's named after the roof that it faces. Its partner there is named after its own roof.
+fn dish(own_roof: Str, far_roof: Str, direction: Int, megahertz: Int) -> Text {
+  antenna(far_roof.lower_ascii(), direction, 20, megahertz, ["{far_roof}/{own_roof.lower_ascii()}"])
+}
+
+const ajuntament = roof_at("Ajuntament", 42.1, 2.3, homes: 0, gateway: "yes")
+
+test "homes with two routes, each broken twice, count against all four links" with scenarios {
+  files = [
+    ajuntament
+      + dish("Ajuntament", "Bosc", 323, 5180)
+      + dish("Ajuntament", "Coll", 37, 5220)
+      + dish("Ajuntament", "Mas", 180, 5500),
+    roof_at("Bosc", 42.11, 2.29)
+      + dish("Bosc", "Ajuntament", 143, 5200)
+      + dish("Bosc", "Vila", 37, 5260),
+    roof_at("Coll", 42.11, 2.31, homes: 2)
+      + dish("Coll", "Ajuntament", 217, 5240)
+      + dish("Coll", "Vila", 323, 5300),
+    roof_at("Vila", 42.12, 2.3, homes: 50)
+      + dish("Vila", "Bosc", 217, 5280)
+      + dish("Vila", "Coll", 143, 5320),
+    roof_at("Mas", 42.09, 2.3, homes: 3) + dish("Mas", "Ajuntament", 0, 5520),
+  ]
+  stdout = """
+    5 roofs, 10 radios, 5 links: 0 good, 5 broken, 0 with interference.
+    Cut off from the internet now: 56 homes (Bosc, Coll, Mas, Vila).
+
+    1. Ajuntament/coll <-> Coll/ajuntament is broken.
+       Cut off without it: 52 homes (Coll, Vila).
+       Ajuntament/coll is on 5220 MHz (20 wide), but Coll/ajuntament is on 5240 MHz (20 wide).
+
+    2. Ajuntament/bosc <-> Bosc/ajuntament is broken.
+       Cut off without it: 51 homes (Bosc, Vila).
+       Ajuntament/bosc is on 5180 MHz (20 wide), but Bosc/ajuntament is on 5200 MHz (20 wide).
+
+    3. Bosc/vila <-> Vila/bosc is broken.
+       Cut off without it: 50 homes (Vila).
+       Bosc/vila is on 5260 MHz (20 wide), but Vila/bosc is on 5280 MHz (20 wide).
+
+    4. Coll/vila <-> Vila/coll is broken.
+       Cut off without it: 50 homes (Vila).
+       Coll/vila is on 5300 MHz (20 wide), but Vila/coll is on 5320 MHz (20 wide).
+
+    5. Ajuntament/mas <-> Mas/ajuntament is broken.
+       Cut off without it: 3 homes (Mas).
+       Ajuntament/mas is on 5500 MHz (20 wide), but Mas/ajuntament is on 5520 MHz (20 wide).
+
+    """
+  expect run_on(files) == CommandResult { exit_code: 1, stdout }
+}
+
+test "a misspelled radio behind a broken link doesn't hide its homes" with scenarios {
+  files = [
+    ajuntament + dish("Ajuntament", "Coll", 0, 5180),
+    roof_at("Coll", 42.11, 2.3, homes: 0)
+      + dish("Coll", "Ajuntament", 180, 5200)
+      + dish("Coll", "Vila", 0, 5500),
+    roof_at("Vila", 42.12, 2.3, homes: 40) + antenna("coll", 180, 20, 5500, ["Coll/vial"]),
+  ]
+  stdout = """
+    3 roofs, 4 radios, 3 links: 0 good, 3 broken, 0 with interference.
+    Cut off from the internet now: 40 homes (Coll, Vila).
+
+    1. Ajuntament/coll <-> Coll/ajuntament is broken.
+       Cut off without it: 40 homes (Coll, Vila).
+       Ajuntament/coll is on 5180 MHz (20 wide), but Coll/ajuntament is on 5200 MHz (20 wide).
+
+    2. Coll/vila <-> Vila/coll is broken.
+       Cut off without it: 40 homes (Vila).
+       Vila/coll doesn't name Coll/vila as a partner.
+
+    3. Vila/coll <-> Coll/vial is broken.
+       Cut off without it: 40 homes (Vila).
+       Coll has no radio named vial.
+
+    """
+  expect run_on(files) == CommandResult { exit_code: 1, stdout }
+}
+
+test "homes aren't added to a route with more repairs, or to a link that works" with scenarios {
+  files = [
+    ajuntament + dish("Ajuntament", "Bosc", 323, 5180) + dish("Ajuntament", "Coll", 37, 5300),
+    roof_at("Bosc", 42.11, 2.29, homes: 0)
+      + dish("Bosc", "Ajuntament", 143, 5180)
+      + dish("Bosc", "Pont", 0, 5220)
+      + antenna("wifi", 0, 360, 5180, []),
+    roof_at("Coll", 42.11, 2.31, homes: 0)
+      + dish("Coll", "Ajuntament", 217, 5320)
+      + dish("Coll", "Torre", 0, 5500),
+    roof_at("Pont", 42.12, 2.29, homes: 0)
+      + dish("Pont", "Bosc", 180, 5240)
+      + dish("Pont", "Vila", 37, 5260),
+    roof_at("Torre", 42.12, 2.31, homes: 0)
+      + dish("Torre", "Coll", 180, 5520)
+      + dish("Torre", "Vila", 323, 5540),
+    roof_at("Vila", 42.13, 2.3, homes: 50)
+      + dish("Vila", "Pont", 217, 5280)
+      + dish("Vila", "Torre", 143, 5560),
+  ]
+  stdout = """
+    6 roofs, 13 radios, 6 links: 0 good, 5 broken, 1 with interference.
+    Cut off from the internet now: 50 homes (Coll, Pont, Torre, Vila).
+
+    1. Bosc/pont <-> Pont/bosc is broken.
+       Cut off without it: 50 homes (Pont, Vila).
+       Bosc/pont is on 5220 MHz (20 wide), but Pont/bosc is on 5240 MHz (20 wide).
+
+    2. Pont/vila <-> Vila/pont is broken.
+       Cut off without it: 50 homes (Vila).
+       Pont/vila is on 5260 MHz (20 wide), but Vila/pont is on 5280 MHz (20 wide).
+
+    3. Ajuntament/coll <-> Coll/ajuntament is broken.
+       Cut off without it: 0 homes (Coll, Torre).
+       Ajuntament/coll is on 5300 MHz (20 wide), but Coll/ajuntament is on 5320 MHz (20 wide).
+
+    4. Coll/torre <-> Torre/coll is broken.
+       Cut off without it: 0 homes (Torre).
+       Coll/torre is on 5500 MHz (20 wide), but Torre/coll is on 5520 MHz (20 wide).
+
+    5. Torre/vila <-> Vila/torre is broken.
+       No home is known to depend on it.
+       Torre/vila is on 5540 MHz (20 wide), but Vila/torre is on 5560 MHz (20 wide).
+
+    6. Ajuntament/bosc <-> Bosc/ajuntament has interference.
+       Cut off without it: 0 homes (Bosc).
+       Ajuntament/bosc, on 5180 MHz (20 wide), gets its partner at -53.0 dBm, and also hears:
+         Bosc/wifi at -67.3 dBm, on 5180 MHz (20 wide)
+       Bosc/ajuntament, on 5180 MHz (20 wide), gets its partner at -53.0 dBm, and also hears:
+         Bosc/wifi at -39.0 dBm, on 5180 MHz (20 wide)
+
+    """
+  expect run_on(files) == CommandResult { exit_code: 1, stdout }
+}

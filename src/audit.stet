@@ -4,7 +4,7 @@ part audit_rules, proofs/audit
 import ./interference { Heard, all_overlap, interferes, is_all_that_interferes }
 import ./links { Link }
 import ./outages { needs, with_hop }
-import ./reach { has_route, is_mesh_of, mesh_has_same_routes }
+import ./reach { has_route, is_among_fewest_repairs, is_mesh_of, mesh_has_same_routes }
 import ./roofs { Roof }
 import ./routes { Hop, Mesh }
 import ./signal { Formula }
@@ -150,6 +150,15 @@ pub fn run(network: Valley, formula: Formula) -> Audit {
 
   claim every fault in result.faults { fault.counts_fairly(result.links, network) }
   claim every fault in result.faults { fault.counts_exactly(result.links, network) }
+
+  // Whatever the rule for counting, a roof that repairs could bring back is counted somewhere.
+  claim every roof in result.offline {
+    if has_route(network, result.links, :all_mended, roof) {
+      any fault in result.faults {
+        not result.links[fault.link].works() and fault.cut_off.has(roof)
+      }
+    }
+  }
 
   // A roof is listed as cut off now exactly when it has no working route.
   claim are_roofs_of(result.offline, network)

@@ -46,11 +46,12 @@ spec fn Fault.counts_fairly(self, all_links: [Link], network: Valley) -> Bool {
   }
 }
 
-// The roof has no working route without the link, and either that link would give it one, or every
-// planned route needs it.
+// The roof has no working route without the link, and that link would give it one, or is among the
+// fewest repairs that would, or every planned route needs it.
 spec fn depends_on(roof: Int, link: Int, all_links: [Link], network: Valley) -> Bool {
   not has_route(network, all_links, :today_without(link), roof)
     and (has_route(network, all_links, :today_with(link), roof)
+      or is_among_fewest_repairs(network, all_links, link, roof)
       or (has_route(network, all_links, :all_mended, roof)
         and not has_route(network, all_links, :all_mended_without(link), roof)))
 }

@@ -186,11 +186,37 @@ fn Model.offline(self, pairs: [Pair]) -> List<Site> {
   @drawing.sites.filter(site => not online.has(site.name))
 }
 
+// The titles of the broken links on each planned route from the roof to a gateway. No route comes
+// back to a roof that it has passed.
+fn Model.repair_lists(self, roof: Str, pairs: [Pair], passed: [Text]) -> List<List<Text>> {
+  site = @drawing.sites.first_where(site => site.name == roof) else return []
+  if passed.has(site.name) { return [] }
+  if site.is_gateway { return [[]] }
+
+  var lists = List<List<Text>>()
+  for pair in pairs {
+    if pair.near.site.name != roof and pair.far_roof() != roof { continue }
+    next = if pair.near.site.name == roof { pair.far_roof() } else { pair.near.site.name[..] }
+    for rest in @repair_lists(next, pairs, passed + [site.name]) {
+      lists.push(if pair.works() { rest } else { rest + [pair.title()] })
+    }
+  }
+
+  lists
+}
+
+fn Model.is_among_fewest_repairs(self, pair: Pair, site: Site, pairs: [Pair]) -> Bool {
+  lists = @repair_lists(site.name, pairs, [])
+  fewest = lists.map(list => list.size).min() else return false
+  lists.any(list => list.size == fewest and list.has(pair.title()))
+}
+
 fn Model.lost_without(self, pair: Pair, pairs: [Pair]) -> List<Site> {
   others = pairs.filter(other => other.title() != pair.title())
   working = others.filter(other => other.works())
   @offline(working).filter(site => {
     not @offline(working + [pair]).has(site)
+      or @is_among_fewest_repairs(pair, site, pairs)
       or (@offline(others).has(site) and not @offline(pairs).has(site))
   })
 }

@@ -2,7 +2,7 @@
 // this runs, and none of it uses the code that builds a mesh, so a slip there can't change the
 // rule.
 import ./links { Link }
-import ./routes { Mesh, Steps }
+import ./routes { Mesh, Route, Steps }
 import ./valley { Station, Valley }
 
 // Which links carry traffic. A link is known by its position in the audit's links.
@@ -56,6 +56,42 @@ spec fn is_within(
 pub spec fn has_route(network: Valley, all_links: [Link], situation: Situation, roof: Int) -> Bool {
   opaque
   any steps: Steps { is_within(network, all_links, situation, roof, steps.count) }
+}
+
+// The links are planned to lead, one after another, from a gateway to the roof.
+spec fn is_route_to(network: Valley, all_links: [Link], crossed: [Int], roof: Int) -> Bool {
+  last = crossed.last() else return network.roofs.get(roof) is some(first) and first.is_gateway
+  all_links.get(last) is some(link) and any before in 0..network.roofs.size {
+    (leads(link, network.stations, roof, before) or leads(link, network.stations, before, roof))
+      and is_route_to(network, all_links, crossed[..crossed.size - 1], before)
+  }
+}
+
+spec fn is_broken(all_links: [Link], at: Int) -> Bool {
+  all_links.get(at) is some(link) and not link.works()
+}
+
+spec fn broken_on(all_links: [Link], crossed: [Int]) -> Int {
+  crossed.count(at => is_broken(all_links, at))
+}
+
+// The link is broken, and lies on a planned route to the roof that has the fewest broken links.
+pub spec fn is_among_fewest_repairs(
+  network: Valley,
+  all_links: [Link],
+  link: Int,
+  roof: Int,
+) -> Bool {
+  opaque
+  is_broken(all_links, link) and any route: Route {
+    is_route_to(network, all_links, route.crossed, roof)
+      and route.crossed.has(link)
+      and every other: Route {
+        if is_route_to(network, all_links, other.crossed, roof) {
+          broken_on(all_links, route.crossed) <= broken_on(all_links, other.crossed)
+        }
+      }
+  }
 }
 
 // The mesh has the valley's gateways, and a hop between the roofs of each link.

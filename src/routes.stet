@@ -44,6 +44,8 @@ pub spec fn Mesh.is_within(self, is_up: [Bool], roof: Int, steps: Int) -> Bool {
 
 pub spec data Steps { count: Int }  // Unlike an Int's, this count has no limit.
 
+pub spec data Route { crossed: [Int] }  // The positions of its hops, from the gateway on.
+
 // Some chain of hops that are all up leads from the roof to a gateway.
 pub spec fn Mesh.has_route(self, is_up: [Bool], roof: Int) -> Bool {
   any steps: Steps { @is_within(is_up, roof, steps.count) }

@@ -9,10 +9,6 @@
 - **Does a client still take turns while its own link is broken?** Here it does. So a client that
   points away from its sector, and straight at another client, is reported as broken, but the other
   client's link is called good. Blaming it would add faults that vanish once it's turned round.
-- **Should homes count against a link that's one of several repairs?** By the rule below, 50 homes
-  with two planned routes, each broken twice, count against no link, so those faults rank last. One
-  misspelled radio behind a broken link does the same, since it makes two broken links side by side.
-  The alternative is to count a home against each link on its routes that need the fewest repairs.
 - **Which bands does the network use?** Any center above 177 MHz is accepted, so `518 MHz` for
   `5180 MHz`, at both ends, passes and hides the link's interference. A list of bands would catch it.
 
@@ -24,11 +20,14 @@
 5. Every fault is reported. Faults go by most homes, then broken before interference, then by name.
 6. A mistake in my file is pointed out, and never turned into a verdict on the network.
 7. The report is the same in whatever order I give my files, their radios or a radio's partners.
+8. A home that's cut off now, and has a planned route, counts against every broken link on its routes
+   that need the fewest repairs.
 
 ## Other rules
 - The formula is log-distance loss, with free space as its default, and options for other numbers.
 - A home counts against a link if it has no working route without it, and either that link would
-  give it one, or every planned route needs it.
+  give it one, or every planned route needs it, or rule 8 says so. If several routes tie for the
+  fewest broken links, all count. A route with more adds nothing.
 - A link with interference is a fault, and still a working route.
 - A link's ends also have to name and to hear each other.
 - Heights and terrain are ignored.
@@ -51,8 +50,6 @@
   roof, then its radio. A partner that doesn't exist goes by the name that was typed. The good links
   that `--all` lists go by name too.
 - Names are ordered as in a list of roofs: case doesn't count, and Mas comes before Mas Nou.
-- A home that's two or more repairs away from each of several separate planned routes may count
-  against none of those links. It's still listed as cut off now.
 - Names match whatever their case, and whether an apostrophe is curled. Any run of spaces counts as
   one, and invisible characters don't count. Accents do. A name can't hold `/` or `#`, which begins a
   comment.

@@ -67,6 +67,7 @@ fn fault_of(
   all_links: [Link],
   mesh: Mesh,
   works: [Bool],
+  repairs: [Size?],
   formula: Formula,
 ) -> Fault? {
   require at < all_links.size
@@ -81,7 +82,7 @@ fn fault_of(
   if link.works() and heard_at_near.is_empty() and heard_at_far.is_empty() { return none }
 
   proof mesh_has_same_dependents(mesh, works, network, all_links, at)
-  cut_off = outages.cut_off_by(mesh, works, at)
+  cut_off = outages.cut_off_by(mesh, works, repairs, at)
   homes = count_homes(network.roofs, cut_off)
   Fault { link: at, heard_at_near, heard_at_far, cut_off, homes }
 }
@@ -101,6 +102,7 @@ fn find_faults(
   claim result.all_distinct(fault => fault.link)
   claim every fault in result { fault.is_accurate(all_links, network, formula) }
 
+  repairs = mesh.fewest_repairs(works)
   var faults = List<Fault>()
   for at in 0..all_links.size {
     invariant every fault in faults { fault.link < at }
@@ -109,7 +111,9 @@ fn find_faults(
       is_faulty(all_links[i], network.stations, formula) == any fault in faults { fault.link == i }
     }
 
-    if fault_of(at, network, all_links, mesh, works, formula) is some(fault) { faults.push(fault) }
+    if fault_of(at, network, all_links, mesh, works, repairs, formula) is some(fault) {
+      faults.push(fault)
+    }
   }
 
   faults

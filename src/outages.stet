@@ -16,9 +16,8 @@ pub spec fn needs(mesh: Mesh, is_up: [Bool], hop: Size, roof: Int) -> Bool {
     and not mesh.has_route(with_hop(is_up, hop, false), roof)
 }
 
-// A roof counts if it needs the hop as things are, or would need it with every link mended. The
-// second case keeps two broken links in a row from hiding each other.
-pub fn cut_off_by(mesh: Mesh, works: [Bool], hop: Size) -> List<Size> {
+// `repairs` has each roof's fewest repairs today, which are the same for every hop.
+pub fn cut_off_by(mesh: Mesh, works: [Bool], repairs: [Size?], hop: Size) -> List<Size> {
   claim every roof in result { not mesh.has_route(with_hop(works, hop, false), roof) }
   claim every roof in 0..mesh.is_gateway.size {
     result.has(roof)
@@ -28,6 +27,12 @@ pub fn cut_off_by(mesh: Mesh, works: [Bool], hop: Size) -> List<Size> {
   claim every roof in result { roof < mesh.is_gateway.size }
   claim every at in 1..result.size { result[at - 1] < result[at] }
 
+  if works[hop] { relying_on(mesh, works, hop) } else { waiting_for(mesh, works, repairs, hop) }
+}
+
+// A roof counts against a working hop if it needs it as things are, or would need it with every
+// link mended.
+fn relying_on(mesh: Mesh, works: [Bool], hop: Size) -> List<Size> {
   mended = List.filled(works.size, true)
   now_up = mesh.online(with_hop(works, hop, true))
   now_down = mesh.online(with_hop(works, hop, false))
@@ -43,6 +48,12 @@ pub fn cut_off_by(mesh: Mesh, works: [Bool], hop: Size) -> List<Size> {
     mesh,
     roof => (now_up[roof] and not now_down[roof]) or (mended_up[roof] and not mended_down[roof]),
   )
+}
+
+// A broken hop is on one of a roof's routes with the fewest repairs just if mending it saves one.
+fn waiting_for(mesh: Mesh, works: [Bool], repairs: [Size?], hop: Size) -> List<Size> {
+  once_mended = mesh.fewest_repairs(with_hop(works, hop, true))
+  roofs_where(mesh, roof => once_mended[roof] != repairs[roof])
 }
 
 // The roofs that have no working route today.

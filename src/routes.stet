@@ -1,4 +1,5 @@
 // Which roofs can reach the internet. Roofs and hops are known by their positions in a list.
+part repairs
 
 // A link as a router sees it. Traffic crosses it either way, and passes freely within a roof.
 pub data Hop { a: Size, b: Size }

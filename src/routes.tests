@@ -20,3 +20,10 @@ test "with no gateway, nobody is online" {
   expect Mesh([false, false], [Hop { a: 0, b: 1 }]).online([true]) == [false, false]
   expect Mesh([], []).online([]).is_empty()
 }
+
+test "a roof's repairs are those of its best route, even if that's the long way round" {
+  expect ring().fewest_repairs([true, true, true, true]) == [0, 0, 0, 0, none]
+  expect ring().fewest_repairs([true, true, false, false]) == [0, 0, 0, 1, none]
+  expect ring().fewest_repairs([false, false, false, false]) == [0, 1, 1, 2, none]
+  expect Mesh([false, false], [Hop { a: 0, b: 1 }]).fewest_repairs([true]) == [none, none]
+}

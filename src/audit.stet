@@ -72,6 +72,7 @@ fn fault_of(
 ) -> Fault? {
   require at < all_links.size
   proved require is_model_of(mesh, works, network, all_links)
+  proved require mesh.are_fewest_repairs(works, repairs)
   claim (result is not none) == is_faulty(all_links[at], network.stations, formula)
   claim if result is some(fault) {
     fault.link == at and fault.is_accurate(all_links, network, formula)
@@ -81,7 +82,7 @@ fn fault_of(
   (heard_at_near, heard_at_far) = heard_on(link, network.stations, formula)
   if link.works() and heard_at_near.is_empty() and heard_at_far.is_empty() { return none }
 
-  proof mesh_has_same_dependents(mesh, works, network, all_links, at)
+  proof mesh_has_same_dependents(mesh, works, repairs, network, all_links, at)
   cut_off = outages.cut_off_by(mesh, works, repairs, at)
   homes = count_homes(network.roofs, cut_off)
   Fault { link: at, heard_at_near, heard_at_far, cut_off, homes }
@@ -92,9 +93,11 @@ fn find_faults(
   all_links: [Link],
   mesh: Mesh,
   works: [Bool],
+  repairs: [Size?],
   formula: Formula,
 ) -> List<Fault> {
   proved require is_model_of(mesh, works, network, all_links)
+  proved require mesh.are_fewest_repairs(works, repairs)
   claim every at, link in all_links {
     is_faulty(link, network.stations, formula) == any fault in result { fault.link == at }
   }
@@ -102,7 +105,6 @@ fn find_faults(
   claim result.all_distinct(fault => fault.link)
   claim every fault in result { fault.is_accurate(all_links, network, formula) }
 
-  repairs = mesh.fewest_repairs(works)
   var faults = List<Fault>()
   for at in 0..all_links.size {
     invariant every fault in faults { fault.link < at }
@@ -183,10 +185,22 @@ pub fn run(network: Valley, formula: Formula) -> Audit {
   all_links = links.find(network, formula)
   works = all_links.map(link => link.works())
   mesh = mesh_of(network, all_links)
-  var faults = find_faults(network, all_links, mesh, works, formula)
+  repairs = mesh.fewest_repairs(works)
+  var faults = find_faults(network, all_links, mesh, works, repairs, formula)
   spec unranked = faults
   rank(edit faults, all_links, network)
   proof order_changes_no_fault(faults, unranked, all_links, network, formula)
   proof mesh_has_same_routes(mesh, works, network, all_links, :today)
+  prove every roof in 0..network.roofs.size {
+    if has_route(network, all_links, :all_mended, roof)
+        and not has_route(network, all_links, :today, roof) {
+      any fault in faults {
+        not all_links[fault.link].works() and fault.cut_off.has(roof)
+      }
+    }
+  } by {
+    offline_roof_depends_on_a_link(mesh, works, repairs, network, all_links, roof)
+  }
+
   Audit { links: all_links, faults, offline: outages.offline(mesh, works) }
 }

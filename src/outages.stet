@@ -16,23 +16,28 @@ pub spec fn needs(mesh: Mesh, is_up: [Bool], hop: Size, roof: Int) -> Bool {
     and not mesh.has_route(with_hop(is_up, hop, false), roof)
 }
 
-// `repairs` has each roof's fewest repairs today, which are the same for every hop.
+// A roof counts if it needs the hop as things are, or would need it with every link mended, or the
+// hop is among its fewest repairs. `repairs` has the number of those for each roof.
 pub fn cut_off_by(mesh: Mesh, works: [Bool], repairs: [Size?], hop: Size) -> List<Size> {
+  proved require mesh.are_fewest_repairs(works, repairs)
   claim every roof in result { not mesh.has_route(with_hop(works, hop, false), roof) }
   claim every roof in 0..mesh.is_gateway.size {
     result.has(roof)
-      == (needs(mesh, works, hop, roof) or needs(mesh, List.filled(works.size, true), hop, roof))
+      == (needs(mesh, works, hop, roof)
+        or needs(mesh, List.filled(works.size, true), hop, roof)
+        or mesh.is_among_fewest_repairs(works, hop, roof))
   }
 
   claim every roof in result { roof < mesh.is_gateway.size }
   claim every at in 1..result.size { result[at - 1] < result[at] }
 
-  if works[hop] { relying_on(mesh, works, hop) } else { waiting_for(mesh, works, repairs, hop) }
-}
+  // For a broken hop, the last case takes in the other two, and holds if mending it saves a repair.
+  if not works[hop] {
+    repairs_left = mesh.fewest_repairs(with_hop(works, hop, true))
+    proof saved_repairs_tell_all(mesh, works, repairs, hop, repairs_left)
+    return roofs_where(mesh, roof => repairs_left[roof] != repairs[roof])
+  }
 
-// A roof counts against a working hop if it needs it as things are, or would need it with every
-// link mended.
-fn relying_on(mesh: Mesh, works: [Bool], hop: Size) -> List<Size> {
   mended = List.filled(works.size, true)
   now_up = mesh.online(with_hop(works, hop, true))
   now_down = mesh.online(with_hop(works, hop, false))
@@ -48,12 +53,6 @@ fn relying_on(mesh: Mesh, works: [Bool], hop: Size) -> List<Size> {
     mesh,
     roof => (now_up[roof] and not now_down[roof]) or (mended_up[roof] and not mended_down[roof]),
   )
-}
-
-// A broken hop is on one of a roof's routes with the fewest repairs just if mending it saves one.
-fn waiting_for(mesh: Mesh, works: [Bool], repairs: [Size?], hop: Size) -> List<Size> {
-  once_mended = mesh.fewest_repairs(with_hop(works, hop, true))
-  roofs_where(mesh, roof => once_mended[roof] != repairs[roof])
 }
 
 // The roofs that have no working route today.
@@ -76,4 +75,45 @@ inline fn roofs_where(mesh: Mesh, is_chosen: fn(Size) -> Bool) -> List<Size> {
   }
 
   chosen
+}
+
+proof fn saved_repairs_tell_all(
+  mesh: Mesh,
+  works: [Bool],
+  repairs: [Size?],
+  hop: Size,
+  repairs_left: [Size?],
+) {
+  require hop < works.size, not works[hop], works.size == mesh.hops.size
+  require repairs.size == mesh.is_gateway.size, repairs_left.size == repairs.size
+  require mesh.are_fewest_repairs(works, repairs)
+  require mesh.are_fewest_repairs(with_hop(works, hop, true), repairs_left)
+  claim every roof in 0..repairs.size {
+    is_saved = repairs_left[roof] != repairs[roof]
+    is_saved == mesh.is_among_fewest_repairs(works, hop, roof)
+      and if is_saved {
+        not mesh.has_route(with_hop(works, hop, false), roof)
+      } else {
+        not needs(mesh, works, hop, roof)
+          and not needs(mesh, List.filled(works.size, true), hop, roof)
+      }
+  } by {
+    up = with_hop(works, hop, true)
+    down = with_hop(works, hop, false)
+    mended = List.filled(works.size, true)
+    routes.mending_saves_a_repair(mesh, works, repairs, hop, up, repairs_left, roof)
+    routes.roof_with_repairs_is_offline(mesh, works, repairs, down, hop, roof)
+    routes.online_roof_needs_no_repairs(mesh, works, repairs, down, roof)
+    routes.online_roof_needs_no_repairs(mesh, up, repairs_left, up, roof)
+    if needs(mesh, mended, hop, roof) {
+      routes.best_route_has_a_lost_hop(
+        mesh,
+        works,
+        repairs,
+        with_hop(mended, hop, true),
+        with_hop(mended, hop, false),
+        roof,
+      )
+    }
+  }
 }

@@ -146,3 +146,43 @@ proof fn mesh_has_same_chains(
     mesh_has_same_chains(mesh, is_up, network, all_links, situation, steps - 1)
   }
 }
+
+pub proof fn mesh_has_same_repairs(
+  mesh: Mesh,
+  works: [Bool],
+  network: Valley,
+  all_links: [Link],
+  link: Int,
+) {
+  require is_mesh_of(mesh, network, all_links), is_situation(works, all_links, :today)
+  claim every roof in 0..network.roofs.size {
+    mesh.is_among_fewest_repairs(works, link, roof)
+      == is_among_fewest_repairs(network, all_links, link, roof)
+  } by {
+    prove every route: Route {
+      mesh.is_route_to(route.crossed, roof) == is_route_to(network, all_links, route.crossed, roof)
+        and routes.broken_on(works, route.crossed) == broken_on(all_links, route.crossed)
+    } by {
+      mesh_has_same_plans(mesh, works, network, all_links, route.crossed)
+    }
+  }
+}
+
+proof fn mesh_has_same_plans(
+  mesh: Mesh,
+  works: [Bool],
+  network: Valley,
+  all_links: [Link],
+  crossed: [Int],
+) {
+  require is_mesh_of(mesh, network, all_links), is_situation(works, all_links, :today)
+  claim every roof in 0..network.roofs.size {
+    mesh.is_route_to(crossed, roof) == is_route_to(network, all_links, crossed, roof)
+  }
+
+  claim routes.broken_on(works, crossed) == broken_on(all_links, crossed)
+
+  if crossed.size > 0 {
+    mesh_has_same_plans(mesh, works, network, all_links, crossed[..crossed.size - 1])
+  }
+}

@@ -1,5 +1,5 @@
 // Which roofs can reach the internet. Roofs and hops are known by their positions in a list.
-part repairs
+part repairs, proofs/repairs
 
 // A link as a router sees it. Traffic crosses it either way, and passes freely within a roof.
 pub data Hop { a: Size, b: Size }
@@ -44,8 +44,6 @@ pub spec fn Mesh.is_within(self, is_up: [Bool], roof: Int, steps: Int) -> Bool {
 }
 
 pub spec data Steps { count: Int }  // Unlike an Int's, this count has no limit.
-
-pub spec data Route { crossed: [Int] }  // The positions of its hops, from the gateway on.
 
 // Some chain of hops that are all up leads from the roof to a gateway.
 pub spec fn Mesh.has_route(self, is_up: [Bool], roof: Int) -> Bool {

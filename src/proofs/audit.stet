@@ -9,17 +9,21 @@ spec fn is_model_of(mesh: Mesh, works: [Bool], network: Valley, all_links: [Link
 proof fn mesh_has_same_dependents(
   mesh: Mesh,
   works: [Bool],
+  repairs: [Size?],
   network: Valley,
   all_links: [Link],
   at: Size,
 ) {
-  require is_model_of(mesh, works, network, all_links)
+  require is_model_of(mesh, works, network, all_links), mesh.are_fewest_repairs(works, repairs)
   claim every roof in 0..network.roofs.size {
     depends_on(roof, at, all_links, network)
-      == (needs(mesh, works, at, roof) or needs(mesh, List.filled(works.size, true), at, roof))
+      == (needs(mesh, works, at, roof)
+        or needs(mesh, List.filled(works.size, true), at, roof)
+        or mesh.is_among_fewest_repairs(works, at, roof))
   }
 
   mended = List.filled(works.size, true)
+  reach.mesh_has_same_repairs(mesh, works, network, all_links, at)
   mesh_has_same_routes(mesh, with_hop(works, at, true), network, all_links, :today_with(at))
   mesh_has_same_routes(mesh, with_hop(works, at, false), network, all_links, :today_without(at))
   mesh_has_same_routes(mesh, with_hop(mended, at, true), network, all_links, :all_mended)
@@ -31,6 +35,44 @@ proof fn mesh_has_same_dependents(
     :all_mended_without(at),
   )
   routes.more_hops_lose_no_route(mesh, with_hop(works, at, false), with_hop(mended, at, false))
+  prove every roof in 0..network.roofs.size {
+    if mesh.is_among_fewest_repairs(works, at, roof) {
+      not mesh.has_route(with_hop(works, at, false), roof)
+    }
+  } by {
+    routes.roof_with_repairs_is_offline(mesh, works, repairs, with_hop(works, at, false), at, roof)
+  }
+}
+
+// A roof that repairs could bring back depends on some broken link.
+proof fn offline_roof_depends_on_a_link(
+  mesh: Mesh,
+  works: [Bool],
+  repairs: [Size?],
+  network: Valley,
+  all_links: [Link],
+  roof: Int,
+) {
+  require is_model_of(mesh, works, network, all_links), mesh.are_fewest_repairs(works, repairs)
+  require 0 <= roof < network.roofs.size
+  require has_route(network, all_links, :all_mended, roof),
+    not has_route(network, all_links, :today, roof)
+  claim any at, link in all_links {
+    not link.works() and depends_on(roof, at, all_links, network)
+  }
+
+  mended = works.map(_ => true)
+  mesh_has_same_routes(mesh, works, network, all_links, :today)
+  mesh_has_same_routes(mesh, mended, network, all_links, :all_mended)
+  routes.best_route_has_a_lost_hop(mesh, works, repairs, mended, works, roof)
+  prove every at in 0..works.size {
+    if not works[at] and mesh.is_among_fewest_repairs(works, at, roof) {
+      depends_on(roof, at, all_links, network)
+    }
+  } by {
+    mesh_has_same_routes(mesh, works, network, all_links, :today_without(at))
+    reach.mesh_has_same_repairs(mesh, works, network, all_links, at)
+  }
 }
 
 // All that's claimed of each fault by itself.

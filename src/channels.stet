@@ -15,11 +15,16 @@ spec fn Channel.uses(self, kilohertz: Int) -> Bool {
   1000 * @center - 500 * @width < kilohertz < 1000 * @center + 500 * @width
 }
 
-// The channel takes up only frequencies that exist, and its center can't be a channel's number that
-// was given a unit by mistake.
-pub spec fn Channel.is_plausible(self) -> Bool {
-  not @uses(0) and center_of_number(@center) is none
+// The network uses these bands and no others.
+pub spec fn is_in_a_band(center: Int) -> Bool {
+  2400 <= center <= 2500
+    or 4900 <= center <= 7125
+    or 24_000 <= center <= 24_250
+    or 57_000 <= center <= 71_000
 }
+
+// The channel takes up only frequencies that exist, and its center is one that the network uses.
+pub spec fn Channel.is_plausible(self) -> Bool { not @uses(0) and is_in_a_band(@center) }
 
 pub spec fn share_a_frequency(a: Channel, b: Channel) -> Bool {
   any kilohertz: Int { a.uses(kilohertz) and b.uses(kilohertz) }

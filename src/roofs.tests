@@ -66,10 +66,36 @@ test "a file that's incomplete, ambiguous or repeats itself is refused" {
 }
 
 test "any channel of a band that's used on roofs is read as it was given" {
-  center = each(433, 868, 2412, 3650, 5180, 6115, 24_100, 60_480)
+  center = each(2412, 5180, 6115, 24_100, 60_480)
   width = each(1, 20, 40, 320)
   radio = parse(top + dish + "channel: {center} MHz\nwidth: {width}").radios[0]
   expect radio.channel == Channel { center, width }
+}
+
+test "a center outside the bands is refused on its own line, with the bands" {
+  center = each(
+    "433",
+    "868",
+    "3650",
+    "2399",
+    "2501",
+    "4899",
+    "7126",
+    "23999",
+    "24251",
+    "56999",
+    "71001",
+    "36",
+    "0",
+    "-5180",
+    "5,18",
+    "5180000",
+    "99999999999999999999",
+  )
+  mistake = mistake_in(top + dish + "width: 40\nchannel: {center} MHz")
+  expect mistake.starts_with("9: ")
+  expect mistake.ends_with(" 2400 to 2500, 4900 to 7125, 24000 to 24250, 57000 to 71000 MHz")
+  expect mistake.contains("leave out MHz") == (center == "36")
 }
 
 // Every character of a kind, apart from those that no name may hold.

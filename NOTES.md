@@ -9,8 +9,6 @@
 - **Does a client still take turns while its own link is broken?** Here it does. So a client that
   points away from its sector, and straight at another client, is reported as broken, but the other
   client's link is called good. Blaming it would add faults that vanish once it's turned round.
-- **Which bands does the network use?** Any center above 177 MHz is accepted, so `518 MHz` for
-  `5180 MHz`, at both ends, passes and hides the link's interference. A list of bands would catch it.
 
 ## Rules that must always hold
 1. A link passes only when both ends agree on the channel and each lies within the other's beam.
@@ -22,6 +20,8 @@
 7. The report is the same in whatever order I give my files, their radios or a radio's partners.
 8. A home that's cut off now, and has a planned route, counts against every broken link on its routes
    that need the fewest repairs.
+9. A radio whose center is outside the bands is pointed out, and never turned into a verdict on the
+   network.
 
 ## Other rules
 - The formula is log-distance loss, with free space as its default, and options for other numbers.
@@ -38,8 +38,8 @@
 - A radio with no partner can interfere with others, but what it hears isn't reported.
 - Radios that name each other on one channel take turns. So a sector's clients aren't blamed for
   interfering with that sector's other links.
-- A center of 177 MHz or less is a mistake, since it's likely to be a channel's number. So is a width
-  that would reach below 0 MHz.
+- Only a channel's center has to lie in a band. One of 177 MHz or less also gets a hint, since it's
+  likely to be a channel's number. A width that would reach below 0 MHz is a mistake.
 - Channels that only touch don't overlap. Any overlap counts in full.
 - A beam includes its edges. Bearings are rounded to 0.01°, and signals to 0.1 dB.
 - Radios on one roof are wired together, and can't be partners. They count as 3 m apart, and as

@@ -49,6 +49,10 @@ radio: ermita               # repeat from here for each radio
   partner: Ermita/masies    # ROOF/RADIO, on a line each. A hotspot has none
 ```
 
+A center has to lie in one of the network's bands, edges included: 2400 to 2500, 4900 to 7125,
+24000 to 24250 or 57000 to 71000 MHz. Any other is a mistake. A slip that lands inside a band, such
+as 5810 for 5180, can't be caught as one.
+
 ## What's checked
 
 A link **works** if its ends name each other, have the same center and width, lie within each
@@ -70,8 +74,8 @@ Proved, for every check that runs to its end:
 - The network is judged exactly when every file can be read, parses and describes a roof of its own,
   and then it has just those roofs. Otherwise there's a message for each bad file, and the exit code
   is 2. Finding the files, what counts as a mistake in one, and printing the messages are only tested.
-- No radio is accepted with a center that's a Wi-Fi channel's number, such as `36 MHz`, or with a
-  channel that reaches below 0 MHz. That real channels are accepted is only tested.
+- No radio is accepted with a center outside the bands, or with a channel that reaches below 0 MHz.
+  That a file with real channels is accepted, and what a refusal says, are only tested.
 - Each `partner:` line has exactly one link, which two radios share if they name each other, and there
   are no other links. It leads to the radio that was named, and a partner is only called missing if
   there's none. Splitting a file into lines and sections, and which spellings are one name, are only

@@ -39,6 +39,19 @@ pub fn Channel.overlaps(self, other: Channel) -> Bool {
   is_close
 }
 
+// The lowest and the highest center of each band.
+const bands = [(2400, 2500), (4900, 7125), (24_000, 24_250), (57_000, 71_000)]
+
+pub fn is_allowed(center: Megahertz) -> Bool {
+  claim result == is_in_a_band(center)
+
+  bands.any(((low, high)) => low <= center <= high)
+}
+
+pub fn bands_text() -> Text {
+  bands.map(((low, high)) => "{low} to {high}").join(", ") + " MHz"
+}
+
 pub const highest_number = 177
 
 // The center of a numbered Wi-Fi channel in the 2.4 GHz or the 5 GHz band.

@@ -320,15 +320,16 @@ fn linked_on(channel: Str) -> List<Text> {
   pair.map(file => file.replace("5500 MHz", channel)) + [bar]
 }
 
+const the_bands = "The bands are 2400 to 2500, 4900 to 7125, 24000 to 24250, 57000 to 71000 MHz"
+
 test "a channel's number isn't taken for a frequency" with scenarios {
   expect run_on(linked_on("100")).stdout.contains("Bar/wifi at")
 
-  message = "100 MHz is too low for a center, so leave out MHz if it's a channel's number"
+  message =
+    "100 MHz is too low for a center, so leave out MHz if it's a channel's number. " + the_bands
   expect run_on(linked_on("100 MHz"))
     == refusal("linkcheck: valley/0.roof:9: {message}\nlinkcheck: valley/1.roof:9: {message}\n")
 }
-
-const the_bands = "The bands are 2400 to 2500, 4900 to 7125, 24000 to 24250, 57000 to 71000 MHz"
 
 test "a center with a slipped digit is pointed out, at both ends or at one" with scenarios {
   too_low = "518 MHz isn't in any of the network's bands. {the_bands}"

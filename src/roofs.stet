@@ -3,7 +3,7 @@ import unicode
 import ./beams { Beam, BeamWidth, Degrees, Direction }
 import ./channels { Channel, Megahertz }
 import ./earth { Latitude, Longitude, Position }
-import ./sections { Section }
+import ./sections { Entry, Section }
 
 pub type Decibels = Decimal(1)
 pub type Rating = Decibels where -60 <= it <= 60  // An antenna's gain, or a radio's power.
@@ -90,18 +90,27 @@ fn parse_yes_or_no(text: Str) -> Bool? {
   }
 }
 
+fn read_center(entry: Entry) -> Megahertz {
+  claim succeeds == (parse_megahertz(entry.value) is some(center) and channels.is_in_a_band(center))
+  claim if succeeds { parse_megahertz(entry.value) == result }
+
+  problem = match parse_megahertz(entry.value) {
+    some(center) if channels.is_allowed(center) => return center
+    some(center) if center <= channels.highest_number =>
+      "{center} MHz is too low for a center, so leave out MHz if it's a channel's number"
+    some(center) => "{center} MHz isn't in any of the network's bands"
+    none => entry.bad_value().message
+  }
+
+  fail entry.mistake("{problem}. The bands are {channels.bands_text()}")
+}
+
 fn read_channel(section: Section) -> Channel {
   claim if succeeds { result.is_plausible() }
 
   width = section.optional(:width, parse_megahertz) else default_width
   if section.find(:channel) is some(entry) and entry.value.lower_ascii().ends_with("mhz") {
-    center = section.required(:channel, parse_megahertz)
-    if center <= channels.highest_number {
-      fail entry.mistake(
-        "{center} MHz is too low for a center, so leave out MHz if it's a channel's number"
-      )
-    }
-
+    center = read_center(entry)
     if width > 2 * center {
       culprit = section.find(:width) else panic("the default width fits any center")
       fail culprit.mistake("a channel that's {width} MHz wide would reach below 0 MHz")

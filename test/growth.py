@@ -56,10 +56,12 @@ check(
     broken=0,
 )
 
+# Each link has a channel to itself, so they have to be narrow to fit in a band.
+narrow = "width: 2\n"
 check(
     "many-radios-on-one-roof",
-    [hub + "".join(radio(f"n{at}", 0, 5180 + 20 * at, [clients[at]]) for at in range(count))]
-    + [roof(f"R{at}", at) + radio("south", 0, 5180 + 20 * at, [f"Hub/n{at}"]) for at in range(count)],
+    [hub + "".join(radio(f"n{at}", 0, 57000 + 2 * at, [clients[at]]) + narrow for at in range(count))]
+    + [roof(f"R{at}", at) + radio("south", 0, 57000 + 2 * at, [f"Hub/n{at}"]) + narrow for at in range(count)],
     good=0,
     broken=count,
 )

@@ -289,6 +289,48 @@ test "good links go by name, with Mas before Mas Nou" with scenarios {
   expect run_on(files, "--all") == CommandResult { stdout }
 }
 
+test "names go by their letters, and accents only settle a tie" with scenarios {
+  files = [
+    ermita([
+      "Vila/ermita", "Àngel/ermita", "Bosc/ermita", "Moli Nou/ermita", "Molí/dalt", "Moli/ermita",
+      "Pucs/ermita", "Puça/ermita",
+    ]),
+    roof_at("Vila", 42.11, 2.288) + dish_to_ermita(138, 5520),
+    roof_at("Àngel", 42.11, 2.291) + dish_to_ermita(146, 5520),
+    roof_at("Bosc", 42.11, 2.294) + dish_to_ermita(156, 5520),
+    roof_at("Moli Nou", 42.11, 2.297) + dish_to_ermita(167, 5500),
+    roof_at("Molí", 42.11, 2.3) + antenna("dalt", 180, 20, 5500, ["Ermita/nord"]),
+    roof_at("Moli", 42.11, 2.303) + dish_to_ermita(193, 5500),
+    roof_at("Pucs", 42.11, 2.306) + dish_to_ermita(204, 5500),
+    roof_at("Puça", 42.11, 2.309) + dish_to_ermita(214, 5500),
+  ]
+  stdout = """
+    9 roofs, 9 radios, 8 links: 5 good, 3 broken, 0 with interference.
+    Cut off from the internet now: 3 homes (Àngel, Bosc, Vila).
+
+    1. Àngel/ermita <-> Ermita/nord is broken.
+       Cut off without it: 1 home (Àngel).
+       Àngel/ermita is on 5520 MHz (20 wide), but Ermita/nord is on 5500 MHz (20 wide).
+
+    2. Bosc/ermita <-> Ermita/nord is broken.
+       Cut off without it: 1 home (Bosc).
+       Bosc/ermita is on 5520 MHz (20 wide), but Ermita/nord is on 5500 MHz (20 wide).
+
+    3. Ermita/nord <-> Vila/ermita is broken.
+       Cut off without it: 1 home (Vila).
+       Ermita/nord is on 5500 MHz (20 wide), but Vila/ermita is on 5520 MHz (20 wide).
+
+    Good links:
+       Ermita/nord <-> Moli/ermita: 1.14 km on 5500 MHz (20 wide), received at -61.3 and -61.3 dBm
+       Ermita/nord <-> Molí/dalt: 1.11 km on 5500 MHz (20 wide), received at -61.1 and -61.1 dBm
+       Ermita/nord <-> Moli Nou/ermita: 1.14 km on 5500 MHz (20 wide), received at -61.3 and -61.3 dBm
+       Ermita/nord <-> Puça/ermita: 1.34 km on 5500 MHz (20 wide), received at -62.7 and -62.7 dBm
+       Ermita/nord <-> Pucs/ermita: 1.22 km on 5500 MHz (20 wide), received at -61.9 and -61.9 dBm
+
+    """
+  expect run_on(files, "--all") == CommandResult { exit_code: 1, stdout }
+}
+
 test "a link goes by the end that's shown first" with scenarios {
   files = [
     ermita(["Bosc/ermita"]) + antenna("est", 90, 20, 5600, ["Vila/ermita"]),

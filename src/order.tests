@@ -7,11 +7,11 @@ import ./samples
 import ./signal
 
 // Both lists are in order of their names.
-const roof_names: List<Text> = ["bosc", "Hub", "Mas", "Mas Nou", "Àngel"]
-const radio_names: List<Text> = ["est", "Nord", "nord 2"]
+const roof_names: List<Text> = ["Àngel", "bosc", "Hub", "Mas", "Màs", "Mas Nou"]
+const radio_names: List<Text> = ["est", "Nord", "nòrd", "nord 2"]
 
-type RoofNumber = Int where 0 <= it < 5
-type RadioNumber = Int where 0 <= it < 3
+type RoofNumber = Int where 0 <= it < 6
+type RadioNumber = Int where 0 <= it < 4
 data End { roof: RoofNumber, radio: RadioNumber }
 
 // `from` names `to`. Only a radio that names another exists, and only a roof that has a radio.
@@ -43,7 +43,8 @@ fn files_of(plans: [Plan], seed: u64) -> List<Text> {
       partners = partners_of(End { roof, radio }, plans)
         .map(end => "partner: {roof_names[end.roof].upper_ascii()}/{radio_names[end.radio]}\n")
       if partners.is_empty() { continue }
-      settings = "radio: {radio_name}\ndirection: 0\nbeam: 360\nchannel: {[36, 100, 100][radio]}\n"
+      settings =
+        "radio: {radio_name}\ndirection: 0\nbeam: 360\nchannel: {[36, 100, 100, 100][radio]}\n"
       radios.push(settings + shuffled(partners, edit rng).join(""))
     }
 
@@ -103,4 +104,61 @@ test "faults are printed by homes, kind and name, and good links by name" (
 test "the order of files, radios and partners doesn't matter" (plans: Plans, shows_all: Bool) {
   report = report_on(plans, 0, shows_all)
   for seed in 1..=3 { expect report_on(plans, u64(seed), shows_all) == report }
+}
+
+// Each name comes before all that follow it.
+const ordered_names: List<Text> = [
+  "Àngel", "Anna", "Cana", "Caña", "canal", "Èric", "Ermita", "Moli", "Molí", "Moli Nou",
+  "Molí Vell", "Òdena", "Olot", "Puça", "Pucs", "Raïm", "Raix", "sé", "Següent", "Seguit", "Úrsula",
+  "Vila",
+]
+
+fn omni(name: Str, partners: [Text]) -> Text {
+  "radio: {name}\ndirection: 0\nbeam: 360\nchannel: 36\n"
+    + partners.map(partner => "partner: {partner}\n").join("")
+}
+
+// The report has both texts, in this order.
+fn expect_order(files: [Text], first: Str, second: Str) {
+  network = samples.valley_of(files)
+  findings = audit.run(network, signal.free_space)
+  text = Report { network, findings, formula: signal.free_space, shows_all: true }.text()
+  expect text.cut_text(first).1 is some(rest) and rest.contains(second)
+  expect not text.cut_text(first).0.contains(second)
+}
+
+test "any two names have one order, wherever the report lists them" {
+  hub = samples.roof("Hub", 0.0, 0.0)
+  for at, name in ordered_names {
+    for later in ordered_names[at + 1..] {
+      // An accent can also be typed as a character of its own.
+      first = if at % 2 == 0 { unicode.nfd(name) } else { name }
+      (one, other) = (samples.roof(first, 0.1, 0.0), samples.roof(later, 0.1, 0.0))
+
+      // Roofs that are cut off, and the ends of a link.
+      expect_order([hub, other, one], "({first}, ", " {later})")
+      linked: List<Text> = [other + omni("x", ["{first}/x"]), one + omni("x", ["{later}/x"])]
+      expect_order(linked, "{first}/x <->", "<-> {later}/x")
+
+      // Links from a roof's radios, and links to roofs and to radios that don't exist.
+      expect_order(
+        [hub + omni(later, ["Z/x"]) + omni(first, ["Z/x"])],
+        "/{first} <->",
+        "/{later} <->",
+      )
+      expect_order([hub + omni("x", ["{later}/a", "{first}/b"])], " {first}/b", " {later}/a")
+      expect_order([hub + omni("x", ["Z/{later}", "Z/{first}"])], "Z/{first} is", "Z/{later} is")
+
+      // Transmitters that are equally loud.
+      link: List<Text> = [
+        hub + omni("x", ["Z/x"]),
+        samples.roof("Z", 0.0, 0.1) + omni("x", ["Hub/x"]),
+      ]
+      expect_order(
+        link + [other + omni("x", []), one + omni("x", [])],
+        " {first}/x at",
+        " {later}/x at",
+      )
+    }
+  }
 }

@@ -49,7 +49,9 @@
 - "By name" means by a link's heading: the first end's roof, then its radio, then the second end's
   roof, then its radio. A partner that doesn't exist goes by the name that was typed. The good links
   that `--all` lists go by name too.
-- Names are ordered as in a list of roofs: case doesn't count, and Mas comes before Mas Nou.
+- Two names, of roofs or of radios, are compared first with their accents left off, so à goes as a,
+  ç as c and ñ as n. Accents only settle a tie: Moli, Molí, Moli Nou. Case doesn't count. Of two
+  ends that name each other, the one that comes first in that order is shown first.
 - Names match whatever their case, and whether an apostrophe is curled. Any run of spaces counts as
   one, and invisible characters don't count. Accents do. A name can't hold `/` or `#`, which begins a
   comment.

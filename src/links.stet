@@ -1,6 +1,6 @@
 // Pairs radios into links, and finds what keeps a link from working.
 import ./beams { Direction }
-import ./roofs { Decibels }
+import ./roofs { Decibels, SortKey }
 import ./signal { Formula }
 import ./valley { Station, Target, Valley }
 
@@ -18,12 +18,12 @@ pub data Link { near: Size, far: Target, defects: List<Defect> }
 pub fn Link.works(self) -> Bool { @defects.is_empty() }
 
 // Links go by the names in their headings, and a partner that doesn't exist by what was typed.
-pub fn Link.name_keys(self, network: Valley) -> (Str, Str, Str, Str) {
+pub fn Link.name_keys(self, network: Valley) -> (SortKey, SortKey, SortKey, SortKey) {
   (near_roof, near_radio) = network.name_keys(@near)
   (far_roof, far_radio) = match @far {
     :station(id) => network.name_keys(id)
     :no_such_radio(_, partner) | :no_such_roof(partner) =>
-      (partner.roof.key[..], partner.radio.key[..])
+      (partner.roof.sort_key(), partner.radio.sort_key())
   }
 
   (near_roof, near_radio, far_roof, far_radio)

@@ -123,8 +123,9 @@ fn expect_order(files: [Text], first: Str, second: Str) {
   network = samples.valley_of(files)
   findings = audit.run(network, signal.free_space)
   text = Report { network, findings, formula: signal.free_space, shows_all: true }.text()
-  expect text.cut_text(first).1 is some(rest) and rest.contains(second)
-  expect not text.cut_text(first).0.contains(second)
+  expect text.find_bytes(first) is some(one)
+    and text.find_bytes(second) is some(other)
+    and one < other
 }
 
 test "any two names have one order, wherever the report lists them" {

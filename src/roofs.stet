@@ -11,9 +11,14 @@ pub type Rating = Decibels where -60 <= it <= 60  // An antenna's gain, or a rad
 const default_power: Rating = 20
 const default_width: Megahertz = 20
 
-// A name as it was typed, and the key by which it's matched.
-pub data Name { text: Text, key: Text }
+// A name as it was typed, the key by which it's matched, and that key with its accents left off.
+pub data Name { text: Text, key: Text, unaccented: Text }
 pub data Partner { roof: Name, radio: Name }
+
+// Names go in the order of these, so accents only settle a tie: Moli, Molí, Moli Nou.
+pub type SortKey = (Str, Str)
+
+pub fn Name.sort_key(self) -> SortKey { (@unaccented, @key) }
 
 pub type Radio {
   pub readonly name: Name,
@@ -56,6 +61,15 @@ fn key_for(name: Str) -> Text {
   unicode.name_key(unicode.words(plain).join(" "))
 }
 
+fn without_accents(text: Str) -> Text {
+  var plain = ""
+  for c in unicode.nfd(text).chars {
+    if unicode.category(c) is not :nonspacing_mark { plain.push_char(c) }
+  }
+
+  unicode.nfc(plain)
+}
+
 pub fn parse_name(typed: Str) -> Name? {
   text = unicode.trim(typed)
   key = key_for(text)
@@ -63,7 +77,7 @@ pub fn parse_name(typed: Str) -> Name? {
     return none
   }
 
-  Name { text, key }
+  Name { text, key, unaccented: without_accents(key) }
 }
 
 fn parse_partner(text: Str) -> Partner? {

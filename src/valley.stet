@@ -1,6 +1,6 @@
 // The whole network: every volunteer's roof, with the names of partners looked up.
 import ./earth { Position }
-import ./roofs { Partner, Radio, Roof }
+import ./roofs { Partner, Radio, Roof, SortKey }
 
 pub type Contents = bytes(List<u8>) | unreadable(reason: Text)
 pub data File { name: Text, contents: Contents }
@@ -71,10 +71,10 @@ pub spec fn Station.has_right_targets(self, stations: [Station], all_roofs: [Roo
 
 pub fn Station.names(self, other: Station) -> Bool { @targets.has(:station(other.id)) }
 
-// The keys of the names of a station's roof and its radio.
-pub fn Valley.name_keys(self, id: Size) -> (Str, Str) {
+// The sort keys of the names of a station's roof and its radio.
+pub fn Valley.name_keys(self, id: Size) -> (SortKey, SortKey) {
   station = @stations[id]
-  (@roofs[station.roof].name.key, station.radio.name.key)
+  (@roofs[station.roof].name.sort_key(), station.radio.name.sort_key())
 }
 
 // Roofs and radios are put in order of their names, so that the order of the files doesn't matter.
@@ -82,7 +82,7 @@ fn Valley.of(take all_roofs: List<Roof>) -> Valley {
   proved require all_roofs.all_distinct(roof => roof.name.key)
   claim is_permutation(result.roofs, old all_roofs)
 
-  all_roofs.sort_by(roof => roof.name.key[..])
+  all_roofs.sort_by(roof => roof.name.sort_key())
   var stations = place_radios(all_roofs)
   all_targets = look_up_all(stations, all_roofs)
   for at, targets in take all_targets { stations[at].targets = targets }
@@ -98,7 +98,7 @@ fn place_radios(all_roofs: [Roof]) -> List<Station> {
   for roof_id, roof in all_roofs {
     invariant are_radios_of(stations, all_roofs[..roof_id])
 
-    radios = roof.radios.sorted_by(radio => radio.name.key[..])
+    radios = roof.radios.sorted_by(radio => radio.name.sort_key())
     spec earlier = stations
     for done, radio in radios {
       invariant stations.size == earlier.size + done

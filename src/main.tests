@@ -407,6 +407,24 @@ test "a partner is found when its name only looks the same" with scenarios {
   expect run_on(files) == CommandResult { stdout: all_is_well }
 }
 
+test "a partner is found when it's typed with ´ or ŀ" with scenarios {
+  files = [
+    ermita(["Ca l´Andreu/ermita", "La Ceŀla/ermita"]),
+    roof_at("Ca l'Andreu", 42.11, 2.3, homes: 2) + dish_to_ermita(180, 5500),
+    roof_at("La Cel·la", 42.11, 2.304, homes: 2) + dish_to_ermita(197, 5500),
+  ]
+  stdout = """
+    3 roofs, 3 radios, 2 links: 2 good, 0 broken, 0 with interference.
+    Every home has a working route to the internet.
+
+    Good links:
+       Ca l'Andreu/ermita <-> Ermita/nord: 1.11 km on 5500 MHz (20 wide), received at -61.1 and -61.1 dBm
+       Ermita/nord <-> La Cel·la/ermita: 1.16 km on 5500 MHz (20 wide), received at -61.4 and -61.4 dBm
+
+    """
+  expect run_on(files, "--all") == CommandResult { stdout }
+}
+
 test "a comment doesn't swallow the lines that an editor shows below it" with scenarios {
   hotspot = "# for customers\n" + antenna("wifi", 0, 360, 5500, [])
   pasted =

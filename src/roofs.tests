@@ -110,7 +110,8 @@ fn chars_where(is_wanted: fn(Char) -> Bool) -> List<Text> {
   found
 }
 
-const apostrophes: List<Text> = ["'", "‘", "’", "ʼ"]
+// Unicode takes the last for ´.
+const apostrophes: List<Text> = ["'", "‘", "’", "ʼ", "´", "\u{1ffd}"]
 
 fn key_of(typed: Str) -> Text { parse_name(typed)?.key else panic("a name") }
 
@@ -135,15 +136,20 @@ const plain_names: List<Text> = [
   "Mas d'en Pla",
   "Mas d'en Pla 2",
   "Mas d'en Plaç",
+  "La Cel·la",
+  "La Cella",
+  "La Cel·a",
+  "La Cel.la",
 ]
 
 // The name as some editor, keyboard or web page might give it.
 fn retyped(name: Str, edit rng: random.Rng) -> Text {
   var text = ""
-  for c in name.chars {
+  for c in name.replace("l·", "ŀ").chars {
     ways: List<Text> = match c {
       ' ' => [" ", "  ", "\u{a0}", "\u{202f} "]
       '\'' => copy apostrophes
+      'ŀ' => ["l·", "L·", "ŀ", "Ŀ"]
       else => ["{c}", unicode.upper("{c}"), unicode.nfd("{c}"), "{c}\u{ad}", "\u{feff}{c}"]
     }
 
@@ -159,5 +165,14 @@ test "two names match exactly when they read the same, however each was typed" (
     for other in plain_names {
       expect (key_of(retyped(one, edit rng)) == key_of(retyped(other, edit rng))) == (one == other)
     }
+  }
+}
+
+test "a name keeps its place in the order however it was typed, and prints as typed" (seed: u64) {
+  var rng = random.new(seed)
+  for plain in plain_names {
+    typed = retyped(plain, edit rng)
+    (some(name), some(usual)) = (parse_name(typed), parse_name(plain)) else panic("two names")
+    expect name.sort_key() == usual.sort_key() and name.text == typed
   }
 }

@@ -20,6 +20,16 @@ test "every bad file is named" {
   }
 }
 
+test "two roofs, or two radios of a roof, are duplicates if they only differ in ´ or ŀ" {
+  (one, other) =
+    each(("Ca l'Andreu", "Ca l´Andreu"), ("La Cel·la", "La Ceŀla"), ("CEĿLA", "cel·la"))
+  expect valley_of([roof(one, 0.0, 0.0), roof(other, 1.0, 0.0)]) fails BadFiles(bad)
+    and bad.messages == ["1.roof: the roof {other} is also described in 0.roof"]
+  expect valley_of([roof("A", 0.0, 0.0) + radio(one, 0, 36) + radio(other, 0, 40)]) fails BadFiles(
+    twice
+  ) and twice.messages == ["0.roof:10: this roof already has a radio named {other}"]
+}
+
 test "a drawn valley reads back as it was written, with points or with commas" (
   seed: u64,
   roof_count: RoofCount,

@@ -50,11 +50,12 @@
   roof, then its radio. A partner that doesn't exist goes by the name that was typed. The good links
   that `--all` lists go by name too.
 - Two names, of roofs or of radios, are compared first with their accents left off, so à goes as a,
-  ç as c and ñ as n. Accents only settle a tie: Moli, Molí, Moli Nou. Case doesn't count. Of two
-  ends that name each other, the one that comes first in that order is shown first.
-- Names match whatever their case, and whether an apostrophe is curled. Any run of spaces counts as
-  one, and invisible characters don't count. Accents do. A name can't hold `/` or `#`, which begins a
-  comment.
+  ç as c and ñ as n. Accents only settle a tie: Moli, Molí, Moli Nou. Of two ends that name each
+  other, the one that comes first in that order is shown first.
+- In matching and in order, a name's case doesn't count, a curled apostrophe or ´ is an apostrophe,
+  and ŀ or Ŀ is l·. Any run of spaces counts as one, and invisible characters don't count. Two roofs,
+  or two radios of a roof, that differ only so are duplicates. Accents do count in matching, so Moli
+  and Molí are two roofs. A name can't hold `/` or `#`, which begins a comment.
 - A number in a file can have a decimal comma, but an option's can't. Angles take two decimals, and
   power and gain take one.
 - Lines end with LF or CR LF. Any other break within a line is a mistake, even in a comment.

@@ -50,12 +50,16 @@ pub spec fn has_no_repeats(partners: [Partner]) -> Bool {
 }
 
 // Names that read the same have one key. Editors curl the apostrophe in a name such as Ca l'Andreu,
-// and a name that's pasted may bring other kinds of space, or characters that can't be seen.
+// and a Catalan keyboard has ´ close at hand. A name that's pasted may bring other kinds of space,
+// characters that can't be seen, or l· as one character.
 fn key_for(name: Str) -> Text {
   var plain = ""
-  for c in name.chars {
-    if unicode.is_default_ignorable(c) { continue }
-    plain.push_char(if c is '‘' | '’' | 'ʼ' { '\'' } else { c })
+  for c in unicode.nfc(name).chars {
+    match c {
+      '‘' | '’' | 'ʼ' | '´' => plain.push('\'')
+      'ŀ' | 'Ŀ' => plain.add("l·")
+      else => if not unicode.is_default_ignorable(c) { plain.push_char(c) }
+    }
   }
 
   unicode.name_key(unicode.words(plain).join(" "))

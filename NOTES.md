@@ -1,19 +1,14 @@
 # Notes
 
 ## Open questions about the spec
-- **Should every receiver be checked for interference?** The spec and rule 3 say "a receiver", but
-  only the ends of a link whose radios both exist are checked. So two hotspots on one channel, 10 m
-  apart, get a clean report, and a radio whose partner is missing has nothing listed until that's
-  mended. Listing those would need a kind of fault that isn't a link's, and could blame a partner
-  whose name was only misspelled.
-- **Does a client still take turns while its own link is broken?** Here it does. So a client that
-  points away from its sector, and straight at another client, is reported as broken, but the other
-  client's link is called good. Blaming it would add faults that vanish once it's turned round.
+- **Should the dot in l·l count in the order?** It isn't an accent, so here it does, and it comes after
+  z. That puts Cel·la after Celler and Celso, where a Catalan dictionary has it beside Cella.
 
 ## Rules that must always hold
 1. A link passes only when both ends agree on the channel and each lies within the other's beam.
 2. Channels that don't overlap are never blamed for interference.
-3. No outside transmitter that my receiver would hear on an overlapping channel is missed.
+3. If both of my link's radios exist, no outside transmitter that either would hear on an overlapping
+   channel is missed. Only the ends of such links are checked for what they hear.
 4. A home counts as cut off only when no other working route remains.
 5. Every fault is reported. Faults go by most homes, then broken before interference, then by name.
 6. A mistake in my file is pointed out, and never turned into a verdict on the network.
@@ -37,7 +32,8 @@
   checked for interference. If the partner's roof is unknown too, no home is counted against it.
 - A radio with no partner can interfere with others, but what it hears isn't reported.
 - Radios that name each other on one channel take turns. So a sector's clients aren't blamed for
-  interfering with that sector's other links.
+  interfering with that sector's other links. A client that's on the sector's channel, names it and is
+  named by it takes turns even while its own link is broken.
 - Only a channel's center has to lie in a band. One of 177 MHz or less also gets a hint, since it's
   likely to be a channel's number. A width that would reach below 0 MHz is a mistake.
 - Channels that only touch don't overlap. Any overlap counts in full.

@@ -35,3 +35,22 @@ test "a misspelled radio still shows the homes that depend on it" {
 }
 
 test "an empty network has no faults" { expect ranking([]).is_empty() }
+
+test "what a hotspot hears isn't checked, and nor is a link whose partner is missing" {
+  neighbor = roof("B", 0.01, 0.0) + radio("wifi", 270, 36)
+  expect ranking([roof("Hub", 0.0, 0.0) + radio("wifi", 90, 36), neighbor]).is_empty()
+
+  lonely = roof("Hub", 0.0, 0.0) + radio("e", 90, 36, each("B/typo", "Nowhere/x"))
+  expect run(valley_of([lonely, neighbor]), signal.free_space).faults is [fault]
+    and fault.heard_at_near.is_empty()
+}
+
+test "a sector's client takes turns even while its own link is broken" {
+  sector = roof("Hub", 0.0, 0.0) + radio("e", 90, 36, "A/x B/x")
+  turned_to_b = roof("A", 1.0, 0.0) + radio("x", 90, 36, "Hub/e")
+  b = roof("B", 2.0, 0.0) + radio("x", 270, 36, "Hub/e")
+  expect ranking([sector, turned_to_b, b]) == ["A/x 1"]
+
+  // It's blamed once the sector no longer names it.
+  expect ranking([sector.replace("partner: A/x\n", ""), turned_to_b, b]) == ["A/x 1", "B/x 1"]
+}

@@ -147,6 +147,8 @@ fn pair_up(network: Valley, formula: Formula) -> List<Link> {
     prove near.targets.all_distinct(target => target)
     for done, target in near.targets {
       invariant every link in links { link.near < at or near.targets[..done].has(link.far) }
+
+      // No partner that has been passed, of this radio or an earlier one, is left without its link.
       invariant every id in 0..at { covers(links, id, stations[id].targets, stations) }
       invariant covers(links, at, near.targets[..done], stations)
       invariant every link in links { link.works() == link.should_work(stations, formula) }

@@ -77,6 +77,8 @@ inline fn roofs_where(mesh: Mesh, is_chosen: fn(Size) -> Bool) -> List<Size> {
   chosen
 }
 
+// Mending a broken hop saves a roof a repair just if it's among the roof's fewest. Such a roof is
+// offline, and no other roof needs the hop.
 proof fn saved_repairs_tell_all(
   mesh: Mesh,
   works: [Bool],
@@ -103,7 +105,6 @@ proof fn saved_repairs_tell_all(
     mended = List.filled(works.size, true)
     routes.mending_saves_a_repair(mesh, works, repairs, hop, up, repairs_left, roof)
     routes.roof_with_repairs_is_offline(mesh, works, repairs, down, hop, roof)
-    routes.online_roof_needs_no_repairs(mesh, works, repairs, down, roof)
     routes.online_roof_needs_no_repairs(mesh, up, repairs_left, up, roof)
     if needs(mesh, mended, hop, roof) {
       routes.best_route_has_a_lost_hop(

@@ -74,7 +74,6 @@ pub fn Mesh.fewest_repairs(self, works: [Bool]) -> List<Size?> {
 
   var fewest = List<Size?>(), waiting = Deque<Size>()
   for roof, is_gateway in @is_gateway {
-    invariant fewest.size == roof
     invariant every r in 0..roof {
       fewest[r] == if @is_gateway[r] { some(0) } else { none }
     }
@@ -87,9 +86,7 @@ pub fn Mesh.fewest_repairs(self, works: [Bool]) -> List<Size?> {
     if is_gateway { waiting.push_back(roof) }
   }
 
-  proof gateways_need_no_repairs(self, works)
   while waiting.pop_front() is some(roof) {
-    invariant fewest.size == @is_gateway.size
     invariant every r in 0..fewest.size {
       if @is_gateway[r] { fewest[r] == 0 }
     }
@@ -110,13 +107,6 @@ pub fn Mesh.fewest_repairs(self, works: [Bool]) -> List<Size?> {
     so_far = fewest[roof] else panic("a roof only waits once it has been reached")
     for done, at in @hops_at[roof] {
       invariant fewest.size == @is_gateway.size and fewest[roof] == so_far
-      invariant every r in 0..fewest.size {
-        if @is_gateway[r] { fewest[r] == 0 }
-      }
-
-      invariant every r in 0..fewest.size {
-        if fewest[r] is some(count) { @has_route_with(works, r, count) }
-      }
 
       invariant every i, hop in @hops {
         @is_no_shortcut(works, fewest, i, hop.a)

@@ -29,20 +29,10 @@ proof fn route_is_witness(
   }
 }
 
-proof fn gateways_need_no_repairs(mesh: Mesh, works: [Bool]) {
-  claim every roof in 0..mesh.is_gateway.size {
-    if mesh.is_gateway[roof] { mesh.has_route_with(works, roof, 0) }
-  } by {
-    route_is_witness(mesh, works, 0, roof, Route { crossed: [] }, 0)
-  }
-}
-
 proof fn route_goes_on(mesh: Mesh, works: [Bool], crossed: [Int], at: Int, from: Int) {
   require 0 <= at < mesh.hops.size, mesh.hops[at].touches(from), mesh.is_route_to(crossed, from)
   claim mesh.is_route_to(crossed + [at], mesh.hops[at].other_end(from))
   claim broken_on(works, crossed + [at]) == broken_on(works, crossed) + repairs_of(works, at)
-
-  prove (crossed + [at])[..crossed.size] == crossed
 }
 
 proof fn repairs_add_up(mesh: Mesh, works: [Bool], at: Int, from: Int, so_far: Int) {
@@ -148,10 +138,8 @@ proof fn one_crossing_is_enough(
     earlier = crossed[..crossed.size - 1]
     from = mesh.hops[last].other_end(roof)
     so_far = broken_on(mended, earlier)
-    prove left == so_far + repairs_of(mended, last)
     one_crossing_is_enough(mesh, works, fewest, hop, mended, earlier, from)
     if takes_at_most(fewest, from, so_far) and fewest[from] is some(count) {
-      prove mesh.is_no_shortcut(works, fewest, last, from)
       repairs_add_up(mesh, works, last, from, count)
     } else {
       route_across_goes_on(mesh, works, hop, last, from, so_far + 1)
@@ -173,8 +161,6 @@ proof fn best_route_is_witness(mesh: Mesh, works: [Bool], fewest: [Size?], hop: 
   } by {
     no_route_has_fewer(mesh, works, fewest, route.crossed, roof)
   }
-
-  if fewest[roof] is some(count) { prove mesh.has_route_with(works, roof, count) }
 }
 
 pub proof fn mending_saves_a_repair(
@@ -198,13 +184,9 @@ pub proof fn mending_saves_a_repair(
       }
     } by {
       mending_saves_on_routes_across(works, hop, mended, route.crossed)
-      no_route_has_fewer(mesh, mended, once_mended, route.crossed, roof)
-    }
 
-    prove mesh.has_route_with(works, roof, count)
-    prove takes_at_most(once_mended, roof, count)
-    prove if mesh.has_route_across(works, hop, roof, count) {
-      takes_at_most(once_mended, roof, count - 1)
+      // Today's best route is still there once the hop is mended, so it limits the new count.
+      no_route_has_fewer(mesh, mended, once_mended, route.crossed, roof)
     }
   }
 
@@ -218,8 +200,6 @@ pub proof fn mending_saves_a_repair(
       no_route_has_fewer(mesh, works, fewest, route.crossed, roof)
       one_crossing_is_enough(mesh, works, fewest, hop, mended, route.crossed, roof)
     }
-
-    prove mesh.has_route_with(mended, roof, left)
   }
 }
 
@@ -233,8 +213,6 @@ proof fn route_that_is_up_works(mesh: Mesh, is_up: [Bool], crossed: [Int], roof:
     if is_up[last] and mesh.has_route(is_up, from) {
       route_crosses_hop(mesh, is_up, last, from, roof)
     }
-  } else {
-    chain_is_route(mesh, is_up, roof, Steps { count: 0 })
   }
 }
 
@@ -299,12 +277,9 @@ pub proof fn best_route_has_a_lost_hop(
     } by {
       route_that_is_up_works(mesh, fewer, route.crossed, roof)
       if route.crossed.first_where(at => fewer.get(at) == false) is some(hop) {
-        route_is_witness(mesh, works, hop, roof, route, count)
         best_route_is_witness(mesh, works, fewest, hop, roof)
       }
     }
-
-    prove mesh.has_route_with(works, roof, count)
   }
 }
 
@@ -319,11 +294,7 @@ pub proof fn roof_with_repairs_is_offline(
   require mesh.are_fewest_repairs(works, fewest), 0 <= roof < fewest.size, all_work(is_up, works)
   claim if mesh.is_among_fewest_repairs(works, hop, roof) { not mesh.has_route(is_up, roof) }
 
-  best_route_is_witness(mesh, works, fewest, hop, roof)
   route_has_a_count(mesh, works, fewest, is_up, roof)
-  prove every route: Route {
-    if works.get(hop) == false and route.crossed.has(hop) { broken_on(works, route.crossed) > 0 }
-  }
 }
 
 pub proof fn online_roof_needs_no_repairs(
@@ -345,6 +316,4 @@ pub proof fn online_roof_needs_no_repairs(
   } by {
     route_that_is_up_works(mesh, is_up, route.crossed, roof)
   }
-
-  prove if fewest[roof] == 0 { mesh.has_route_with(works, roof, 0) }
 }

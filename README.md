@@ -60,6 +60,9 @@ other's beams, and hear each other. Otherwise it's **broken**. It has **interfer
 hears an outside transmitter on an overlapping channel. A link with interference still carries traffic.
 What a hotspot hears isn't checked, and nor is a link whose partner is missing.
 
+A home counts against a link that it can't do without. If it's cut off now, it also counts against
+each broken link on its planned routes that need the fewest repairs.
+
     signal in dBm = power + both antennas' gains - loss
     loss = 32.45 + 20 × log10(km) + 20 × log10(MHz)
 
@@ -88,10 +91,12 @@ Proved, for every check that runs to its end:
 - A link is a fault, and listed once, exactly when it's broken or has interference.
 - No roof is counted as cut off by a fault while another working route remains. Every roof that
   depends on the link, by the rule in NOTES.md, is counted, and the fault's homes are those roofs' sum.
+- A roof that's cut off now counts against every broken link on its planned routes that have the
+  fewest broken links. So if it has any planned route, it counts against at least one.
 - A roof is listed as cut off now exactly when no chain of working links leads from it to a gateway.
 - Faults go by most homes, then broken before interference, then by name, and the list that the good
-  links are taken from goes by name. That those names are the heading's, in its order and whatever
-  their case, is only tested.
+  links are taken from goes by name. That those names are the heading's, in its order, and how their
+  case and accents count, is only tested. So is which end of a link is shown first.
 - Once the report is written, the exit code is 0 if there's no fault and no roof is cut off, and
   otherwise 1.
 

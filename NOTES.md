@@ -1,8 +1,7 @@
 # Notes
 
 ## Open questions about the spec
-- **Should the dot in l·l count in the order?** It isn't an accent, so here it does, and it comes after
-  z. That puts Cel·la after Celler and Celso, where a Catalan dictionary has it beside Cella.
+None.
 
 ## Rules that must always hold
 1. A link passes only when both ends agree on the channel and each lies within the other's beam.
@@ -17,6 +16,11 @@
    that need the fewest repairs.
 9. A radio whose center is outside the bands is pointed out, and never turned into a verdict on the
    network.
+10. We may stop after any step of a plan: no step breaks a working link, or makes a link's end hear an
+    outside transmitter that it didn't.
+11. Once a plan's steps are typed into the files, the report has the counts that "After the plan" gave,
+    and the same list gives no more steps.
+12. The plan is the same in whatever order I give my files, their radios or a radio's partners.
 
 ## Other rules
 - The formula is log-distance loss, with free space as its default, and options for other numbers.
@@ -45,14 +49,24 @@
 - "By name" means by a link's heading: the first end's roof, then its radio, then the second end's
   roof, then its radio. A partner that doesn't exist goes by the name that was typed. The good links
   that `--all` lists go by name too.
-- Two names, of roofs or of radios, are compared first with their accents left off, so à goes as a,
-  ç as c and ñ as n. Accents only settle a tie: Moli, Molí, Moli Nou. Of two ends that name each
-  other, the one that comes first in that order is shown first.
+- Two names, of roofs or of radios, are compared first with their accents and the dot · left off, so
+  à goes as a, ç as c, ñ as n and l·l as ll. Those only settle a tie: Moli, Molí, Moli Nou, and Cella,
+  Cel·la, Celler. Of two ends that name each other, the one that comes first in that order is shown
+  first.
 - In matching and in order, a name's case doesn't count, a curled apostrophe or ´ is an apostrophe,
   and ŀ or Ŀ is l·. Any run of spaces counts as one, and invisible characters don't count. Two roofs,
-  or two radios of a roof, that differ only so are duplicates. Accents do count in matching, so Moli
-  and Molí are two roofs. A name can't hold `/` or `#`, which begins a comment.
+  or two radios of a roof, that differ only so are duplicates. Accents and the dot · do count in
+  matching, so Moli and Molí are two roofs. A name can't hold `/` or `#`, which begins a comment.
 - A number in a file can have a decimal comma, but an option's can't. Angles take two decimals, and
   power and gain take one.
 - Lines end with LF or CR LF. Any other break within a line is a mistake, even in a comment.
 - In a folder, hidden files and subfolders aren't read, and a symbolic link can't lead out of it.
+- An item of `--plan` is read as a file's `channel:` and `width:` are, so spaces around it don't count.
+  A center needs its width. The first item that's empty or refused is quoted, and no file is read.
+- A step's signals are those between any two radios of which either names the other, both ways, even
+  if their link is broken.
+- Each step of a plan is for the first fault, in the order of today's report, whose channel trouble one
+  allowed step clears entirely. Of that fault's steps, it's the one that changes the fewest radios, then
+  a neighbor's group before the link's own, then the channel listed first.
+- A step lists just the radios that change, by name, and is never shortened. Each link that's left with
+  channel trouble follows the steps, in the report's order. The counts after the plan always come last.

@@ -108,9 +108,9 @@ test "the order of files, radios and partners doesn't matter" (plans: Plans, sho
 
 // Each name comes before all that follow it.
 const ordered_names: List<Text> = [
-  "Àngel", "Anna", "Cana", "Caña", "canal", "Èric", "Ermita", "Moli", "Molí", "Moli Nou",
-  "Molí Vell", "Òdena", "Olot", "Puça", "Pucs", "Raïm", "Raix", "sé", "Següent", "Seguit", "Úrsula",
-  "Vila",
+  "Àngel", "Anna", "Cana", "Caña", "canal", "Cella", "Cel·la", "Celler", "Ceŀlí", "Celso", "Èric",
+  "Ermita", "Moli", "Molí", "Moli Nou", "Molí Vell", "Òdena", "Olot", "Puça", "Pucs", "Raïm",
+  "Raix", "sé", "Següent", "Seguit", "Úrsula", "Vila",
 ]
 
 fn omni(name: Str, partners: [Text]) -> Text {

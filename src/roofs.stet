@@ -65,10 +65,11 @@ fn key_for(name: Str) -> Text {
   unicode.name_key(unicode.words(plain).join(" "))
 }
 
+// The dot in l·l is left off with them, as in a Catalan dictionary.
 fn without_accents(text: Str) -> Text {
   var plain = ""
   for c in unicode.nfd(text).chars {
-    if unicode.category(c) is not :nonspacing_mark { plain.push_char(c) }
+    if c != '·' and unicode.category(c) is not :nonspacing_mark { plain.push_char(c) }
   }
 
   unicode.nfc(plain)

@@ -48,6 +48,9 @@ pub fn is_allowed(center: Megahertz) -> Bool {
   bands.any(((low, high)) => low <= center <= high)
 }
 
+// A channel that a roof's file can give.
+pub type Usable = Channel where is_allowed(it.center) and it.width <= 2 * it.center
+
 pub fn bands_text() -> Text {
   bands.map(((low, high)) => "{low} to {high}").join(", ") + " MHz"
 }

@@ -1,7 +1,7 @@
 // What a volunteer's file says about their roof and its radios.
 import unicode
 import ./beams { Beam, BeamWidth, Degrees, Direction }
-import ./channels { Channel, Megahertz }
+import ./channels { Channel, Megahertz, Usable }
 import ./earth { Latitude, Longitude, Position }
 import ./sections { Entry, Section }
 
@@ -147,6 +147,39 @@ fn read_channel(section: Section) -> Channel {
   }
 
   Channel { center, width }
+}
+
+// A channel in one word: a Wi-Fi number, or CENTER/WIDTH. Each part is read as a file's would be.
+fn parse_channel(item: Str) -> Usable? {
+  (first, rest) = item.cut('/')
+  center = unicode.trim(first)
+  Usable.of(match rest {
+    some(width) => Channel {
+      center: try parse_megahertz(center),
+      width: try parse_megahertz(unicode.trim(width)),
+    }
+    none => Channel {
+      center: try channels.center_of_number(try center.to_int()),
+      width: default_width,
+    }
+  })
+}
+
+pub data BadChannel { item: Text }
+
+pub fn BadChannel.message(self) -> Text {
+  "{sections.quoted(@item)} isn't a Wi-Fi number from 1 to 14 or 32 to 177, or a CENTER/WIDTH such "
+    + "as 5590/40 that's centered in a band and doesn't reach below 0 MHz. "
+    + "The bands are {channels.bands_text()}"
+}
+
+// Reads a list such as 100,104,5590/40.
+pub fn parse_channels(list: Str) -> List<Usable> {
+  claim if succeeds {
+    every channel in result { channel.is_plausible() }
+  }
+
+  list.split(',').map(item => parse_channel(item) else fail BadChannel { item })
 }
 
 // The rule of thumb for an antenna's gain is 27,000 divided by its two beam widths. A dish's beam

@@ -61,7 +61,7 @@ fn Section.add(edit self, take entry: Entry) {
   @entries.push(entry)
 }
 
-fn quoted(text: Str) -> Text { "\"{printf.replace_control_chars(text)}\"" }
+pub fn quoted(text: Str) -> Text { "\"{printf.replace_control_chars(text)}\"" }
 
 fn breaks_line(c: Char) -> Bool {
   c is '\r' | '\u{b}' | '\u{c}' | '\u{85}' | '\u{2028}' | '\u{2029}'

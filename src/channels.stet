@@ -48,6 +48,10 @@ pub fn is_allowed(center: Megahertz) -> Bool {
   bands.any(((low, high)) => low <= center <= high)
 }
 
+pub fn Channel.shares_band_with(self, other: Channel) -> Bool {
+  bands.any(((low, high)) => low <= @center <= high and low <= other.center <= high)
+}
+
 // A channel that a roof's file can give.
 pub type Usable = Channel where is_allowed(it.center) and it.width <= 2 * it.center
 

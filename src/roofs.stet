@@ -40,6 +40,8 @@ pub type Roof {
 }
   claim @radios.all_distinct(radio => radio.name.key)
 
+pub fn Radio.tuned_to(self, channel: Usable) -> Radio { Radio { ..self, channel } }
+
 pub spec fn has_no_repeats(partners: [Partner]) -> Bool {
   every at, partner in partners {
     every earlier in 0..at {

@@ -1,4 +1,5 @@
 // The whole network: every volunteer's roof, with the names of partners looked up.
+import ./channels { Usable }
 import ./earth { Position }
 import ./roofs { Partner, Radio, Roof, SortKey }
 
@@ -70,6 +71,10 @@ pub spec fn Station.has_right_targets(self, stations: [Station], all_roofs: [Roo
 }
 
 pub fn Station.names(self, other: Station) -> Bool { @targets.has(:station(other.id)) }
+
+pub fn Station.tuned_to(self, channel: Usable) -> Station {
+  Station { ..self, radio: @radio.tuned_to(channel) }
+}
 
 // The sort keys of the names of a station's roof and its radio.
 pub fn Valley.name_keys(self, id: Size) -> (SortKey, SortKey) {

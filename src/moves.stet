@@ -1,0 +1,54 @@
+// Decides whether a group of radios may move to a channel.
+import ./channels { Channel, Usable }
+import ./groups { Groups }
+import ./interference
+import ./signal { Formula }
+import ./valley { Station }
+
+pub data Move { group: Size, channel: Usable }
+
+pub type Obstacle =
+  | unsuited              // The group can't use the channel, whatever its neighbors do.
+  | clash(station: Size)  // This outside radio would hear the group, or be heard by it.
+
+// The radio can use the band, and every partner that it names can be retuned with it.
+fn can_move(station: Station, channel: Channel) -> Bool {
+  station.radio.channel.shares_band_with(channel)
+    and station.targets.all(target => target is :station(_))
+}
+
+fn hears(receiver: Station, transmitter: Station, formula: Formula) -> Bool {
+  formula.is_audible(formula.strength(transmitter, receiver))
+}
+
+// `tuned` is a group on its new channel. Each end of its links hears no other member out of turn,
+// and still hears its partner if it did before.
+fn keeps_links_clear(tuned: [Station], stations: [Station], formula: Formula) -> Bool {
+  for receiver in tuned {
+    for partner in tuned {
+      if not receiver.names(partner) and not partner.names(receiver) { continue }
+      was_heard = hears(stations[receiver.id], stations[partner.id], formula)
+      if was_heard and not hears(receiver, partner, formula) { return false }
+      if not interference.heard_by(receiver, partner, tuned, formula).is_empty() { return false }
+    }
+  }
+
+  true
+}
+
+// Returns none if the move is allowed.
+pub fn Move.obstacle(self, stations: [Station], groups: Groups, formula: Formula) -> Obstacle? {
+  members = groups.members[@group]
+  if not members.all(id => can_move(stations[id], @channel)) { return :unsuited }
+  if not members.any(id => stations[id].radio.channel.width == @channel.width) { return :unsuited }
+
+  tuned = members.map(id => stations[id].tuned_to(@channel))
+  for id, other in stations {
+    if not other.radio.channel.overlaps(@channel) or groups.group_of[id] == @group { continue }
+    if tuned.any(member => hears(member, other, formula) or hears(other, member, formula)) {
+      return :clash(id)
+    }
+  }
+
+  if keeps_links_clear(tuned, stations, formula) { none } else { :unsuited }
+}

@@ -42,6 +42,11 @@ pub type Roof {
 
 pub fn Radio.tuned_to(self, channel: Usable) -> Radio { Radio { ..self, channel } }
 
+pub fn Roof.retune(edit self, radio: Name, channel: Usable) {
+  at = @radios.find_where(one => one.name.key == radio.key) else panic("the radio is on this roof")
+  @radios[at].channel = channel
+}
+
 pub spec fn has_no_repeats(partners: [Partner]) -> Bool {
   every at, partner in partners {
     every earlier in 0..at {

@@ -82,6 +82,12 @@ pub fn Valley.name_keys(self, id: Size) -> (SortKey, SortKey) {
   (@roofs[station.roof].name.sort_key(), station.radio.name.sort_key())
 }
 
+// Changes a radio's channel, as its volunteer would in their file.
+pub fn Valley.retune(edit self, id: Size, channel: Usable) {
+  @roofs[@stations[id].roof].retune(@stations[id].radio.name, channel)
+  @stations[id] = @stations[id].tuned_to(channel)
+}
+
 // Roofs and radios are put in order of their names, so that the order of the files doesn't matter.
 fn Valley.of(take all_roofs: List<Roof>) -> Valley {
   proved require all_roofs.all_distinct(roof => roof.name.key)

@@ -11,6 +11,14 @@ test "partners are looked up by name, whatever the order of the files" {
   expect stations[0].names(stations[1]) and not stations[1].names(stations[0])
 }
 
+test "a retuned valley is the one that the edited files describe" {
+  a = roof("A", 0.0, 0.0) + radio("x", 0, 36, "B/y")
+  b = roof("B", 0.0, 1.0) + radio("z", 0, 40) + radio("y", 0, 44, "A/x")
+  var network = valley_of([a, b])
+  network.retune(1, roofs.parse_channels("5590/40")[0])
+  expect network == valley_of([a, b.replace("channel: 44", "channel: 5590 MHz\nwidth: 40")])
+}
+
 test "every bad file is named" {
   expect valley_of([roof("A", 0.0, 0.0), "roof: B", roof("a", 1.0, 0.0)]) fails BadFiles {
     messages: [

@@ -1,0 +1,97 @@
+// Plans which radios to retune, one group at a time.
+import ./audit { Audit, Fault }
+import ./channels { Usable }
+import ./groups { Groups }
+import ./links { Link }
+import ./moves { Move }
+import ./signal { Formula }
+import ./valley { Valley }
+
+// A link is known by its position in the audit's links, and a radio by its station's.
+pub data Step {
+  link: Size,  // The link that it's for.
+  channel: Usable,
+  radios: List<Size>,  // Those that change, by name.
+}
+
+pub data Plan {
+  steps: List<Step>,
+  uncleared: List<Size>,  // The links that are left with channel trouble.
+  retuned: Valley,        // The network once every step is made.
+}
+
+// A link whose ends disagree on the channel, or hear an outside transmitter.
+data Trouble { link: Size, group: Size, is_mismatched: Bool, groups_heard: Set<Size> }
+
+// Returns none if an end of the link doesn't exist.
+fn Trouble.of(fault: Fault, all_links: [Link], groups: Groups) -> Trouble? {
+  link = all_links[fault.link]
+  if link.far is not :station(_) { return none }
+
+  heard = fault.heard_at_near + fault.heard_at_far
+  Trouble {
+    link: fault.link,
+    group: groups.group_of[link.near],
+    is_mismatched: link.defects.has(:channels_differ),
+    groups_heard: Set.of(heard.map(one => groups.group_of[one.transmitter])),
+  }
+}
+
+fn Trouble.remains(self) -> Bool { @is_mismatched or not @groups_heard.is_empty() }
+
+// After an allowed move, the group's own links are clear, and no other link hears it.
+fn Trouble.note_move(edit self, group: Size) {
+  if group == @group {
+    @is_mismatched = false
+    @groups_heard.clear()
+  } else {
+    @groups_heard.swap_remove(group)
+  }
+}
+
+// The groups whose move would clear it. A neighbor's does if it's the only cause, and comes first.
+fn Trouble.cures(self) -> List<Size> {
+  if @is_mismatched or @groups_heard.size != 1 or @groups_heard.has(@group) { return [@group] }
+  [@groups_heard.key_at(0), @group]
+}
+
+data Planner { network: Valley, groups: Groups, listed: List<Usable>, formula: Formula }
+
+fn Planner.changed_by(self, move: Move) -> List<Size> {
+  @groups.members[move.group].filter(id => @network.stations[id].radio.channel != move.channel)
+}
+
+// The sort is stable, so a tie goes to the neighbor, and then to the channel that's listed first.
+fn Planner.best_move(self, trouble: Trouble) -> Move? {
+  var choices = trouble.cures().flat_map(group => @listed.map(channel => Move { group, channel }))
+  choices.sort_by_int(move => @changed_by(move).size)
+  choices.first_where(move => move.obstacle(@network.stations, @groups, @formula) is none)
+}
+
+// The first link that a move can clear, and that move.
+fn Planner.next_move(self, troubles: [Trouble]) -> (Size, Move)? {
+  for trouble in troubles {
+    if @best_move(trouble) is some(move) { return (trouble.link, move) }
+  }
+
+  none
+}
+
+// Each step clears a link and troubles none, so the plan ends.
+pub fn plan(network: Valley, findings: Audit, listed: [Usable], formula: Formula) -> Plan {
+  groups = Groups(network.stations)
+  var troubles = findings.faults.filter_map(fault => Trouble.of(fault, findings.links, groups))
+  troubles.retain(trouble => trouble.remains())
+
+  var planner = Planner { network, groups, listed, formula }, steps = List<Step>()
+  while planner.next_move(troubles) is some((link, move)) {
+    radios = planner.changed_by(move).sorted()
+    for id in radios { planner.network.retune(id, move.channel) }
+    steps.push(Step { link, channel: move.channel, radios })
+
+    for edit trouble in troubles { trouble.note_move(move.group) }
+    troubles.retain(trouble => trouble.remains())
+  }
+
+  Plan { steps, uncleared: troubles.map(trouble => trouble.link), retuned: planner.network }
+}

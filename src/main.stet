@@ -3,7 +3,9 @@ import cli
 import io
 import printf
 import ./audit
+import ./planner
 import ./report { Report }
+import ./roofs
 import ./signal { Coefficient, Formula, Loss, Threshold, free_space }
 import ./valley { File }
 
@@ -12,6 +14,7 @@ import ./valley { File }
 data Options {
   paths: Paths,  // a roof's file, or a folder of .roof files
   all: Bool,  // list good links too, and don't shorten long lists
+  plan: Text?,  // plan which radios to move to these channels, as in 100,104,5590/40
   loss_base: Coefficient = free_space.base,  // the formula's base
   loss_distance: Coefficient = free_space.distance,  // its factor for distance
   loss_frequency: Coefficient = free_space.frequency,  // its factor for frequency
@@ -21,7 +24,7 @@ data Options {
 
 type Paths = List<cli.File> where it.size > 0
 
-Options is cli.Cli { paths as "PATH" }
+Options is cli.Cli { paths as "PATH", plan as "--plan LIST" }
 
 const exit_faults_found: u8 = 1
 const exit_cannot_check: u8 = 2
@@ -104,6 +107,11 @@ fn main() -> u8 {
   }
 
   options = cli.read<Options>("linkcheck") catch e { return cli.report(e) }
+  listed = options.plan.map(list => roofs.parse_channels(list)) catch bad {
+    complain("--plan: {bad.message()}")
+    return exit_cannot_check
+  }
+
   network = valley.load(options.paths.flat_map(read_path)) catch bad {
     for message in bad.messages { complain(message) }
     return exit_cannot_check
@@ -111,7 +119,13 @@ fn main() -> u8 {
 
   formula = options.formula()
   findings = audit.run(network, formula)
-  text = Report { network, findings, formula, shows_all: options.all }.text()
+  today = Report { network, findings, formula, shows_all: options.all }
+  var text = today.text()
+  if listed is some(channels) {
+    plan = planner.plan(network, findings, channels, formula)
+    text.add(today.plan_text(plan, audit.run(plan.retuned, formula)))
+  }
+
   io.with_stdout(add => add(text)) catch e {
     return io.report(exit_output_lost, "linkcheck: the report is incomplete: {e}")
   }

@@ -568,3 +568,30 @@ test "homes aren't added to a route with more repairs, or to a link that works" 
     """
   expect run_on(files) == CommandResult { exit_code: 1, stdout }
 }
+
+test "a plan follows the report, and changes neither the exit code nor a file" with scenarios {
+  with_tool(() => {
+    mas = roof("Mas", 2.0, 0.0, homes: 3) + radio("west", 270, 40, "Hub/east")
+    write_file("net/mas.ROOF", mas)
+    write_file("net/alone.roof", roof("Alone", 5.0, 5.0, homes: 2026))
+    plan = """
+
+      Channel plan:
+         1. For Hub/east <-> Mas/west, move to 5180 MHz (20 wide):
+            Mas/west
+      After the plan: 1 good, 0 broken, 0 with interference, 2,026 homes cut off.
+
+      """
+    stdout = run_command("net").stdout + plan
+    expect run_command("net --plan 100,36") == CommandResult { exit_code: 1, stdout }
+    expect scenarios.read_file("net/mas.ROOF") == mas
+    expect run_command("net/hub.roof net/mas.ROOF --plan 36").exit_code == 1
+  })
+}
+
+test "a list with a bad item gets no report, and the item is quoted" with scenarios {
+  (list, item) = each(("100,518/20,104", "518/20"), ("100,,104", ""), ("-5", "-5"))
+  message = "\"{item}\" isn't a Wi-Fi number from 1 to 14 or 32 to 177, or a CENTER/WIDTH such as "
+    + "5590/40 that's centered in a band and doesn't reach below 0 MHz. {the_bands}"
+  expect run_on(linked_on("100"), "--plan {list}") == refusal("linkcheck: --plan: {message}\n")
+}

@@ -3,6 +3,7 @@ import ./audit { Audit, Fault }
 import ./beams { Degrees, Direction }
 import ./interference { Heard }
 import ./links { Defect, Link }
+import ./planner { Plan }
 import ./signal { Formula }
 import ./valley { Station, Valley }
 
@@ -22,21 +23,45 @@ pub fn Report.text(self) -> Text {
   lines.join("\n") + "\n"
 }
 
+// What follows the report if a plan was asked for. `after` is the audit of the retuned network.
+pub fn Report.plan_text(self, plan: Plan, after: Audit) -> Text {
+  var lines: List<Text> = ["", "Channel plan:"]
+  for at, step in plan.steps {
+    lines.push("   {at + 1}. For {@title(@findings.links[step.link])}, move to {step.channel}:")
+    for id in step.radios { lines.push("      {@network.stations[id].label}") }
+  }
+
+  for link in plan.uncleared {
+    lines.push("   No step clears {@title(@findings.links[link])}.")
+  }
+
+  if plan.steps.is_empty() and plan.uncleared.is_empty() {
+    lines.push("   No channel needs changing.")
+  }
+
+  homes = audit.count_homes(plan.retuned.roofs, after.offline).with_noun("home", "homes")
+  lines.push("After the plan: {verdicts(after)}, {homes} cut off.")
+  lines.join("\n") + "\n"
+}
+
 fn Report.summary(self) -> List<Text> {
-  link_count = @findings.links.size
-  broken = @findings.links.count(link => not link.works())
-  faulty = @findings.faults.size
   sizes = [
     @network.roofs.size.with_noun("roof", "roofs"),
     @network.stations.size.with_noun("radio", "radios"),
-    link_count.with_noun("link", "links"),
+    @findings.links.size.with_noun("link", "links"),
   ]
-  verdicts = [
-    "{(link_count - faulty).with_commas()} good",
+  ["{sizes.join(", ")}: {verdicts(@findings)}.", @who_is_offline()]
+}
+
+fn verdicts(findings: Audit) -> Text {
+  broken = findings.links.count(link => not link.works())
+  faulty = findings.faults.size
+  counts = [
+    "{(findings.links.size - faulty).with_commas()} good",
     "{broken.with_commas()} broken",
     "{(faulty - broken).with_commas()} with interference",
   ]
-  ["{sizes.join(", ")}: {verdicts.join(", ")}.", @who_is_offline()]
+  counts.join(", ")
 }
 
 fn Report.who_is_offline(self) -> Text {

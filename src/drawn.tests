@@ -26,7 +26,7 @@ pub data Antenna {
 pub data Drawing { sites: List<Site>, antennas: List<Antenna> }
 
 // Some of these overlap, some only touch, and some are far apart.
-const bands = [
+pub const bands = [
   Band { center: 2412, number: 1 },
   Band { center: 2427, number: 4 },
   Band { center: 5180, number: 36 },

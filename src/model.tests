@@ -9,9 +9,9 @@ import ./samples
 import ./signal { Coefficient, Formula }
 
 // The formula's coefficients are in hundredths, and the rest in tenths of a decibel.
-data Numbers { base: Int, distance: Int, frequency: Int, off_beam: Int, sensitivity: Int }
+pub data Numbers { base: Int, distance: Int, frequency: Int, off_beam: Int, sensitivity: Int }
 
-fn draw_numbers(seed: u64) -> Numbers {
+pub fn draw_numbers(seed: u64) -> Numbers {
   var rng = random.new(~seed)
   if rng.chance(0.3) {
     return Numbers {
@@ -32,7 +32,7 @@ fn draw_numbers(seed: u64) -> Numbers {
   }
 }
 
-fn Numbers.formula(self) -> Formula {
+pub fn Numbers.formula(self) -> Formula {
   Formula {
     base: Coefficient.units(@base),
     distance: Coefficient.units(@distance),
@@ -57,7 +57,7 @@ fn Numbers.gain(self, one: Antenna, other: Antenna) -> Int {
   if sees(one, other) { full } else { full - @off_beam }
 }
 
-fn Numbers.signal(self, receiver: Antenna, sender: Antenna) -> Int {
+pub fn Numbers.signal(self, receiver: Antenna, sender: Antenna) -> Int {
   kilometers = max(sender.site.kilometers_to(receiver.site), 0.003)
   loss = F64(@base)
     + F64(@distance) * kilometers.log10()
@@ -65,29 +65,29 @@ fn Numbers.signal(self, receiver: Antenna, sender: Antenna) -> Int {
   (sender.power else 200) + @gain(sender, receiver) + @gain(receiver, sender) - nearest(loss / 10.0)
 }
 
-fn channel_of(one: Antenna) -> Text { "{one.band.center} MHz ({one.band.width} wide)" }
+pub fn channel_of(one: Antenna) -> Text { "{one.band.center} MHz ({one.band.width} wide)" }
 
 // The half megahertz that a band fills, each by its lower edge.
 fn halves_of(band: Band) -> List<Int> {
   List.filled_by(2 * band.width, at => 2 * band.center - band.width + at)
 }
 
-fn overlap(a: Band, b: Band) -> Bool { Set.of(halves_of(a)).has_any(Set.of(halves_of(b))) }
+pub fn overlap(a: Band, b: Band) -> Bool { Set.of(halves_of(a)).has_any(Set.of(halves_of(b))) }
 
 fn agree(a: Antenna, b: Antenna) -> Bool {
   channel_of(a) == channel_of(b) and a.names.has(b.label) and b.names.has(a.label)
 }
 
 // The near end names a partner, which may not exist.
-data Pair { near: Antenna, name: Text, far: Antenna?, defects: List<Text> }
+pub data Pair { near: Antenna, name: Text, far: Antenna?, defects: List<Text> }
 
-fn Pair.works(self) -> Bool { @defects.is_empty() }
+pub fn Pair.works(self) -> Bool { @defects.is_empty() }
 
-fn Pair.title(self) -> Text { "{@near.label} <-> {@name}" }
+pub fn Pair.title(self) -> Text { "{@near.label} <-> {@name}" }
 
 fn Pair.far_roof(self) -> Str { @name.cut('/').0 }
 
-data Model { drawing: Drawing, numbers: Numbers, shows_all: Bool }
+pub data Model { drawing: Drawing, numbers: Numbers, shows_all: Bool }
 
 fn Model.defects(self, near: Antenna, far: Antenna) -> List<Text> {
   var lines = List<Text>()
@@ -129,7 +129,7 @@ fn Model.missing(self, name: Str) -> Text {
 }
 
 // In order of their titles.
-fn Model.pairs(self) -> List<Pair> {
+pub fn Model.pairs(self) -> List<Pair> {
   var pairs = List<Pair>()
   for near in @drawing.antennas {
     for name in near.names.sorted() {
@@ -148,8 +148,8 @@ fn Model.shown(self, count: Int) -> Int {
   if @shows_all or count <= 5 { count } else { 5 }
 }
 
-fn Model.noise_at(self, end: Antenna, partner: Antenna) -> List<Text> {
-  culprits = @drawing.antennas
+pub fn Model.culprits(self, end: Antenna, partner: Antenna) -> List<Antenna> {
+  @drawing.antennas
     .filter(
       one => one != end and one != partner and not agree(one, end) and not agree(one, partner)
     )
@@ -157,6 +157,10 @@ fn Model.noise_at(self, end: Antenna, partner: Antenna) -> List<Text> {
       one => overlap(one.band, end.band) and @numbers.signal(end, one) >= @numbers.sensitivity
     )
     .sorted_by(one => -@numbers.signal(end, one))
+}
+
+fn Model.noise_at(self, end: Antenna, partner: Antenna) -> List<Text> {
+  culprits = @culprits(end, partner)
   if culprits.is_empty() { return [] }
 
   wanted = decibels(@numbers.signal(end, partner))
@@ -173,7 +177,7 @@ fn Model.noise_at(self, end: Antenna, partner: Antenna) -> List<Text> {
 }
 
 // Spreads from the gateways over the pairs, for as many rounds as there are roofs.
-fn Model.offline(self, pairs: [Pair]) -> List<Site> {
+pub fn Model.offline(self, pairs: [Pair]) -> List<Site> {
   var online = Set.of(@drawing.sites.filter(site => site.is_gateway).map(site => site.name))
   for _ in @drawing.sites {
     for pair in pairs {
@@ -221,7 +225,9 @@ fn Model.lost_without(self, pair: Pair, pairs: [Pair]) -> List<Site> {
   })
 }
 
-fn counted(count: Int, noun: Str) -> Text { "{count} {noun}{if count == 1 { "" } else { "s" }}" }
+pub fn counted(count: Int, noun: Str) -> Text {
+  "{count} {noun}{if count == 1 { "" } else { "s" }}"
+}
 
 fn Model.homes_at(self, sites: [Site]) -> Text {
   shown = @shown(sites.size)
@@ -259,7 +265,7 @@ fn Model.good_line(self, pair: Pair) -> Text {
     + "received at {decibels(@numbers.signal(near, far))} and {decibels(@numbers.signal(far, near))} dBm\n"
 }
 
-fn Model.report(self) -> Text {
+pub fn Model.report(self) -> Text {
   pairs = @pairs()
   faults = pairs.filter_map(pair => @finding(pair, pairs)).sorted_by(it => (-it.homes, it.works))
   good = pairs.filter(pair => @finding(pair, pairs) is none)

@@ -1,0 +1,214 @@
+// Compares the printed plan with a slow and obvious model, on small drawn valleys. The model tries
+// every group on every channel at each step, and judges the whole valley afresh each time.
+import random
+import ./audit
+import ./drawn { Antenna, Band, Drawing, LinkCount, RoofCount }
+import ./model { Model, Pair, channel_of, counted, draw_numbers, overlap }
+import ./planner
+import ./report { Report }
+import ./roofs
+import ./samples
+
+fn are_partners(a: Antenna, b: Antenna) -> Bool { a.names.has(b.label) or b.names.has(a.label) }
+
+// Each group's antennas are in order of their names.
+fn groups_in(antennas: [Antenna]) -> List<List<Antenna>> {
+  var groups = List<List<Antenna>>()
+  for first in antennas {
+    if groups.any(group => group.has(first)) { continue }
+    var group: List<Antenna> = [first]
+    for _ in antennas {
+      group =
+        antennas.filter(one => group.any(member => member == one or are_partners(member, one)))
+    }
+
+    groups.push(group)
+  }
+
+  groups
+}
+
+fn is_in(group: [Antenna], one: Antenna) -> Bool { group.any(member => member.label == one.label) }
+
+fn moved(model: Model, group: [Antenna], band: Band) -> Model {
+  antennas =
+    model.drawing.antennas.map(one => if is_in(group, one) { Antenna { ..one, band } } else { one })
+  Model { ..model, drawing: Drawing { ..model.drawing, antennas } }
+}
+
+fn hears(model: Model, receiver: Antenna, sender: Antenna) -> Bool {
+  model.numbers.signal(receiver, sender) >= model.numbers.sensitivity
+}
+
+fn troubled(model: Model) -> List<Pair> {
+  model.pairs().filter(pair => {
+    far = pair.far else return false
+    channel_of(pair.near) != channel_of(far)
+      or model.culprits(pair.near, far).size + model.culprits(far, pair.near).size > 0
+  })
+}
+
+fn is_troubled(pairs: [Pair], title: Str) -> Bool { pairs.any(pair => pair.title() == title) }
+
+// Every drawn center is in the 2.4 GHz band, or in the one above it.
+fn is_low(band: Band) -> Bool { band.center <= 2500 }
+
+// A group on a channel, the valley that it leaves, and the links with channel trouble there.
+data Choice { group: List<Antenna>, band: Band, after: Model, troubled: List<Pair> }
+
+fn Choice.changed(self) -> List<Antenna> {
+  @group.filter(one => (one.band.center, one.band.width) != (@band.center, @band.width))
+}
+
+// Returns none if the step isn't allowed.
+fn try_step(model: Model, group: [Antenna], band: Band) -> Choice? {
+  labels = model.drawing.antennas.map(one => one.label)
+  if group.any(one => one.names.any(name => not labels.has(name))) { return none }
+  if group.any(one => is_low(one.band) != is_low(band)) { return none }
+  if group.all(one => one.band.width != band.width) { return none }
+
+  for one in group {
+    tuned = Antenna { ..one, band }
+    for other in model.drawing.antennas {
+      is_near = hears(model, tuned, other) or hears(model, other, tuned)
+      if not is_in(group, other) and is_near and overlap(band, other.band) { return none }
+      if are_partners(one, other) and hears(model, other, one) and not hears(model, other, tuned) {
+        return none
+      }
+    }
+  }
+
+  after = moved(model, group, band)
+  left = troubled(after)
+  if left.any(pair => is_in(group, pair.near)) { return none }
+  Choice { group, band, after, troubled: left }
+}
+
+// The title of the first fault that a step clears, and the best such step.
+fn next_step(model: Model, faults: [Text], listed: [Band]) -> (Text, Choice)? {
+  groups = groups_in(model.drawing.antennas)
+  allowed = listed.flat_map(band => groups.filter_map(group => try_step(model, group, band)))
+  now = troubled(model)
+  for title in faults {
+    pair = now.first_where(pair => pair.title() == title) else continue
+    best = allowed
+      .filter(choice => not is_troubled(choice.troubled, title))
+      .sorted_by(choice => (choice.changed().size, is_in(choice.group, pair.near)))
+    if best.first() is some(choice) { return (title, choice) }
+  }
+
+  none
+}
+
+// The titles of a report's faults, in its order.
+fn faults_in(text: Str) -> List<Text> {
+  text.split_text("\n\n")[1..].map(fault => Text(fault.words().list()[1..4].join(" ")))
+}
+
+fn last_line(model: Model) -> Text {
+  (_, some(verdicts)) = model.report().lines()[0].cut(':') else panic("a report has its counts")
+  homes = model.offline(model.pairs().filter(pair => pair.works())).sum(site => site.homes)
+  "After the plan:{verdicts.trim_suffix(".")}, {counted(homes, "home")} cut off.\n"
+}
+
+fn expected_plan(today: Model, listed: [Band]) -> Text {
+  faults = faults_in(today.report())
+  var text = "\nChannel plan:\n", model = today, count = 0
+  while next_step(model, faults, listed) is some((title, choice)) {
+    count += 1
+    text.add(
+      "   {count}. For {title}, move to {choice.band.center} MHz ({choice.band.width} wide):\n"
+    )
+    for one in choice.changed() { text.add("      {one.label}\n") }
+    model = choice.after
+  }
+
+  left = troubled(model)
+  for title in faults {
+    if is_troubled(left, title) { text.add("   No step clears {title}.\n") }
+  }
+
+  if troubled(today).is_empty() { text.add("   No channel needs changing.\n") }
+  text + last_line(model)
+}
+
+// Few channels make for more clashes, and a far one for signals that fade.
+const crowded = [
+  Band { center: 5180, number: 36 },
+  Band { center: 5200, number: 40 },
+  Band { center: 5190, width: 40 },
+]
+
+const spare = [
+  Band { center: 2462, number: 11 },
+  Band { center: 5220, number: 44 },
+  Band { center: 5660, number: 132 },
+  Band { center: 5590, width: 40 },
+  Band { center: 7125 },
+]
+
+// A drawn valley with some hotspots added, and a list of channels for it.
+fn draw_case(seed: u64, roof_count: RoofCount, link_count: LinkCount) -> (Model, List<Band>) {
+  var rng = random.new(seed +% 1), drawing = drawn.draw(seed, roof_count, link_count)
+  for site in drawing.sites {
+    if not rng.chance(0.3) { continue }
+    drawing.antennas.push(Antenna {
+      label: "{site.name}/wifi",
+      site,
+      direction: 0,
+      beam: 360_00,
+      band: drawn.bands[rng.below(drawn.bands.size)],
+      power: rng.between(-100, 200),
+      gain: none,
+    })
+  }
+
+  drawing.antennas.sort_by(one => one.label[..])
+  var model = Model { drawing, numbers: draw_numbers(seed), shows_all: false }
+  for group in groups_in(model.drawing.antennas) {
+    if rng.chance(0.4) {
+      model = moved(model, group, crowded[rng.below(crowded.size)])
+    }
+  }
+
+  choices = drawn.bands[..] + spare + spare
+  (model, List.filled_by(rng.between(1, 6), _ => choices[rng.below(choices.size)]))
+}
+
+fn printed_plan(files: [Text], model: Model, listed: [Band]) -> Text {
+  items = listed.map(band => match band.number {
+    some(number) if band.width == 20 => "{number}"
+    else => "{band.center}/{band.width}"
+  })
+
+  network = samples.valley_of(files)
+  formula = model.numbers.formula()
+  findings = audit.run(network, formula)
+  plan = planner.plan(network, findings, roofs.parse_channels(items.join(",")), formula)
+  Report { network, findings, formula, shows_all: false }.plan_text(
+    plan,
+    audit.run(plan.retuned, formula),
+  )
+}
+
+// Returns the plan that both agree on.
+fn compare(seed: u64, roof_count: RoofCount, link_count: LinkCount) -> Text {
+  (model, listed) = draw_case(seed, roof_count, link_count)
+  text = printed_plan(model.drawing.files(), model, listed)
+  expect text == expected_plan(model, listed)
+  text
+}
+
+test "the plan agrees with the model" (seed: u64, roof_count: RoofCount, link_count: LinkCount) {
+  _ = compare(seed, roof_count, link_count)
+}
+
+test "it agrees on busy valleys, which have long plans and short ones between them" {
+  set_time_limit(120s)
+  plans = List.filled_by(300, at => compare(u64(at), 4 + at % 5, 5 + at % 8))
+  for phrase in [
+    "   4. For", "/wifi\n", "/omni\n", "(40 wide):", "No step clears", "No channel needs",
+  ] {
+    expect (phrase, plans.any(text => text.contains(phrase))) == (phrase, true)
+  }
+}

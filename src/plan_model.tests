@@ -212,3 +212,64 @@ test "it agrees on busy valleys, which have long plans and short ones between th
     expect (phrase, plans.any(text => text.contains(phrase))) == (phrase, true)
   }
 }
+
+// The valley as it is today, and after each printed step has been typed into its files.
+fn stages(today: Model, plan: Str) -> List<Model> {
+  var models: List<Model> = [today], band = Band { center: 0 }
+  for line in plan.lines() {
+    if line.words().list() is [_, "For", _, _, _, "move", "to", center, "MHz", width, "wide):"] {
+      band = Band {
+        center: center.to_int() else panic("a center"),
+        width: width.trim_prefix("(").to_int() else panic("a width"),
+      }
+
+      models.push(models[models.size - 1])
+    }
+
+    for edit one in models[models.size - 1].drawing.antennas {
+      if line == "      {one.label}" { one.band = band }
+    }
+  }
+
+  models
+}
+
+// Each link that's broken, and each outside transmitter that an end of a link hears.
+fn harms(model: Model) -> Set<Text> {
+  var found = Set<Text>()
+  for pair in model.pairs() {
+    if not pair.works() { found.add("{pair.title()} is broken") }
+    far = pair.far else continue
+    for (end, partner) in [(pair.near, far), (far, pair.near)] {
+      for one in model.culprits(end, partner) {
+        found.add("{pair.title()}: {end.label} hears {one.label}")
+      }
+    }
+  }
+
+  found
+}
+
+test "no printed step does harm, and the last leaves the counts given and no more steps" (
+  seed: u64,
+) {
+  (today, listed) = draw_case(seed, 4 + Int(seed % 5), 5 + Int(seed % 8))
+  plan = printed_plan(today.drawing.files(), today, listed)
+  models = stages(today, plan)
+  for at in 1..models.size { expect harms(models[at - 1]).has_all(harms(models[at])) }
+
+  after = models[models.size - 1]
+  expect plan.ends_with(last_line(after))
+  again = printed_plan(after.drawing.files(), after, listed)
+  expect not again.contains(". For ") and again.ends_with(last_line(after))
+}
+
+test "the order of files, radios and partners doesn't change the plan" (seed: u64) {
+  (model, listed) = draw_case(seed, 4 + Int(seed % 5), 5 + Int(seed % 8))
+  var rng = random.new(seed), mixed = copy model.drawing
+  rng.shuffle(edit mixed.sites)
+  rng.shuffle(edit mixed.antennas)
+  for edit one in mixed.antennas { rng.shuffle(edit one.names) }
+  expect printed_plan(mixed.files(), model, listed)
+    == printed_plan(model.drawing.files(), model, listed)
+}

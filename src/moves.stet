@@ -8,8 +8,16 @@ import ./valley { Station }
 pub data Move { group: Size, channel: Usable }
 
 pub type Obstacle =
-  | unsuited              // The group can't use the channel, whatever its neighbors do.
-  | clash(station: Size)  // This outside radio would hear the group, or be heard by it.
+  | unsuited                       // The group can't use the channel, whatever its neighbors do.
+  | clash(station: Size, Channel)  // An outside radio on that channel would hear it, or be heard.
+
+// Whether it's still in the way of a group that hasn't moved since.
+pub fn Obstacle.stands(self, stations: [Station]) -> Bool {
+  match self {
+    :unsuited => true
+    :clash(id, channel) => stations[id].radio.channel == channel
+  }
+}
 
 // The radio can use the band, and every partner that it names can be retuned with it.
 fn can_move(station: Station, channel: Channel) -> Bool {
@@ -36,17 +44,29 @@ fn keeps_links_clear(tuned: [Station], stations: [Station], formula: Formula) ->
   true
 }
 
-// Returns none if the move is allowed.
-pub fn Move.obstacle(self, stations: [Station], groups: Groups, formula: Formula) -> Obstacle? {
+// Returns none if the move is allowed. The search for a clash goes round all the stations,
+// beginning with `first`.
+pub fn Move.obstacle(
+  self,
+  stations: [Station],
+  groups: Groups,
+  formula: Formula,
+  first: Size = 0,
+) -> Obstacle? {
   members = groups.members[@group]
   if not members.all(id => can_move(stations[id], @channel)) { return :unsuited }
   if not members.any(id => stations[id].radio.channel.width == @channel.width) { return :unsuited }
 
   tuned = members.map(id => stations[id].tuned_to(@channel))
-  for id, other in stations {
-    if not other.radio.channel.overlaps(@channel) or groups.group_of[id] == @group { continue }
-    if tuned.any(member => hears(member, other, formula) or hears(other, member, formula)) {
-      return :clash(id)
+  for part in [stations[first..], stations[..first]] {
+    for other in part {
+      if not other.radio.channel.overlaps(@channel) or groups.group_of[other.id] == @group {
+        continue
+      }
+
+      if tuned.any(member => hears(member, other, formula) or hears(other, member, formula)) {
+        return :clash(other.id, other.radio.channel)
+      }
     }
   }
 

@@ -28,7 +28,7 @@ test "the channel has to be in every radio's band, and have the width of one" {
 test "a hotspot on an overlapping channel is in the way, whether it hears or is heard" {
   hotspot = roof("C", 2.0, 0.0) + radio("x", 270, 100)
   files = each([a, b, hotspot + "power: -60"], [a + "power: -10", b + "power: -10", hotspot])
-  expect obstacle_to(each("100", "103"), files) == :clash(2)
+  expect obstacle_to(each("100", "103"), files) == :clash(2, Channel { center: 5500, width: 20 })
   expect obstacle_to("104", files) is none
   expect obstacle_to("100", [a + "power: -10", b + "power: -10", hotspot + "power: -60"]) is none
 }
@@ -47,4 +47,17 @@ test "a partner's signal can't fall below the sensitivity, unless it was below a
   // That goes for a radio that's named, too, though it doesn't name its partner back.
   silent = roof("B", 1.0, 0.0) + radio("x", 270, 36)
   expect obstacle_to("100", [a, silent + "power: -7.9"]) == :unsuited
+}
+
+test "a clash is found wherever the search begins, and stands until that radio moves" {
+  var network = valley_of([a, b, roof("C", 2.0, 0.0) + radio("x", 270, 100) + radio("y", 0, 1)])
+  groups = Groups(network.stations)
+  [taken, free] = roofs.parse_channels("100,104") else panic("two channels")
+  move = Move { group: groups.group_of[0], channel: taken }
+  clash =
+    move.obstacle(network.stations, groups, signal.free_space, each(0..4)) else panic("a clash")
+  network.retune(3, free)
+  expect clash.stands(network.stations)
+  network.retune(2, free)
+  expect not clash.stands(network.stations)
 }

@@ -3,7 +3,7 @@ import ./audit { Audit, Fault }
 import ./channels { Usable }
 import ./groups { Groups }
 import ./links { Link }
-import ./moves { Move }
+import ./moves { Move, Obstacle }
 import ./signal { Formula }
 import ./valley { Valley }
 
@@ -55,21 +55,48 @@ fn Trouble.cures(self) -> List<Size> {
   [@groups_heard.key_at(0), @group]
 }
 
-data Planner { network: Valley, groups: Groups, listed: List<Usable>, formula: Formula }
+data Planner {
+  network: Valley,
+  groups: Groups,
+  listed: List<Usable>,
+  formula: Formula,
+
+  // Every step starts again from the top, so this keeps what last stopped each move. A group that
+  // has moved is never asked to again, since it's in no trouble and causes none.
+  obstacles: Map<Move, Obstacle> = Map(),
+}
 
 fn Planner.changed_by(self, move: Move) -> List<Size> {
   @groups.members[move.group].filter(id => @network.stations[id].radio.channel != move.channel)
 }
 
-// The sort is stable, so a tie goes to the neighbor, and then to the channel that's listed first.
-fn Planner.best_move(self, trouble: Trouble) -> Move? {
+fn Planner.is_still_refused(self, move: Move) -> Bool {
+  @obstacles.get(move) is some(obstacle) and obstacle.stands(@network.stations)
+}
+
+fn Planner.allows(edit self, move: Move) -> Bool {
+  // The stations before the last clash were clear, so the next one is likelier to come after it.
+  first = if @obstacles.get(move) is some(:clash(id, _)) { id } else { 0 }
+  obstacle = move.obstacle(@network.stations, @groups, @formula, first) else return true
+  @obstacles[move] = obstacle
+  false
+}
+
+fn Planner.best_move(edit self, trouble: Trouble) -> Move? {
   var choices = trouble.cures().flat_map(group => @listed.map(channel => Move { group, channel }))
+  choices.retain(move => not @is_still_refused(move))
+
+  // The sort is stable, so a tie goes to the neighbor, and then to the channel that's listed first.
   choices.sort_by_int(move => @changed_by(move).size)
-  choices.first_where(move => move.obstacle(@network.stations, @groups, @formula) is none)
+  for move in choices {
+    if @allows(move) { return move }
+  }
+
+  none
 }
 
 // The first link that a move can clear, and that move.
-fn Planner.next_move(self, troubles: [Trouble]) -> (Size, Move)? {
+fn Planner.next_move(edit self, troubles: [Trouble]) -> (Size, Move)? {
   for trouble in troubles {
     if @best_move(trouble) is some(move) { return (trouble.link, move) }
   }

@@ -2,7 +2,7 @@
 import cli
 import io
 import printf
-import ./audit
+import ./audit { Audit }
 import ./planner
 import ./report { Report }
 import ./roofs
@@ -86,25 +86,42 @@ fn complain(message: Str) {
   io.print_error("linkcheck: {printf.replace_control_chars(message)}")
 }
 
+// Unless the report was lost, the exit code says whether anything was found.
+spec fn is_exit_code(code: u8, findings: Audit) -> Bool {
+  if io.with_stdout returned _ {
+    code == if findings.faults.size + findings.offline.size == 0 { 0 } else { 1 }
+  } else {
+    code == 3
+  }
+}
+
 fn main() -> u8 {
   // No trouble with a path ends the run before `load`, which names each bad file that it's given.
   // If there's none, the network is judged.
-  claim not cli.read returned _ or valley.load called
+  claim not cli.read returned _ or roofs.parse_channels failed or valley.load called
   claim not valley.load returned _ or audit.run called
 
-  // If a file can't be used, the network isn't judged.
-  claim before audit.run(network, _) { valley.load(_) returned network }
+  // If a file can't be used, the network isn't judged. Nor is any other, but for what a plan makes
+  // of it.
+  claim before audit.run(network, _) {
+    valley.load(_) returned network
+      or any planner.plan(_, _, _, _) returned plan { identical(plan.retuned, network) }
+  }
+
+  claim before planner.plan(network, findings, _, _) {
+    valley.load(_) returned network and audit.run(network, _) returned findings
+  }
+
   claim before io.with_stdout(_) { audit.run(_, _) returned _ }
   claim if valley.load failed { result == 2 }
 
-  // Unless the report was lost, the exit code says whether anything was found.
-  claim every audit.run(_, _) returned findings {
-    if io.with_stdout returned _ {
-      result == if findings.faults.size + findings.offline.size == 0 { 0 } else { 1 }
-    } else {
-      result == 3
-    }
-  }
+  // A list of channels that can't be used gets no report either.
+  claim if roofs.parse_channels failed { result == 2 and io.with_stdout never called }
+
+  // The exit code is that of today's network, whatever a plan would make of it.
+  claim planner.plan called
+    or every audit.run(_, _) returned findings { is_exit_code(result, findings) }
+  claim every planner.plan(_, findings, _, _) returned _ { is_exit_code(result, findings) }
 
   options = cli.read<Options>("linkcheck") catch e { return cli.report(e) }
   listed = options.plan.map(list => roofs.parse_channels(list)) catch bad {

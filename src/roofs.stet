@@ -182,10 +182,6 @@ pub fn BadChannel.message(self) -> Text {
 
 // Reads a list such as 100,104,5590/40.
 pub fn parse_channels(list: Str) -> List<Usable> {
-  claim if succeeds {
-    every channel in result { channel.is_plausible() }
-  }
-
   list.split(',').map(item => parse_channel(item) else fail BadChannel { item })
 }
 

@@ -1,9 +1,12 @@
 // Decides whether a group of radios may move to a channel.
-import ./channels { Channel, Usable }
+part move_rules
+
+import ./channels { Channel, Usable, share_a_frequency }
 import ./groups { Groups }
-import ./interference
+import ./interference { interferes }
+import ./links { Link }
 import ./signal { Formula }
-import ./valley { Station }
+import ./valley { Station, is_retuned }
 
 pub data Move { group: Size, channel: Usable }
 
@@ -32,8 +35,22 @@ fn hears(receiver: Station, transmitter: Station, formula: Formula) -> Bool {
 // `tuned` is a group on its new channel. Each end of its links hears no other member out of turn,
 // and still hears its partner if it did before.
 fn keeps_links_clear(tuned: [Station], stations: [Station], formula: Formula) -> Bool {
-  for receiver in tuned {
-    for partner in tuned {
+  claim if result {
+    every receiver in tuned {
+      every partner in tuned { stays_clear(receiver, partner, tuned, stations, formula) }
+    }
+  }
+
+  for at, receiver in tuned {
+    invariant every earlier in tuned[..at] {
+      every partner in tuned { stays_clear(earlier, partner, tuned, stations, formula) }
+    }
+
+    for done, partner in tuned {
+      invariant every earlier in tuned[..done] {
+        stays_clear(receiver, earlier, tuned, stations, formula)
+      }
+
       if not receiver.names(partner) and not partner.names(receiver) { continue }
       was_heard = hears(stations[receiver.id], stations[partner.id], formula)
       if was_heard and not hears(receiver, partner, formula) { return false }
@@ -42,6 +59,33 @@ fn keeps_links_clear(tuned: [Station], stations: [Station], formula: Formula) ->
   }
 
   true
+}
+
+// The first of the others that's outside the group, and would hear it or be heard by it.
+fn Move.find_clash(
+  self,
+  tuned: [Station],
+  others: [Station],
+  groups: Groups,
+  formula: Formula,
+) -> Obstacle? {
+  claim if result is none {
+    every other in others { @is_apart(tuned, other, groups, formula) }
+  }
+
+  for done, other in others {
+    invariant every earlier in others[..done] { @is_apart(tuned, earlier, groups, formula) }
+
+    if not other.radio.channel.overlaps(@channel) or groups.group_of[other.id] == @group {
+      continue
+    }
+
+    if tuned.any(member => hears(member, other, formula) or hears(other, member, formula)) {
+      return :clash(other.id, other.radio.channel)
+    }
+  }
+
+  none
 }
 
 // Returns none if the move is allowed. The search for a clash goes round all the stations,
@@ -53,22 +97,16 @@ pub fn Move.obstacle(
   formula: Formula,
   first: Size = 0,
 ) -> Obstacle? {
+  proved require groups.fit(stations)
+  claim if result is none { @is_safe(stations, groups, formula) }
+
   members = groups.members[@group]
   if not members.all(id => can_move(stations[id], @channel)) { return :unsuited }
   if not members.any(id => stations[id].radio.channel.width == @channel.width) { return :unsuited }
 
   tuned = members.map(id => stations[id].tuned_to(@channel))
-  for part in [stations[first..], stations[..first]] {
-    for other in part {
-      if not other.radio.channel.overlaps(@channel) or groups.group_of[other.id] == @group {
-        continue
-      }
-
-      if tuned.any(member => hears(member, other, formula) or hears(other, member, formula)) {
-        return :clash(other.id, other.radio.channel)
-      }
-    }
-  }
-
+  clash = @find_clash(tuned, stations[first..], groups, formula)
+    else @find_clash(tuned, stations[..first], groups, formula)
+  if clash is not none { return clash }
   if keeps_links_clear(tuned, stations, formula) { none } else { :unsuited }
 }

@@ -3,15 +3,29 @@ import ./audit { Audit, Fault }
 import ./channels { Usable }
 import ./groups { Groups }
 import ./links { Link }
-import ./moves { Move, Obstacle }
+import ./moves { Move, Obstacle, does_no_harm }
 import ./signal { Formula }
-import ./valley { Valley }
+import ./valley { Station, Valley, is_retuned }
 
 // A link is known by its position in the audit's links, and a radio by its station's.
-pub data Step {
-  link: Size,  // The link that it's for.
-  channel: Usable,
-  radios: List<Size>,  // Those that change, by name.
+pub type Step {
+  pub readonly link: Size,  // The link that it's for.
+  pub readonly channel: Usable,
+  pub readonly radios: List<Size>,  // Those that change, by name.
+  before: ProofOnly<List<Station>>,
+  after: ProofOnly<List<Station>>,
+  formula: ProofOnly<Formula>,
+}
+  // Made just as it's listed, the step leads from `before` to `after`, and does no harm.
+  claim is_retuned(@after, @before, @radios, @channel)
+  claim does_no_harm(@before, @after, @formula)
+
+// Each step begins where the one before it ended.
+spec fn lead_to(steps: [Step], first: [Station], last: [Station]) -> Bool {
+  identical(last, if steps.last() is some(step) { step.after } else { first })
+    and every at, step in steps {
+      identical(step.before, if at == 0 { first } else { steps[at - 1].after })
+    }
 }
 
 pub data Plan {
@@ -55,7 +69,7 @@ fn Trouble.cures(self) -> List<Size> {
   [@groups_heard.key_at(0), @group]
 }
 
-data Planner {
+type Planner {
   network: Valley,
   groups: Groups,
   listed: List<Usable>,
@@ -64,6 +78,11 @@ data Planner {
   // Every step starts again from the top, so this keeps what last stopped each move. A group that
   // has moved is never asked to again, since it's in no trouble and causes none.
   obstacles: Map<Move, Obstacle> = Map(),
+}
+  claim @groups.fit(@network.stations)
+
+spec fn Planner.is_safe(self, move: Move) -> Bool {
+  move.is_safe(@network.stations, @groups, @formula)
 }
 
 fn Planner.changed_by(self, move: Move) -> List<Size> {
@@ -75,6 +94,8 @@ fn Planner.is_still_refused(self, move: Move) -> Bool {
 }
 
 fn Planner.allows(edit self, move: Move) -> Bool {
+  claim if result { @is_safe(move) }
+
   // The stations before the last clash were clear, so the next one is likelier to come after it.
   first = if @obstacles.get(move) is some(:clash(id, _)) { id } else { 0 }
   obstacle = move.obstacle(@network.stations, @groups, @formula, first) else return true
@@ -83,6 +104,8 @@ fn Planner.allows(edit self, move: Move) -> Bool {
 }
 
 fn Planner.best_move(edit self, trouble: Trouble) -> Move? {
+  claim if result is some(move) { @is_safe(move) }
+
   var choices = trouble.cures().flat_map(group => @listed.map(channel => Move { group, channel }))
   choices.retain(move => not @is_still_refused(move))
 
@@ -97,6 +120,8 @@ fn Planner.best_move(edit self, trouble: Trouble) -> Move? {
 
 // The first link that a move can clear, and that move.
 fn Planner.next_move(edit self, troubles: [Trouble]) -> (Size, Move)? {
+  claim if result is some((_, move)) { @is_safe(move) }
+
   for trouble in troubles {
     if @best_move(trouble) is some(move) { return (trouble.link, move) }
   }
@@ -104,18 +129,53 @@ fn Planner.next_move(edit self, troubles: [Trouble]) -> (Size, Move)? {
   none
 }
 
+fn Planner.make_step(edit self, link: Size, move: Move) -> Step {
+  proved require @is_safe(move)
+  claim result.formula == @formula
+  claim identical(result.before, old @network.stations)
+    and identical(result.after, @network.stations)
+
+  radios = @changed_by(move).sorted()
+  for done, id in radios {
+    invariant is_retuned(@network.stations, old @network.stations, radios[..done], move.channel)
+
+    @network.retune(id, move.channel)
+  }
+
+  proof moves.safe_move_does_no_harm(
+    move,
+    old @network.stations,
+    @network.stations,
+    @groups,
+    @formula,
+  )
+  Step {
+    link,
+    channel: move.channel,
+    radios,
+    before: proof_only(old @network.stations),
+    after: proof_only(@network.stations),
+    formula: proof_only(@formula),
+  }
+}
+
 // Each step clears a link and troubles none, so the plan ends.
 pub fn plan(network: Valley, findings: Audit, listed: [Usable], formula: Formula) -> Plan {
+  // With the claims on Step, these say that we may stop after any step.
+  claim lead_to(result.steps, network.stations, result.retuned.stations)
+  claim every step in result.steps { step.formula == formula }
+
   groups = Groups(network.stations)
   var troubles = findings.faults.filter_map(fault => Trouble.of(fault, findings.links, groups))
   troubles.retain(trouble => trouble.remains())
 
   var planner = Planner { network, groups, listed, formula }, steps = List<Step>()
   while planner.next_move(troubles) is some((link, move)) {
-    radios = planner.changed_by(move).sorted()
-    for id in radios { planner.network.retune(id, move.channel) }
-    steps.push(Step { link, channel: move.channel, radios })
+    invariant planner.formula == formula
+    invariant lead_to(steps, network.stations, planner.network.stations)
+    invariant every step in steps { step.formula == formula }
 
+    steps.push(planner.make_step(link, move))
     for edit trouble in troubles { trouble.note_move(move.group) }
     troubles.retain(trouble => trouble.remains())
   }

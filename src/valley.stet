@@ -76,6 +76,21 @@ pub fn Station.tuned_to(self, channel: Usable) -> Station {
   Station { ..self, radio: @radio.tuned_to(channel) }
 }
 
+// The stations at these positions are put on the channel, and nothing else changes.
+pub spec fn is_retuned(
+  after: [Station],
+  before: [Station],
+  chosen: [Size],
+  channel: Usable,
+) -> Bool {
+  after.size == before.size and every id, station in before {
+    identical(
+      after[id],
+      if chosen.any(one => one == id) { station.tuned_to(channel) } else { station },
+    )
+  }
+}
+
 // The sort keys of the names of a station's roof and its radio.
 pub fn Valley.name_keys(self, id: Size) -> (SortKey, SortKey) {
   station = @stations[id]
@@ -84,6 +99,8 @@ pub fn Valley.name_keys(self, id: Size) -> (SortKey, SortKey) {
 
 // Changes a radio's channel, as its volunteer would in their file.
 pub fn Valley.retune(edit self, id: Size, channel: Usable) {
+  claim is_retuned(@stations, old @stations, [id], channel)
+
   @roofs[@stations[id].roof].retune(@stations[id].radio.name, channel)
   @stations[id] = @stations[id].tuned_to(channel)
 }

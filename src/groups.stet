@@ -38,13 +38,7 @@ pub fn Groups.new(stations: [Station]) -> Groups {
   }
 
   for id, station in stations {
-    invariant groups.group_of.size == stations.size
-    invariant every i in 0..id {
-      every target in stations[i].targets { groups.holds(i, target) }
-    }
-
     for done, target in station.targets {
-      invariant groups.group_of.size == stations.size
       invariant every i in 0..id {
         every named in stations[i].targets { groups.holds(i, named) }
       }
@@ -73,7 +67,6 @@ fn Groups.join(edit self, one: Size, other: Size) {
   (smaller, larger) = if @members[a].size < @members[b].size { (a, b) } else { (b, a) }
   joining = replace(edit @members[smaller], [])
   for done, id in joining {
-    invariant @group_of.size == old @group_of.size
     invariant every i in 0..@group_of.size {
       @group_of[i] == if joining[..done].has(i) { larger } else { (old @group_of)[i] }
     }

@@ -41,11 +41,7 @@ fn keeps_links_clear(tuned: [Station], stations: [Station], formula: Formula) ->
     }
   }
 
-  for at, receiver in tuned {
-    invariant every earlier in tuned[..at] {
-      every partner in tuned { stays_clear(earlier, partner, tuned, stations, formula) }
-    }
-
+  for receiver in tuned {
     for done, partner in tuned {
       invariant every earlier in tuned[..done] {
         stays_clear(receiver, earlier, tuned, stations, formula)

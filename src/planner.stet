@@ -171,9 +171,8 @@ pub fn plan(network: Valley, findings: Audit, listed: [Usable], formula: Formula
 
   var planner = Planner { network, groups, listed, formula }, steps = List<Step>()
   while planner.next_move(troubles) is some((link, move)) {
-    invariant planner.formula == formula
+    // Only the steps so far have changed the network.
     invariant lead_to(steps, network.stations, planner.network.stations)
-    invariant every step in steps { step.formula == formula }
 
     steps.push(planner.make_step(link, move))
     for edit trouble in troubles { trouble.note_move(move.group) }

@@ -28,6 +28,37 @@ Cut off from the internet now: 3 homes (Ca l'Andreu, La Granja).
 well, 1 if there's a fault or a roof is cut off, 2 if the input can't be used, and 3 if the
 report couldn't be written. A closed pipe, as with `| head`, ends it quietly with 141.
 
+## Planning channels
+
+`--plan LIST` says which radios to retune. The list has the channels that you may move to, each a
+Wi-Fi number, which is 20 MHz wide, or CENTER/WIDTH in MHz. The report and the exit code stay those of
+today's network, and no file is changed. `tmp/main example --plan 100,104,5590/40` adds:
+
+```text
+Channel plan:
+   1. For Ajuntament/riu <-> El Molí/poble, move to 5500 MHz (20 wide):
+      La Granja/era
+   2. For El Molí/granja <-> La Granja/molí, move to 5520 MHz (20 wide):
+      El Molí/granja
+      La Granja/molí
+After the plan: 4 good, 1 broken, 0 with interference, 2 homes cut off.
+```
+
+Radios that `partner:` lines join are a **group**, such as a sector and its clients. A link has
+**channel trouble** if its ends disagree on the channel, or either hears an outside transmitter. A step
+clears one link's trouble by putting its group, or a neighbor's, on one listed channel. It's allowed if:
+- No radio of the group names a partner that doesn't exist.
+- The channel is in the band of every radio of the group, and has the width of at least one.
+- Afterwards no radio of the group hears, or is heard by, any other on an overlapping channel, even a
+  hotspot, and none of the group's links has channel trouble.
+- No signal between the group's partners that reached the sensitivity falls below it.
+
+Faults are taken in the report's order. Make the steps in theirs, and stop after any of them.
+
+The plan has two limits. Antennas are taken as they point today, so plan again after you turn one. And
+a cure that needs two groups to move at once isn't found, so "No step clears" doesn't mean that nothing
+could.
+
 ## A roof's file
 
 Each volunteer keeps one UTF-8 file. example/ has six.
@@ -74,9 +105,10 @@ trees are ignored. NOTES.md has the finer rules.
 ## What's proved, and what's tested
 
 Proved, for every check that runs to its end:
-- The network is judged exactly when every file can be read, parses and describes a roof of its own,
-  and then it has just those roofs. Otherwise there's a message for each bad file, and the exit code
-  is 2. Finding the files, what counts as a mistake in one, and printing the messages are only tested.
+- Given usable options, the network is judged exactly when every file can be read, parses and describes
+  a roof of its own, and then it has just those roofs. Otherwise there's a message for each bad file,
+  and the exit code is 2. Finding the files, what counts as a mistake in one, and printing the messages
+  are only tested.
 - No radio is accepted with a center outside the bands, or with a channel that reaches below 0 MHz.
   That a file with real channels is accepted, and what a refusal says, are only tested.
 - Each `partner:` line has exactly one link, which two radios share if they name each other, and there
@@ -98,12 +130,18 @@ Proved, for every check that runs to its end:
   links are taken from goes by name. That those names are the heading's, in its order, and how their
   case and accents count, is only tested. So is which end of a link is shown first.
 - Once the report is written, the exit code is 0 if there's no fault and no roof is cut off, and
-  otherwise 1.
+  otherwise 1. That goes by today's network, with or without a plan. A list of channels that's refused
+  gives 2 and no report. Which lists are refused is only tested.
+- No step of a plan breaks a working link, or makes a link's end hear an outside transmitter that it
+  didn't, once the earlier steps are made. The radios that are judged for "After the plan" are today's,
+  with just those that the steps list retuned. The rest of the plan is only tested: the other conditions
+  on a step, that it clears its link, which step is chosen, that none is left, and the counts.
 
 The proofs take bearings and signal strengths as the program works them out. That arithmetic is only
 tested, and so are the options that supply the formula. The proofs stop at the findings, so the
 report's text is only tested. So is the rule that the order of the files, their radios and their
-partners doesn't change the report. Indexes and sums that aren't proved safe are checked at run time.
+partners doesn't change the report or the plan. Indexes and sums that aren't proved safe are checked
+at run time.
 
 The tests compare the whole report with a plain model, which has its own geometry, on valleys of up
 to 8 roofs and 12 planned links. Those are drawn with varied places, gateways, channel widths, powers,
@@ -111,3 +149,8 @@ beams, formulas and missing partners. Other tests put a slip on each line of a f
 run a chain of 3,000 roofs, a sector with 6,000 clients and other lopsided networks. Time and memory
 grow with the square of the network: that chain takes under a second, that sector about 2 seconds,
 and a chain of 10,000 roofs takes 6 to 9 seconds and 600 MB.
+
+Plans are compared with a model that tries every group on every channel, on such valleys with hotspots
+added. Their printed steps are also typed into the files, to check each stage and the final counts. With
+eleven channels, 3,000 roofs with a thousand faults or more are planned in 1 to 4 seconds. If their
+6,000 radios all share one channel, the report alone takes 8 seconds, and with a plan 15.

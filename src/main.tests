@@ -52,6 +52,10 @@ test "the example prints what README.md shows" with scenarios {
     for (name, bytes) in example_files { write_file("example/{name}", bytes) }
     result = run_command("example")
     expect result.exit_code == 1 and readme.contains("```text\n{result.stdout}```")
+
+    planned = run_command("example --plan 100,104,5590/40")
+    plan = planned.stdout.trim_prefix("{result.stdout}\n")
+    expect plan.starts_with("Channel plan:") and readme.contains("```text\n{plan}```")
   })
 }
 

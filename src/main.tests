@@ -945,3 +945,17 @@ test "Cel·la goes between Cella and Celler, and a good network needs no step" w
     """
   expect run_on(files, "--all --plan 36") == CommandResult { stdout }
 }
+
+test "steps and the counts after them go by the run's formula" with scenarios {
+  // The link's ends hear each other at -61.1 dBm on 5500 MHz, and at -63.3 dBm on 7125 MHz.
+  files = [ermita(["Vila/ermita"]), roof_at("Vila", 42.11, 2.3) + dish_to_ermita(180, 5520)]
+  expect run_on(files, "--plan 7125/20").stdout.ends_with(
+    "Vila/ermita\nAfter the plan: 1 good, 0 broken, 0 with interference, 0 homes cut off.\n"
+  )
+
+  still_broken = "After the plan: 0 good, 1 broken, 0 with interference, 1 home cut off.\n"
+  expect run_on(files, "--plan 7125/20 --sensitivity -62").stdout
+    .ends_with("No step clears Ermita/nord <-> Vila/ermita.\n{still_broken}")
+  expect run_on(files, "--plan 7125/20 --sensitivity -60").stdout
+    .ends_with("      Vila/ermita\n{still_broken}")
+}

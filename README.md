@@ -49,8 +49,8 @@ Radios that `partner:` lines join are a **group**, such as a sector and its clie
 clears one link's trouble by putting its group, or a neighbor's, on one listed channel. It's allowed if:
 - No radio of the group names a partner that doesn't exist.
 - The channel is in the band of every radio of the group, and has the width of at least one.
-- Afterwards no radio of the group hears, or is heard by, any other on an overlapping channel, even a
-  hotspot, and none of the group's links has channel trouble.
+- Afterwards no radio of the group hears, or is heard by, one outside it on an overlapping channel, even
+  a hotspot, and none of the group's links has channel trouble.
 - No signal between the group's partners that reached the sensitivity falls below it.
 
 Faults are taken in the report's order. Make the steps in theirs, and stop after any of them.

@@ -152,5 +152,6 @@ and a chain of 10,000 roofs takes 6 to 9 seconds and 600 MB.
 
 Plans are compared with a model that tries every group on every channel, on such valleys with hotspots
 added. Their printed steps are also typed into the files, to check each stage and the final counts. With
-eleven channels, 3,000 roofs with a thousand faults or more are planned in 1 to 4 seconds. If their
-6,000 radios all share one channel, the report alone takes 8 seconds, and with a plan 15.
+eleven channels, 3,000 roofs with a thousand faults or more are planned in 1 to 5 seconds. If their
+6,000 radios all share one channel, the report alone takes about 8 seconds, and with a plan 15 to 20.
+Planning grows with the square too, so the chain of 10,000 roofs, all faults, takes over a minute.

@@ -1,7 +1,12 @@
 # Notes
 
 ## Open questions about the spec
-None.
+- With `--roof` and `--plan`, a step that concerns my roof can take a channel that an earlier step, which
+  doesn't, has to free. The ticket would hide the earlier one, but a volunteer who then made the steps on
+  their page would break rule 10. So just then the earlier step is shown too. Is that what's wanted, or
+  should the page only say which steps to wait for?
+- If no link in the whole network has channel trouble, a roof's page keeps `No channel needs changing.`,
+  since that's an indented line. Should it say `No step concerns …` there too?
 
 ## Rules that must always hold
 1. A link passes only when both ends agree on the channel and each lies within the other's beam.
@@ -9,7 +14,8 @@ None.
 3. If both of my link's radios exist, no outside transmitter that either would hear on an overlapping
    channel is missed. Only the ends of such links are checked for what they hear.
 4. A home counts as cut off only when no other working route remains.
-5. Every fault is reported. Faults go by most homes, then broken before interference, then by name.
+5. Without `--roof`, every fault is reported. Faults go by most homes, then broken before interference,
+   then by name.
 6. A mistake in my file is pointed out, and never turned into a verdict on the network.
 7. The report is the same in whatever order I give my files, their radios or a radio's partners.
 8. A home that's cut off now, and has a planned route, counts against every broken link on its routes
@@ -17,10 +23,13 @@ None.
 9. A radio whose center is outside the bands is pointed out, and never turned into a verdict on the
    network.
 10. We may stop after any step of a plan: no step breaks a working link, or makes a link's end hear an
-    outside transmitter that it didn't.
+    outside transmitter that it didn't. That goes for the steps on a roof's page too, if only they're made.
 11. Once a plan's steps are typed into the files, the report has the counts that "After the plan" gave,
     and the same list gives no more steps.
 12. The plan is the same in whatever order I give my files, their radios or a radio's partners.
+13. Each fault and step that I'm shown with `--roof` is word for word as it is without it, and in the same
+    order.
+14. No fault that concerns my roof is left out, even if a shortened list hides my roof or its radio.
 
 ## Other rules
 - The formula is log-distance loss, with free space as its default, and options for other numbers.
@@ -70,3 +79,11 @@ None.
   a neighbor's group before the link's own, then the channel listed first.
 - A step lists just the radios that change, by name, and is never shortened. Each link that's left with
   channel trouble follows the steps, in the report's order. The counts after the plan always come last.
+- `--roof` is looked up once the files are known to be usable. A name that no roof could have, such as an
+  empty one, is refused like any other that's unknown. So is one that only `partner:` lines give.
+- A heading names my roof even if the radio that it gives there doesn't exist. An end only "hears" my
+  radio as an outside transmitter, so another client's fault doesn't concern me just because we share a
+  sector.
+- A step on my page needs an earlier one if, with that one left undone, it would make a link's end hear an
+  outside transmitter that it doesn't today. Such a step is shown too, and so are those that it needs. It
+  brings no fault and no "No step clears" with it.

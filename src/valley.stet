@@ -97,6 +97,12 @@ pub fn Valley.name_keys(self, id: Size) -> (SortKey, SortKey) {
   (@roofs[station.roof].name.sort_key(), station.radio.name.sort_key())
 }
 
+// The position of the roof that a `partner:` line would mean by this name.
+pub fn Valley.find_roof(self, typed: Str) -> Size? {
+  name = try roofs.parse_name(typed)
+  @roofs.find_where(roof => roof.name.key == name.key)
+}
+
 // Changes a radio's channel, as its volunteer would in their file.
 pub fn Valley.retune(edit self, id: Size, channel: Usable) {
   claim is_retuned(@stations, old @stations, [id], channel)

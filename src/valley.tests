@@ -11,6 +11,18 @@ test "partners are looked up by name, whatever the order of the files" {
   expect stations[0].names(stations[1]) and not stations[1].names(stations[0])
 }
 
+test "a roof is found by any spelling that a partner's could have, and by no other" {
+  network = valley_of([
+    roof("Molí", 0.0, 0.0) + radio("x", 0, 36, "Font/x"),
+    roof("La Cel·la", 1.0, 0.0),
+    roof("Ca l'Andreu", 2.0, 0.0),
+  ])
+  expect network.find_roof(" CA  L’andreu ") == 0
+  expect network.find_roof("la\u{a0}ceŀla") == 1
+  expect network.find_roof("moli\u{301}") == 2
+  expect network.find_roof(each("Moli", "La Cella", "Ca", "Font", "Molí/x", "", " ")) is none
+}
+
 test "a retuned valley is the one that the edited files describe" {
   a = roof("A", 0.0, 0.0) + radio("x", 0, 36, "B/y")
   b = roof("B", 0.0, 1.0) + radio("z", 0, 40) + radio("y", 0, 44, "A/x")

@@ -6,6 +6,7 @@ import ./audit { Audit }
 import ./planner
 import ./report { Report }
 import ./roofs
+import ./sections
 import ./signal { Coefficient, Formula, Loss, Threshold, free_space }
 import ./valley { File }
 
@@ -15,6 +16,7 @@ data Options {
   paths: Paths,  // a roof's file, or a folder of .roof files
   all: Bool,  // list good links too, and don't shorten long lists
   plan: Text?,  // plan which radios to move to these channels, as in 100,104,5590/40
+  roof: Text?,  // show just what concerns the roof of this name
   loss_base: Coefficient = free_space.base,  // the formula's base
   loss_distance: Coefficient = free_space.distance,  // its factor for distance
   loss_frequency: Coefficient = free_space.frequency,  // its factor for frequency
@@ -24,7 +26,9 @@ data Options {
 
 type Paths = List<cli.File> where it.size > 0
 
-Options is cli.Cli { paths as "PATH", plan as "--plan LIST" }
+Options is cli.Cli {
+  paths as "PATH", plan as "--plan LIST", roof as "--roof NAME"
+}
 
 const exit_faults_found: u8 = 1
 const exit_cannot_check: u8 = 2
@@ -134,9 +138,18 @@ fn main() -> u8 {
     return exit_cannot_check
   }
 
+  var roof: Size? = none
+  if options.roof is some(name) {
+    roof = network.find_roof(name)
+    if roof is none {
+      complain("--roof: no file describes a roof named {sections.quoted(name)}")
+      return exit_cannot_check
+    }
+  }
+
   formula = options.formula()
   findings = audit.run(network, formula)
-  today = Report { network, findings, formula, shows_all: options.all }
+  today = Report { network, findings, formula, shows_all: options.all, roof }
   var text = today.text()
   if listed is some(channels) {
     plan = planner.plan(network, findings, channels, formula)

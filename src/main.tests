@@ -959,3 +959,126 @@ test "steps and the counts after them go by the run's formula" with scenarios {
   expect run_on(files, "--plan 7125/20 --sensitivity -60").stdout
     .ends_with("      Vila/ermita\n{still_broken}")
 }
+
+const small_valley: List<Text> = [
+  roof_at("Vila", 42.1, 2.3, homes: 0, gateway: "yes")
+    + dish("Vila", "Moli", 90, 5180)
+    + dish("Vila", "Ermita", 0, 5300),
+  roof_at("Moli", 42.1, 2.315, homes: 6)
+    + dish("Moli", "Vila", 270, 5180)
+    + antenna("granja", 127, 20, 5220, ["La Granja/moli"]),
+  roof_at("La Granja", 42.095, 2.324)
+    + antenna("moli", 307, 20, 5240, ["Moli/granja"])
+    + antenna("era", 0, 360, 5180, [])
+    + "gain: 8\n",
+  roof_at("Ermita", 42.12, 2.3, homes: 0)
+    + dish("Ermita", "Vila", 180, 5300)
+    + antenna("puig", 71, 20, 5660, ["Can Puig/ermita"])
+    + antenna("l'andreu", 105, 20, 5700, ["Ca l'Andreu/ermita"]),
+  roof_at("Can Puig", 42.125, 2.32, homes: 3) + antenna("ermita", 251, 20, 5660, ["Ermita/puig"]),
+  roof_at("Ca l'Andreu", 42.115, 2.325, homes: 2)
+    + antenna("ermita", 255, 20, 5700, ["Ermita/l'andreu"]),
+]
+
+test "a roof's page has just its faults, with their numbers" with scenarios {
+  stdout = """
+    6 roofs, 11 radios, 5 links: 2 good, 2 broken, 1 with interference.
+    Cut off from the internet now: 3 homes (Ca l'Andreu, La Granja).
+    Faults that concern La Granja: 2 of 3.
+
+    1. Moli/vila <-> Vila/moli has interference.
+       Cut off without it: 7 homes (La Granja, Moli).
+       Moli/vila, on 5180 MHz (20 wide), gets its partner at -52.0 dBm, and also hears:
+         La Granja/era at -84.8 dBm, on 5180 MHz (20 wide)
+
+    3. La Granja/moli <-> Moli/granja is broken.
+       Cut off without it: 1 home (La Granja).
+       La Granja/moli is on 5240 MHz (20 wide), but Moli/granja is on 5220 MHz (20 wide).
+
+    """
+  expect run_on(small_valley, "--roof 'la  GRANJA'") == CommandResult { exit_code: 1, stdout }
+}
+
+test "a roof with no fault gets its good links, and the network's exit code" with scenarios {
+  stdout = """
+    6 roofs, 11 radios, 5 links: 2 good, 2 broken, 1 with interference.
+    Cut off from the internet now: 3 homes (Ca l'Andreu, La Granja).
+    Faults that concern Can Puig: 0 of 3.
+
+    Good links:
+       Can Puig/ermita <-> Ermita/puig: 1.74 km on 5660 MHz (20 wide), received at -55.7 and -55.7 dBm
+
+    """
+  expect run_on(small_valley, "--all --roof 'Can Puig'") == CommandResult { exit_code: 1, stdout }
+}
+
+test "a name that no roof has gets no report, and is quoted" with scenarios {
+  name = each("Molí", "", "Moli/vila")
+  expect run_on(small_valley, "--roof '{name}'")
+    == refusal("linkcheck: --roof: no file describes a roof named \"{name}\"\n")
+}
+
+test "a mistake in a roof's file is pointed out, and the roof isn't called unknown" with scenarios {
+  expect run_on(["roof: Mas"], "--roof Mas")
+    == refusal("linkcheck: valley/0.roof:1: this roof has no `latitude:` line\n")
+}
+
+test "a fault concerns a roof that its shortened list leaves out" with scenarios {
+  var files: List<Text> = [
+    roof_at("Vila", 42.1, 2.3, gateway: "yes")
+      + dish("Vila", "Alzina", 40, 5500)
+      + dish("Vila", "Obaga", 90, 5180),
+    roof_at("Obaga", 42.1, 2.32, homes: 2) + dish("Obaga", "Vila", 270, 5200),
+  ]
+  chain = ["Vila", "Alzina", "Bosc", "Coll", "Deu", "Era", "Font", "Torre"]
+  for at in 1..chain.size {
+    var file = roof_at(chain[at], 42.1 + 0.01 * F64(at), 2.3)
+    file.add(dish(chain[at], chain[at - 1], 180, 5480 + 20 * at))
+    if chain.get(at + 1) is some(next) { file.add(dish(chain[at], next, 0, 5500 + 20 * at)) }
+    files.push(file)
+  }
+
+  stdout = """
+    9 roofs, 16 radios, 8 links: 6 good, 2 broken, 0 with interference.
+    Cut off from the internet now: 9 homes (Alzina, Bosc, Coll, Deu, Era and 3 more).
+    Faults that concern Torre: 1 of 2.
+
+    1. Alzina/vila <-> Vila/alzina is broken.
+       Cut off without it: 7 homes (Alzina, Bosc, Coll, Deu, Era and 2 more).
+       Vila/alzina points at 40°, but its partner is at 0°: 40° off the center of its 20° beam.
+
+    """
+  expect run_on(files, "--roof Torre") == CommandResult { exit_code: 1, stdout }
+}
+
+test "a fault concerns a roof that's only heard, or that lacks the radio named" with scenarios {
+  files = [
+    roof_at("Vila", 42.1, 2.3, homes: 0, gateway: "yes")
+      + dish("Vila", "Moli", 90, 5180)
+      + dish("Vila", "Serra", 180, 5600),
+    roof_at("Moli", 42.1, 2.315, homes: 6) + dish("Moli", "Vila", 270, 5180),
+    roof_at("Escola", 42.1, 2.32, gateway: "yes")
+      + antenna("pati", 0, 360, 5180, [])
+      + "power: 17\n",
+    roof_at("Puig", 42.12, 2.3, homes: 3) + dish("Puig", "Escola", 143, 5500),
+    roof_at("Serra", 42.08, 2.3, homes: 2) + dish("Serra", "Vila", 0, 5620),
+  ]
+  stdout = """
+    5 roofs, 6 radios, 3 links: 0 good, 2 broken, 1 with interference.
+    Cut off from the internet now: 5 homes (Puig, Serra).
+    Faults that concern Escola: 2 of 3.
+
+    1. Moli/vila <-> Vila/moli has interference.
+       Cut off without it: 6 homes (Moli).
+       Moli/vila, on 5180 MHz (20 wide), gets its partner at -52.0 dBm, and also hears:
+         Escola/pati at -84.7 dBm, on 5180 MHz (20 wide)
+       Vila/moli, on 5180 MHz (20 wide), gets its partner at -52.0 dBm, and also hears:
+         Escola/pati at -71.8 dBm, on 5180 MHz (20 wide)
+
+    2. Puig/escola <-> Escola/puig is broken.
+       Cut off without it: 3 homes (Puig).
+       Escola has no radio named puig.
+
+    """
+  expect run_on(files, "--roof Escola") == CommandResult { exit_code: 1, stdout }
+}

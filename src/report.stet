@@ -1,6 +1,7 @@
 // Words an audit for the volunteers.
 import ./audit { Audit, Fault }
 import ./beams { Degrees, Direction }
+import ./concerns
 import ./interference { Heard }
 import ./links { Defect, Link }
 import ./planner { Plan }
@@ -9,11 +10,24 @@ import ./valley { Station, Valley }
 
 const short_list = 5
 
-pub data Report { network: read Valley, findings: read Audit, formula: Formula, shows_all: Bool }
+pub data Report {
+  network: read Valley,
+  findings: read Audit,
+  formula: Formula,
+  shows_all: Bool,
+  roof: Size? = none,  // If there's one, just what concerns it is shown.
+}
 
 pub fn Report.text(self) -> Text {
   var lines = @summary()
-  for at, fault in @findings.faults {
+  shown = @shown_faults()
+  if @roof is some(roof) {
+    share = "{shown.size.with_commas()} of {@findings.faults.size.with_commas()}"
+    lines.push("Faults that concern {@network.roofs[roof].name.text}: {share}.")
+  }
+
+  for at in shown {
+    fault = @findings.faults[at]
     lines.push("")
     lines.push("{at + 1}. {@heading(fault)}")
     for detail in @details(fault) { lines.push("   {detail}") }
@@ -42,6 +56,11 @@ pub fn Report.plan_text(self, plan: Plan, after: Audit) -> Text {
   homes = audit.count_homes(plan.retuned.roofs, after.offline).with_noun("home", "homes")
   lines.push("After the plan: {verdicts(after)}, {homes} cut off.")
   lines.join("\n") + "\n"
+}
+
+fn Report.shown_faults(self) -> List<Size> {
+  roof = @roof else return List.filled_by(@findings.faults.size, at => at)
+  concerns.faults_for(roof, @findings, @network.stations)
 }
 
 fn Report.summary(self) -> List<Text> {
@@ -156,6 +175,7 @@ fn Report.passing_links(self) -> List<Text> {
   var lines = List<Text>()
   for at, link in @findings.links {
     if faulty.has(at) { continue }
+    if @roof is some(roof) and not concerns.is_named_by(roof, link, @network.stations) { continue }
     :station(id) = link.far else panic("a good link has two ends")
     near = @network.stations[link.near]
     far = @network.stations[id]

@@ -1,10 +1,11 @@
 import ./samples { radio, roof, valley_of }
 
-fn report_on(files: [Text], shows_all: Bool = false) -> Text {
+fn report_on(files: [Text], shows_all: Bool = false, page_for: Str? = none) -> Text {
   network = valley_of(files)
   formula = signal.free_space
   findings = audit.run(network, formula)
-  Report { network, findings, formula, shows_all }.text()
+  chosen = page_for.map(name => network.find_roof(name) else panic("a known roof"))
+  Report { network, findings, formula, shows_all, roof: chosen }.text()
 }
 
 const hub = roof("Hub", 0.0, 0.0) + radio("e", 90, 36, "Mas/w")
@@ -73,4 +74,31 @@ test "long lists are cut short, unless all is asked for" {
   expect in_full.contains("N7, N8).")
     and in_full.contains("N8/x at")
     and not in_full.contains("more")
+}
+
+test "a fault concerns a roof whose radio is too far down its list to be printed" {
+  var files: List<Text> = [hub, roof("Mas", 1.0, 0.0) + radio("w", 270, 36, "Hub/e")]
+  for n in 2..=8 { files.push(roof("N{n}", F64(n), 0.0) + radio("x", 270, 38)) }
+
+  whole = report_on(files)
+  expect not whole.contains("N8")
+  expect report_on(files, page_for: "N8")
+    == whole.replace("\n\n1. ", "\nFaults that concern N8: 1 of 1.\n\n1. ")
+}
+
+test "a roof with no good link gets no heading for them" {
+  files: List<Text> = [
+    hub,
+    roof("Mas", 1.0, 0.0) + radio("w", 270, 36, "Hub/e"),
+    roof("Bar", 5.0, 5.0),
+  ]
+  expect report_on(files, shows_all: true, page_for: "Bar").ends_with("concern Bar: 0 of 0.\n")
+}
+
+test "a page's counts have commas, and its faults' numbers don't" {
+  missing = List.filled_by(1001, at => "Mas/x{at.zero_pad(4)}").join(" ")
+  files: List<Text> = [roof("Hub", 0.0, 0.0) + radio("e", 90, 36, missing), roof("Mas", 1.0, 0.0)]
+  page = report_on(files, page_for: "Mas")
+  expect page.lines()[2] == "Faults that concern Mas: 1,001 of 1,001."
+  expect page.contains("\n1001. Hub/e <-> Mas/x1000 is broken.\n")
 }

@@ -1,6 +1,7 @@
 // Picks what concerns one roof, which is known by its position in the valley's roofs.
 import ./audit { Audit, Fault }
 import ./links { Link }
+import ./planner { Step }
 import ./valley { Station }
 
 // A partner's roof is named even if it has no such radio.
@@ -27,4 +28,25 @@ pub fn faults_for(roof: Size, findings: Audit, stations: [Station]) -> List<Size
   }
 
   chosen
+}
+
+// The radios that are an end of one of these faults, or are heard in one.
+fn radios_in(chosen: [Size], findings: Audit) -> Set<Size> {
+  var radios = Set<Size>()
+  for at in chosen {
+    fault = findings.faults[at]
+    link = findings.links[fault.link]
+    radios.add(link.near)
+    if link.far is :station(id) { radios.add(id) }
+    for one in fault.heard_at_near { radios.add(one.transmitter) }
+    for one in fault.heard_at_far { radios.add(one.transmitter) }
+  }
+
+  radios
+}
+
+// For each step, whether it retunes a radio of the roof, or one that's in a fault of the roof's.
+pub fn steps_for(roof: Size, steps: [Step], findings: Audit, stations: [Station]) -> List<Bool> {
+  in_faults = radios_in(faults_for(roof, findings, stations), findings)
+  steps.map(step => step.radios.any(id => stations[id].roof == roof or in_faults.has(id)))
 }

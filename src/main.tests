@@ -1082,3 +1082,117 @@ test "a fault concerns a roof that's only heard, or that lacks the radio named" 
     """
   expect run_on(files, "--roof Escola") == CommandResult { exit_code: 1, stdout }
 }
+
+// A gateway with a sector for Alzina and Bosc, and a link to Obaga.
+const nord = roof_at("Nord", 42.14, 2.3, homes: 0, gateway: "yes")
+  + antenna("sector", 180, 120, 5500, ["Alzina/nord", "Bosc/nord"])
+  + "power: 14\ngain: 16\n"
+  + dish("Nord", "Obaga", 270, 2412)
+
+fn client_of(sector: Str, direction: Int) -> Text {
+  antenna(sector.lower_ascii(), direction, 20, 5500, ["{sector}/sector"]) + "power: 10\n"
+}
+
+test "a step that retunes my radio is shown, though it's for another roof's fault" with scenarios {
+  files = [
+    nord,
+    roof_at("Alzina", 42.135, 2.306, homes: 4)
+      + client_of("Nord", 318)
+      + antenna("vell", 130, 20, 5500, ["Castell/alzina"])
+      + "power: 0\ngain: 5\n",
+    roof_at("Bosc", 42.13, 2.288) + client_of("Nord", 42),
+    roof_at("Obaga", 42.14, 2.28, homes: 9) + dish("Obaga", "Nord", 90, 2437),
+  ]
+  stdout = """
+    4 roofs, 6 radios, 4 links: 1 good, 2 broken, 1 with interference.
+    Cut off from the internet now: 9 homes (Obaga).
+    Faults that concern Bosc: 0 of 3.
+
+    Channel plan:
+       2. For Alzina/nord <-> Nord/sector, move to 5600 MHz (20 wide):
+          Alzina/nord
+          Bosc/nord
+          Nord/sector
+    After the whole plan: 3 good, 1 broken, 0 with interference, 0 homes cut off.
+
+    """
+  expect run_on(files, "--roof Bosc --plan 1,120") == CommandResult { exit_code: 1, stdout }
+}
+
+test "a step for a radio that my fault hears is shown, as is my trouble that's left"
+    with scenarios {
+  files = [
+    nord,
+    roof_at("Sud", 42.1, 2.3, homes: 0, gateway: "yes")
+      + antenna("sector", 0, 120, 5500, ["Coll/sud", "Deu/sud", "Era/sud"])
+      + "power: 14\ngain: 16\n"
+      + dish("Sud", "Torre", 270, 2462),
+    roof_at("Alzina", 42.135, 2.306, homes: 4) + client_of("Nord", 318),
+    roof_at("Bosc", 42.135, 2.294) + client_of("Nord", 42),
+    roof_at("Coll", 42.105, 2.306, homes: 3) + client_of("Sud", 222),
+    roof_at("Deu", 42.105, 2.294, homes: 2) + client_of("Sud", 138),
+    roof_at("Era", 42.104, 2.293)
+      + client_of("Sud", 128)
+      + antenna("font", 270, 5, 24100, ["Font/era"]),
+    roof_at("Obaga", 42.14, 2.28, homes: 2) + dish("Obaga", "Nord", 90, 2437),
+    roof_at("Torre", 42.1, 2.28, homes: 9) + dish("Torre", "Sud", 90, 2437),
+    roof_at("Font", 42.104, 2.289) + antenna("era", 90, 5, 24150, ["Era/font"]),
+  ]
+  stdout = """
+    10 roofs, 13 radios, 8 links: 0 good, 3 broken, 5 with interference.
+    Cut off from the internet now: 12 homes (Font, Obaga, Torre).
+    Faults that concern Era: 2 of 8.
+
+    6. Era/sud <-> Sud/sector has interference.
+       Cut off without it: 2 homes (Era, Font).
+       Sud/sector, on 5500 MHz (20 wide), gets its partner at -60.2 dBm, and also hears:
+         Nord/sector at -74.2 dBm, on 5500 MHz (20 wide)
+
+    7. Era/font <-> Font/era is broken.
+       Cut off without it: 1 home (Font).
+       Era/font is on 24100 MHz (20 wide), but Font/era is on 24150 MHz (20 wide).
+
+    Channel plan:
+       1. For Alzina/nord <-> Nord/sector, move to 5600 MHz (20 wide):
+          Alzina/nord
+          Bosc/nord
+          Nord/sector
+       No step clears Era/font <-> Font/era.
+    After the whole plan: 5 good, 3 broken, 0 with interference, 12 homes cut off.
+
+    """
+  expect run_on(files, "--roof Era --plan 120") == CommandResult { exit_code: 1, stdout }
+}
+
+test "a page says so if no step concerns its roof" with scenarios {
+  stdout = """
+    6 roofs, 11 radios, 5 links: 2 good, 2 broken, 1 with interference.
+    Cut off from the internet now: 3 homes (Ca l'Andreu, La Granja).
+    Faults that concern Ca l'Andreu: 1 of 3.
+
+    2. Ca l'Andreu/ermita <-> Ermita/l'andreu is broken.
+       Cut off without it: 2 homes (Ca l'Andreu).
+       Ca l'Andreu/ermita points at 255°, but its partner is at 285.1°: 30.1° off the center of its 20° beam.
+
+    Channel plan:
+       No step concerns Ca l'Andreu.
+    After the whole plan: 4 good, 1 broken, 0 with interference, 2 homes cut off.
+
+    """
+  expect run_on(small_valley, "--roof 'Ca l’Andreu' --plan 100,104")
+    == CommandResult { exit_code: 1, stdout }
+}
+
+test "a good network's page says that no channel needs changing, and exits with 0" with scenarios {
+  stdout = all_is_well + """
+    Faults that concern Mas: 0 of 0.
+
+    Channel plan:
+       No channel needs changing.
+    After the whole plan: 1 good, 0 broken, 0 with interference, 0 homes cut off.
+
+    """
+  with_tool(() => {
+    expect run_command("net --roof mas --plan 100") == CommandResult { stdout }
+  })
+}

@@ -39,28 +39,41 @@ pub fn Report.text(self) -> Text {
 
 // What follows the report if a plan was asked for. `after` is the audit of the retuned network.
 pub fn Report.plan_text(self, plan: Plan, after: Audit) -> Text {
-  var lines: List<Text> = ["", "Channel plan:"]
+  var lines = List<Text>()
+  is_shown = @shown_steps(plan)
   for at, step in plan.steps {
+    if not is_shown[at] { continue }
     lines.push("   {at + 1}. For {@title(@findings.links[step.link])}, move to {step.channel}:")
     for id in step.radios { lines.push("      {@network.stations[id].label}") }
   }
 
+  shown_links = Set.of(@shown_faults().map(at => @findings.faults[at].link))
   for link in plan.uncleared {
-    lines.push("   No step clears {@title(@findings.links[link])}.")
+    if shown_links.has(link) {
+      lines.push("   No step clears {@title(@findings.links[link])}.")
+    }
   }
 
   if plan.steps.is_empty() and plan.uncleared.is_empty() {
     lines.push("   No channel needs changing.")
+  } else if lines.is_empty() and @roof is some(roof) {
+    lines.push("   No step concerns {@network.roofs[roof].name.text}.")
   }
 
   homes = audit.count_homes(plan.retuned.roofs, after.offline).with_noun("home", "homes")
-  lines.push("After the plan: {verdicts(after)}, {homes} cut off.")
-  lines.join("\n") + "\n"
+  whole = if @roof is none { "" } else { "whole " }
+  lines.push("After the {whole}plan: {verdicts(after)}, {homes} cut off.")
+  "\nChannel plan:\n" + lines.join("\n") + "\n"
 }
 
 fn Report.shown_faults(self) -> List<Size> {
   roof = @roof else return List.filled_by(@findings.faults.size, at => at)
   concerns.faults_for(roof, @findings, @network.stations)
+}
+
+fn Report.shown_steps(self, plan: Plan) -> List<Bool> {
+  roof = @roof else return List.filled(plan.steps.size, true)
+  concerns.steps_for(roof, plan.steps, @findings, @network.stations)
 }
 
 fn Report.summary(self) -> List<Text> {

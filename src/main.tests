@@ -1196,3 +1196,37 @@ test "a good network's page says that no channel needs changing, and exits with 
     expect run_command("net --roof mas --plan 100") == CommandResult { stdout }
   })
 }
+
+test "a page also has the step that frees the channel for one of its own" with scenarios {
+  files = [
+    roof_at("Vila", 42.1, 2.3, gateway: "yes")
+      + dish("Vila", "Moli", 90, 5180)
+      + dish("Vila", "Puig", 0, 5510)
+      + "width: 40\n",
+    roof_at("Moli", 42.1, 2.324242, homes: 9) + dish("Moli", "Vila", 270, 5200),
+    roof_at("Puig", 42.117986, 2.3, homes: 2) + dish("Puig", "Vila", 180, 5530) + "width: 40\n",
+  ]
+
+  // Step 2 alone would put Vila/moli beside Vila/puig, on the same roof and an overlapping channel.
+  stdout = """
+    3 roofs, 4 radios, 2 links: 0 good, 2 broken, 0 with interference.
+    Cut off from the internet now: 11 homes (Moli, Puig).
+    Faults that concern Moli: 1 of 2.
+
+    1. Moli/vila <-> Vila/moli is broken.
+       Cut off without it: 9 homes (Moli).
+       Moli/vila is on 5200 MHz (20 wide), but Vila/moli is on 5180 MHz (20 wide).
+
+    Channel plan:
+       1. For Puig/vila <-> Vila/puig, move to 5590 MHz (40 wide):
+          Puig/vila
+          Vila/puig
+       2. For Moli/vila <-> Vila/moli, move to 5500 MHz (20 wide):
+          Moli/vila
+          Vila/moli
+    After the whole plan: 2 good, 0 broken, 0 with interference, 0 homes cut off.
+
+    """
+  expect run_on(files, "--roof Moli --plan 100,5590/40") == CommandResult { exit_code: 1, stdout }
+  expect not run_on(files, "--roof Puig --plan 100,5590/40").stdout.contains("   2. For")
+}

@@ -5,6 +5,7 @@ import ./concerns
 import ./interference { Heard }
 import ./links { Defect, Link }
 import ./planner { Plan }
+import ./prerequisites
 import ./signal { Formula }
 import ./valley { Station, Valley }
 
@@ -71,9 +72,12 @@ fn Report.shown_faults(self) -> List<Size> {
   concerns.faults_for(roof, @findings, @network.stations)
 }
 
+// The volunteer will get just these steps made, so they have to be safe without the rest.
 fn Report.shown_steps(self, plan: Plan) -> List<Bool> {
   roof = @roof else return List.filled(plan.steps.size, true)
-  concerns.steps_for(roof, plan.steps, @findings, @network.stations)
+  var is_shown = concerns.steps_for(roof, plan.steps, @findings, @network.stations)
+  prerequisites.add_to(edit is_shown, plan.steps, @network.stations, @formula)
+  is_shown
 }
 
 fn Report.summary(self) -> List<Text> {

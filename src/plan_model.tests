@@ -148,7 +148,7 @@ const spare = [
 ]
 
 // A drawn valley with some hotspots added, and a list of channels for it.
-fn draw_case(seed: u64, roof_count: RoofCount, link_count: LinkCount) -> (Model, List<Band>) {
+pub fn draw_case(seed: u64, roof_count: RoofCount, link_count: LinkCount) -> (Model, List<Band>) {
   var rng = random.new(seed +% 1), drawing = drawn.draw(seed, roof_count, link_count)
   for site in drawing.sites {
     if not rng.chance(0.3) { continue }
@@ -214,7 +214,7 @@ test "it agrees on busy valleys, which have long plans and short ones between th
 }
 
 // The valley as it is today, and after each printed step has been typed into its files.
-fn stages(today: Model, plan: Str) -> List<Model> {
+pub fn stages(today: Model, plan: Str) -> List<Model> {
   var models: List<Model> = [today], band = Band { center: 0 }
   for line in plan.lines() {
     if line.words().list() is [_, "For", _, _, _, "move", "to", center, "MHz", width, "wide):"] {
@@ -235,7 +235,7 @@ fn stages(today: Model, plan: Str) -> List<Model> {
 }
 
 // Each link that's broken, and each outside transmitter that an end of a link hears.
-fn harms(model: Model) -> Set<Text> {
+pub fn harms(model: Model) -> Set<Text> {
   var found = Set<Text>()
   for pair in model.pairs() {
     if not pair.works() { found.add("{pair.title()} is broken") }

@@ -36,7 +36,7 @@ def limit_time():
 
 
 # Returns the number of steps, the number of links that are left with trouble, and the last line.
-def plan(shape, files):
+def plan(shape, files, *options):
     assert len(files) >= 3000
     os.mkdir(shape)
     for at, text in enumerate(files):
@@ -44,7 +44,7 @@ def plan(shape, files):
             file.write(text)
 
     began = time.monotonic()
-    command = [os.environ["PROGRAM"], shape, "--plan", listed]
+    command = [os.environ["PROGRAM"], shape, "--plan", listed, *options]
     run = subprocess.run(command, capture_output=True, text=True, preexec_fn=limit_time)
     assert run.returncode >= 0, f"{shape}: stopped by signal {-run.returncode}, so probably out of time"
     assert run.returncode == 1, f"{shape}: {run.stderr}"
@@ -92,3 +92,19 @@ for at in range(1500):
     files += pair(f"P{at}", rng.uniform(0, 20), rng.uniform(0, 20), near, far)
 steps, left, _ = plan("crowded", files)
 assert steps > 100 and left > 100, "this valley is meant to have many of both"
+
+# A roof's page, on which every step has to be checked against each earlier one that's hidden. Those
+# leave the channel that the page's steps take, but are out of their range. The roof is cut off by
+# each link of a chain, whose faults come last since they have fewer homes.
+files = []
+for at in range(1000):
+    near, far = (5501, 5502) if at < 500 else (centers[1 + at % 10],) * 2
+    files += pair(f"P{at}", 20 * (at % 40), -500 - 20 * (at // 40), near, far, homes=5000)
+for at in range(1001):
+    files.append(roof(f"R{at}", 0, 0.2 * at, 1, "yes" if at == 0 else "no"))
+    if at > 0:
+        files[-1] += radio("south", 180, 5180, [f"R{at - 1}/north"], power=-25)
+    if at < 1000:
+        files[-1] += radio("north", 0, 5200, [f"R{at + 1}/south"], power=-25)
+whole = after(2000, 0, 0).replace("the plan", "the whole plan")
+assert plan("a-page-with-many-steps", files, "--roof", "R1000") == (1000, 0, whole)

@@ -20,10 +20,46 @@ fn is_concerned(roof: Size, fault: Fault, link: Link, stations: [Station]) -> Bo
     or fault.cut_off.has(roof)
 }
 
+spec fn stands_on(id: Int, roof: Size, stations: [Station]) -> Bool {
+  stations.get(id)?.roof == roof
+}
+
+// The radio is an end of the fault's link, or either end hears it.
+spec fn is_in_fault(id: Size, fault: Fault, findings: Audit) -> Bool {
+  findings.links.get(fault.link) is some(link)
+    and (link.near == id
+      or link.far == :station(id)
+      or (any one in fault.heard_at_near { one.transmitter == id })
+      or any one in fault.heard_at_far { one.transmitter == id })
+}
+
+// The claims' own word on what concerns a roof. It goes by the fault's whole lists.
+spec fn concerns(fault: Fault, roof: Size, findings: Audit, stations: [Station]) -> Bool {
+  (any id: Size {
+    stands_on(id, roof, stations) and is_in_fault(id, fault, findings)
+  })
+    or (findings.links.get(fault.link)?.far is some(:no_such_radio(named, _)) and named == roof)
+    or fault.cut_off.has(roof)
+}
+
 // The positions, in the audit's faults, of those that concern the roof.
 pub fn faults_for(roof: Size, findings: Audit, stations: [Station]) -> List<Size> {
+  // None is left out, no other is added, and they keep their order.
+  claim every at, fault in findings.faults {
+    result.has(at) == concerns(fault, roof, findings, stations)
+  }
+
+  claim every at in result { at < findings.faults.size }
+  claim every i in 1..result.size { result[i - 1] < result[i] }
+
   var chosen = List<Size>()
   for at, fault in findings.faults {
+    invariant every i in 0..at {
+      chosen.has(i) == concerns(findings.faults[i], roof, findings, stations)
+    }
+
+    invariant every i in chosen { i < at }
+
     if is_concerned(roof, fault, findings.links[fault.link], stations) { chosen.push(at) }
   }
 
@@ -32,14 +68,26 @@ pub fn faults_for(roof: Size, findings: Audit, stations: [Station]) -> List<Size
 
 // The radios that are an end of one of these faults, or are heard in one.
 fn radios_in(chosen: [Size], findings: Audit) -> Set<Size> {
+  claim every id: Size {
+    result.has(id) == any at in chosen {
+      findings.faults.get(at) is some(fault) and is_in_fault(id, fault, findings)
+    }
+  }
+
   var radios = Set<Size>()
-  for at in chosen {
+  for done, at in chosen {
+    invariant every id: Size {
+      radios.has(id) == any i in chosen[..done] {
+        findings.faults.get(i) is some(fault) and is_in_fault(id, fault, findings)
+      }
+    }
+
     fault = findings.faults[at]
     link = findings.links[fault.link]
     radios.add(link.near)
     if link.far is :station(id) { radios.add(id) }
-    for one in fault.heard_at_near { radios.add(one.transmitter) }
-    for one in fault.heard_at_far { radios.add(one.transmitter) }
+    radios.extend(fault.heard_at_near.map(one => one.transmitter))
+    radios.extend(fault.heard_at_far.map(one => one.transmitter))
   }
 
   radios
@@ -47,6 +95,15 @@ fn radios_in(chosen: [Size], findings: Audit) -> Set<Size> {
 
 // For each step, whether it retunes a radio of the roof, or one that's in a fault of the roof's.
 pub fn steps_for(roof: Size, steps: [Step], findings: Audit, stations: [Station]) -> List<Bool> {
+  claim result.size == steps.size
+  claim every at, step in steps {
+    result[at] == any id in step.radios {
+      stands_on(id, roof, stations) or any fault in findings.faults {
+        concerns(fault, roof, findings, stations) and is_in_fault(id, fault, findings)
+      }
+    }
+  }
+
   in_faults = radios_in(faults_for(roof, findings, stations), findings)
   steps.map(step => step.radios.any(id => stations[id].roof == roof or in_faults.has(id)))
 }

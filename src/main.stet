@@ -8,7 +8,7 @@ import ./report { Report }
 import ./roofs
 import ./sections
 import ./signal { Coefficient, Formula, Loss, Threshold, free_space }
-import ./valley { File }
+import ./valley { File, Valley }
 
 // Checks a community network's rooftop radio links.
 // A path loses base + distance * log10(km) + frequency * log10(MHz) decibels.
@@ -101,9 +101,9 @@ spec fn is_exit_code(code: u8, findings: Audit) -> Bool {
 
 fn main() -> u8 {
   // No trouble with a path ends the run before `load`, which names each bad file that it's given.
-  // If there's none, the network is judged.
+  // If there's none, the network is judged, unless it lacks the roof that was asked for.
   claim not cli.read returned _ or roofs.parse_channels failed or valley.load called
-  claim not valley.load returned _ or audit.run called
+  claim not valley.load returned _ or Valley.find_roof returned none or audit.run called
 
   // If a file can't be used, the network isn't judged. Nor is any other, but for what a plan makes
   // of it.
@@ -122,7 +122,10 @@ fn main() -> u8 {
   // A list of channels that can't be used gets no report either.
   claim if roofs.parse_channels failed { result == 2 and io.with_stdout never called }
 
-  // The exit code is that of today's network, whatever a plan would make of it.
+  // Nor does a name that no roof has.
+  claim if Valley.find_roof returned none { result == 2 and io.with_stdout never called }
+
+  // The exit code is that of today's whole network, whatever a plan would make of it.
   claim planner.plan called
     or every audit.run(_, _) returned findings { is_exit_code(result, findings) }
   claim every planner.plan(_, findings, _, _) returned _ { is_exit_code(result, findings) }

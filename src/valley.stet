@@ -99,6 +99,14 @@ pub fn Valley.name_keys(self, id: Size) -> (SortKey, SortKey) {
 
 // The position of the roof that a `partner:` line would mean by this name.
 pub fn Valley.find_roof(self, typed: Str) -> Size? {
+  claim if result is some(at) {
+    at < @roofs.size and roofs.parse_name(typed)?.key == @roofs[at].name.key
+  }
+
+  claim if result is none {
+    every roof in @roofs { roofs.parse_name(typed)?.key != roof.name.key }
+  }
+
   name = try roofs.parse_name(typed)
   @roofs.find_where(roof => roof.name.key == name.key)
 }

@@ -1,7 +1,7 @@
 // The terms in which a move is claimed to do no harm. None of this runs.
 part of moves
 
-spec fn are_partners(one: Station, other: Station) -> Bool {
+pub spec fn are_partners(one: Station, other: Station) -> Bool {
   one.targets.has(:station(other.id)) or other.targets.has(:station(one.id))
 }
 

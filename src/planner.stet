@@ -12,20 +12,39 @@ pub type Step {
   pub readonly link: Size,  // The link that it's for.
   pub readonly channel: Usable,
   pub readonly radios: List<Size>,  // Those that change, by name.
-  before: ProofOnly<List<Station>>,
-  after: ProofOnly<List<Station>>,
-  formula: ProofOnly<Formula>,
+  pub readonly group: ProofOnly<Size>,
+  pub readonly before: ProofOnly<List<Station>>,
+  pub readonly after: ProofOnly<List<Station>>,
+  pub readonly formula: ProofOnly<Formula>,
 }
   // Made just as it's listed, the step leads from `before` to `after`, and does no harm.
   claim is_retuned(@after, @before, @radios, @channel)
   claim does_no_harm(@before, @after, @formula)
 
 // Each step begins where the one before it ended.
+pub spec fn follow_on(steps: [Step], first: [Station]) -> Bool {
+  every at, step in steps {
+    identical(step.before, if at == 0 { first } else { steps[at - 1].after })
+  }
+}
+
 spec fn lead_to(steps: [Step], first: [Station], last: [Station]) -> Bool {
   identical(last, if steps.last() is some(step) { step.after } else { first })
-    and every at, step in steps {
-      identical(step.before, if at == 0 { first } else { steps[at - 1].after })
-    }
+    and follow_on(steps, first)
+}
+
+// Each step retunes radios of one group, and no group has two steps.
+pub spec fn move_each_group_once(steps: [Step], groups: Groups) -> Bool {
+  every at, step in steps {
+    (every id in step.radios { groups.group_of.get(id) == step.group })
+      and every earlier in 0..at { steps[earlier].group != step.group }
+  }
+}
+
+pub spec fn is_plan_for(steps: [Step], today: [Station], formula: Formula) -> Bool {
+  follow_on(steps, today)
+    and (every step in steps { step.formula == formula })
+    and any groups: Groups { groups.fit(today) and move_each_group_once(steps, groups) }
 }
 
 pub data Plan {
@@ -52,6 +71,8 @@ fn Trouble.of(fault: Fault, all_links: [Link], groups: Groups) -> Trouble? {
 }
 
 fn Trouble.remains(self) -> Bool { @is_mismatched or not @groups_heard.is_empty() }
+
+spec fn Trouble.involves(self, group: Size) -> Bool { @group == group or @groups_heard.has(group) }
 
 // After an allowed move, the group's own links are clear, and no other link hears it.
 fn Trouble.note_move(edit self, group: Size) {
@@ -105,6 +126,7 @@ fn Planner.allows(edit self, move: Move) -> Bool {
 
 fn Planner.best_move(edit self, trouble: Trouble) -> Move? {
   claim if result is some(move) { @is_safe(move) }
+  claim if result is some(move) { trouble.involves(move.group) }
 
   var choices = trouble.cures().flat_map(group => @listed.map(channel => Move { group, channel }))
   choices.retain(move => not @is_still_refused(move))
@@ -121,6 +143,9 @@ fn Planner.best_move(edit self, trouble: Trouble) -> Move? {
 // The first link that a move can clear, and that move.
 fn Planner.next_move(edit self, troubles: [Trouble]) -> (Size, Move)? {
   claim if result is some((_, move)) { @is_safe(move) }
+  claim if result is some((_, move)) {
+    any trouble in troubles { trouble.involves(move.group) }
+  }
 
   for trouble in troubles {
     if @best_move(trouble) is some(move) { return (trouble.link, move) }
@@ -132,6 +157,8 @@ fn Planner.next_move(edit self, troubles: [Trouble]) -> (Size, Move)? {
 fn Planner.make_step(edit self, link: Size, move: Move) -> Step {
   proved require @is_safe(move)
   claim result.formula == @formula
+  claim result.group == move.group
+  claim every id in result.radios { @groups.group_of.get(id) == move.group }
   claim identical(result.before, old @network.stations)
     and identical(result.after, @network.stations)
 
@@ -153,6 +180,7 @@ fn Planner.make_step(edit self, link: Size, move: Move) -> Step {
     link,
     channel: move.channel,
     radios,
+    group: proof_only(move.group),
     before: proof_only(old @network.stations),
     after: proof_only(@network.stations),
     formula: proof_only(@formula),
@@ -165,6 +193,9 @@ pub fn plan(network: Valley, findings: Audit, listed: [Usable], formula: Formula
   claim lead_to(result.steps, network.stations, result.retuned.stations)
   claim every step in result.steps { step.formula == formula }
 
+  // This is what it takes to leave some steps out safely.
+  claim is_plan_for(result.steps, network.stations, formula)
+
   groups = Groups(network.stations)
   var troubles = findings.faults.filter_map(fault => Trouble.of(fault, findings.links, groups))
   troubles.retain(trouble => trouble.remains())
@@ -174,8 +205,24 @@ pub fn plan(network: Valley, findings: Audit, listed: [Usable], formula: Formula
     // Only the steps so far have changed the network.
     invariant lead_to(steps, network.stations, planner.network.stations)
 
+    // A group that has moved is in no trouble and causes none, so it's never asked to again.
+    invariant every step in steps {
+      every trouble in troubles { not trouble.involves(step.group) }
+    }
+
+    invariant move_each_group_once(steps, planner.groups)
+
     steps.push(planner.make_step(link, move))
-    for edit trouble in troubles { trouble.note_move(move.group) }
+    for done, edit trouble in troubles {
+      invariant every step in steps[..steps.size - 1] {
+        every one in troubles { not one.involves(step.group) }
+      }
+
+      invariant every one in troubles[..done] { not (one.remains() and one.involves(move.group)) }
+
+      trouble.note_move(move.group)
+    }
+
     troubles.retain(trouble => trouble.remains())
   }
 

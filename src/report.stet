@@ -4,7 +4,7 @@ import ./beams { Degrees, Direction }
 import ./concerns
 import ./interference { Heard }
 import ./links { Defect, Link }
-import ./planner { Plan }
+import ./planner { Plan, is_plan_for }
 import ./prerequisites
 import ./signal { Formula }
 import ./valley { Station, Valley }
@@ -40,6 +40,8 @@ pub fn Report.text(self) -> Text {
 
 // What follows the report if a plan was asked for. `after` is the audit of the retuned network.
 pub fn Report.plan_text(self, plan: Plan, after: Audit) -> Text {
+  proved require is_plan_for(plan.steps, @network.stations, @formula)
+
   var lines = List<Text>()
   is_shown = @shown_steps(plan)
   for at, step in plan.steps {
@@ -74,6 +76,11 @@ fn Report.shown_faults(self) -> List<Size> {
 
 // The volunteer will get just these steps made, so they have to be safe without the rest.
 fn Report.shown_steps(self, plan: Plan) -> List<Bool> {
+  proved require is_plan_for(plan.steps, @network.stations, @formula)
+  claim if @roof is not none {
+    prerequisites.are_safe(result, plan.steps, @network.stations, @formula)
+  }
+
   roof = @roof else return List.filled(plan.steps.size, true)
   var is_shown = concerns.steps_for(roof, plan.steps, @findings, @network.stations)
   prerequisites.add_to(edit is_shown, plan.steps, @network.stations, @formula)

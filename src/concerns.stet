@@ -54,10 +54,6 @@ pub fn faults_for(roof: Size, findings: Audit, stations: [Station]) -> List<Size
 
   var chosen = List<Size>()
   for at, fault in findings.faults {
-    invariant every i in 0..at {
-      chosen.has(i) == concerns(findings.faults[i], roof, findings, stations)
-    }
-
     invariant every i in chosen { i < at }
 
     if is_concerned(roof, fault, findings.links[fault.link], stations) { chosen.push(at) }

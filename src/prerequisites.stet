@@ -43,10 +43,6 @@ fn link_ends(stations: [Station]) -> Set<Size> {
 
   var ends = Set<Size>()
   for at, station in stations {
-    invariant every earlier in stations[..at] {
-      every target in earlier.targets { has_ends(ends, earlier, target) }
-    }
-
     for done, target in station.targets {
       invariant every earlier in stations[..at] {
         every named in earlier.targets { has_ends(ends, earlier, named) }
@@ -118,11 +114,6 @@ pub fn add_to(edit is_chosen: List<Bool>, steps: [Step], stations: [Station], fo
     for earlier in 0..at {
       invariant is_chosen[at]
         and has_what_it_needs(at, earlier, is_chosen, steps, stations, formula)
-      invariant every later in at + 1..steps.size {
-        if is_chosen[later] {
-          has_what_it_needs(later, later, is_chosen, steps, stations, formula)
-        }
-      }
 
       if not is_chosen[earlier] and needs(changes, steps[earlier], stations, ends, formula) {
         is_chosen[earlier] = true

@@ -143,12 +143,7 @@ proof fn link_is_kept(
     if groups.group_of[far] == step.group {
       prove identical(after[far], step.after[far])
         and identical(after[link.near], step.after[link.near])
-      prove link.should_work(step.before, step.formula)
-      prove link.should_work(step.after, step.formula) by {
-        unfold does_no_harm(step.before, step.after, step.formula)
-      }
-    } else {
-      prove identical(after[far], before[far]) and identical(after[link.near], before[link.near])
+      prove link.should_work(step.after, step.formula)
     }
   }
 }

@@ -59,6 +59,44 @@ The plan has two limits. Antennas are taken as they point today, so plan again a
 a cure that needs two groups to move at once isn't found, so "No step clears" doesn't mean that nothing
 could.
 
+## Just my roof
+
+`--roof NAME` prints a page for one volunteer. The name is matched as in a `partner:` line, and one that
+no roof has gives exit code 2. `tmp/main example --roof "la granja" --plan 100,104,5590/40` prints:
+
+```text
+6 roofs, 10 radios, 5 links: 2 good, 2 broken, 1 with interference.
+Cut off from the internet now: 3 homes (Ca l'Andreu, La Granja).
+Faults that concern La Granja: 2 of 3.
+
+1. Ajuntament/riu <-> El Molí/poble has interference.
+   Cut off without it: 7 homes (El Molí, La Granja).
+   Ajuntament/riu, on 5180 MHz (20 wide), gets its partner at -56.8 dBm, and also hears:
+     La Granja/era at -78.5 dBm, on 5180 MHz (20 wide)
+
+3. El Molí/granja <-> La Granja/molí is broken.
+   Cut off without it: 1 home (La Granja).
+   El Molí/granja is on 5220 MHz (20 wide), but La Granja/molí is on 5240 MHz (20 wide).
+
+Channel plan:
+   1. For Ajuntament/riu <-> El Molí/poble, move to 5500 MHz (20 wide):
+      La Granja/era
+   2. For El Molí/granja <-> La Granja/molí, move to 5520 MHz (20 wide):
+      El Molí/granja
+      La Granja/molí
+After the whole plan: 4 good, 1 broken, 0 with interference, 2 homes cut off.
+```
+
+A fault **concerns** a roof if its heading names the roof, either end hears one of the roof's radios, or
+the roof is cut off without it, even where a shortened list doesn't show that. Faults and steps keep their
+numbers and their words. The first two lines, the counts after the plan and the exit code are still the
+whole network's. `--all` lists just the good links with an end on the roof.
+
+A step is shown if it retunes a radio of the roof, or one that's an end of a shown fault or is heard in
+one. It may take a channel that an earlier step frees. If a link's end would then hear a new outside
+transmitter without that earlier step, it's shown too. So you can get just your page's steps made, in
+their order, and stop after any of them.
+
 ## A roof's file
 
 Each volunteer keeps one UTF-8 file. example/ has six.
@@ -105,10 +143,10 @@ trees are ignored. NOTES.md has the finer rules.
 ## What's proved, and what's tested
 
 Proved, for every check that runs to its end:
-- Given usable options, the network is judged exactly when every file can be read, parses and describes
-  a roof of its own, and then it has just those roofs. Otherwise there's a message for each bad file,
-  and the exit code is 2. Finding the files, what counts as a mistake in one, and printing the messages
-  are only tested.
+- Given usable options, and no `--roof` that's unknown, the network is judged exactly when every file can
+  be read, parses and describes a roof of its own, and then it has just those roofs. Otherwise there's a
+  message for each bad file, and the exit code is 2. Finding the files, what counts as a mistake in one,
+  and printing the messages are only tested.
 - No radio is accepted with a center outside the bands, or with a channel that reaches below 0 MHz.
   That a file with real channels is accepted, and what a refusal says, are only tested.
 - Each `partner:` line has exactly one link, which two radios share if they name each other, and there
@@ -136,6 +174,13 @@ Proved, for every check that runs to its end:
   didn't, once the earlier steps are made. The radios that are judged for "After the plan" are today's,
   with just those that the steps list retuned. The rest of the plan is only tested: the other conditions
   on a step, that it clears its link, which step is chosen, that none is left, and the counts.
+- The name given to `--roof` finds its roof if there is one, and otherwise gives 2 and no report. The
+  faults that are picked for a roof are exactly those that concern it, by their whole lists, and keep
+  their order. Every step that retunes one of its radios, or one in those faults, is picked too.
+- If only the steps picked for a roof's page are made, in order, none breaks a working link or makes a
+  link's end hear an outside transmitter that it didn't. That no earlier step is added without need is
+  only tested. So are the page's good links and "No step clears" lines, and that what's picked is
+  printed, word for word as without `--roof`.
 
 The proofs take bearings and signal strengths as the program works them out. That arithmetic is only
 tested, and so are the options that supply the formula. The proofs stop at the findings, so the
@@ -155,3 +200,7 @@ added. Their printed steps are also typed into the files, to check each stage an
 eleven channels, 3,000 roofs with a thousand faults or more are planned in 1 to 5 seconds. If their
 6,000 radios all share one channel, the report alone takes about 8 seconds, and with a plan 15 to 20.
 Planning grows with the square too, so the chain of 10,000 roofs, all faults, takes over a minute.
+
+Every roof's page is compared with one that's cut from the whole printed report and plan, on such valleys
+and on crowded ones of 12 roofs. The model makes the page's steps, to see which earlier ones they need.
+The whole network is still checked and planned, so a page takes at least as long as the whole report.

@@ -56,6 +56,9 @@ test "the example prints what README.md shows" with scenarios {
     planned = run_command("example --plan 100,104,5590/40")
     plan = planned.stdout.trim_prefix("{result.stdout}\n")
     expect plan.starts_with("Channel plan:") and readme.contains("```text\n{plan}```")
+
+    page = run_command("example --roof 'la granja' --plan 100,104,5590/40")
+    expect page.exit_code == 1 and readme.contains("```text\n{page.stdout}```")
   })
 }
 

@@ -142,51 +142,62 @@ trees are ignored. NOTES.md has the finer rules.
 
 ## What's proved, and what's tested
 
-Proved, for every check that runs to its end:
-- Given usable options, and no `--roof` that's unknown, the network is judged exactly when every file can
-  be read, parses and describes a roof of its own, and then it has just those roofs. Otherwise there's a
-  message for each bad file, and the exit code is 2. Finding the files, what counts as a mistake in one,
-  and printing the messages are only tested.
+These are proved, for every check that runs to its end.
+
+**Files**
+- The network is judged only if every file can be read, has no mistake and describes a roof of its own.
+  It then has just those roofs, and only a bad option can stop the check. Otherwise each bad file gets a
+  message, and the exit code is 2.
 - No radio is accepted with a center outside the bands, or with a channel that reaches below 0 MHz.
-  That a file with real channels is accepted, and what a refusal says, are only tested.
 - Each `partner:` line has exactly one link, which two radios share if they name each other, and there
   are no other links. It leads to the radio that was named, and a partner is only called missing if
-  there's none. Splitting a file into lines and sections, and which spellings are one name, are only
-  tested.
+  there's none.
+
+**Links**
 - A link works exactly when its ends exist, name each other, agree on the channel, lie within each
   other's beams and hear each other. Which reasons are given for a broken one is only tested.
 - A transmitter is never blamed unless it shares a frequency with the end that hears it.
 - If both ends of a link exist, each one's list has every outside transmitter that overlaps and is
-  loud enough, and no other, once each and loudest first.
+  loud enough, and no other, once each and loudest first. "Outside" leaves out the two ends, and any
+  radio that's on an end's channel, names it and is named by it, as a sector's clients are.
 - A link is a fault, and listed once, exactly when it's broken or has interference.
+
+**Homes and ranking**
 - No roof is counted as cut off by a fault while another working route remains. Every roof that
   depends on the link, by the rule in NOTES.md, is counted, and the fault's homes are those roofs' sum.
-- A roof that's cut off now counts against every broken link on its planned routes that have the
-  fewest broken links. So if it has any planned route, it counts against at least one.
 - A roof is listed as cut off now exactly when no chain of working links leads from it to a gateway.
-- Faults go by most homes, then broken before interference, then by name, and the list that the good
-  links are taken from goes by name. That those names are the heading's, in its order, and how their
-  case and accents count, is only tested. So is which end of a link is shown first.
-- Once the report is written, the exit code is 0 if there's no fault and no roof is cut off, and
-  otherwise 1. That goes by today's network, with or without a plan. A list of channels that's refused
-  gives 2 and no report. Which lists are refused is only tested.
-- No step of a plan breaks a working link, or makes a link's end hear an outside transmitter that it
-  didn't, once the earlier steps are made. The radios that are judged for "After the plan" are today's,
-  with just those that the steps list retuned. The rest of the plan is only tested: the other conditions
-  on a step, that it clears its link, which step is chosen, that none is left, and the counts.
-- The name given to `--roof` finds its roof if there is one, and otherwise gives 2 and no report. The
-  faults that are picked for a roof are exactly those that concern it, by their whole lists, and keep
-  their order. Every step that retunes one of its radios, or one in those faults, is picked too.
-- If only the steps picked for a roof's page are made, in order, none breaks a working link or makes a
-  link's end hear an outside transmitter that it didn't. That no earlier step is added without need is
-  only tested. So are the page's good links and "No step clears" lines, and that what's picked is
-  printed, word for word as without `--roof`.
+- Such a roof counts against every broken link on its planned routes that have the fewest broken links.
+  So if it has any planned route, it counts against at least one. A link to an unknown roof is no route.
+- Faults go by most homes, then broken before interference, then by name. Good links go by name. How
+  names are compared, and which end of a link comes first, are only tested.
+- Once the report is written, the exit code is 0 if today's network has no fault and no roof cut off,
+  and otherwise 1.
 
-The proofs take bearings and signal strengths as the program works them out. That arithmetic is only
-tested, and so are the options that supply the formula. The proofs stop at the findings, so the
-report's text is only tested. So is the rule that the order of the files, their radios and their
-partners doesn't change the report or the plan. Indexes and sums that aren't proved safe are checked
-at run time.
+**Plans and pages**
+- You can stop after any step of a plan: none breaks a working link, or makes a link's end hear an
+  outside transmitter that it didn't. "After the plan" judges today's radios, with just the listed ones
+  retuned. The rest is only tested: the other conditions on a step, that it clears its link, which step
+  is chosen, that none is left, and the counts.
+- You can also make just the steps on a roof's page, in order, and stop after any. That protects links,
+  but not hotspots: one may hear a retuned radio until the steps that aren't on your page are made.
+- The faults picked for a roof are exactly those that concern it, even where a shortened list hides it,
+  and they keep their order. Every step that retunes one of its radios, or one in those faults, is picked
+  too. That no other step is added without need is only tested. So are the page's good links and
+  "No step clears" lines.
+- A name is matched to its roof if there is one. A name that has none, or a list of channels that's
+  refused, gives exit code 2 and no report.
+
+**Only tested, for all of these**
+- Reading the input: finding the files, reading their lines and values, what counts as a mistake, and
+  which spellings are one name. The proofs start from the roofs as they were read.
+- The options: which lists of channels are accepted, and that the roof, the channels and the formula
+  that you give are the ones used.
+- The arithmetic of bearings and signal strengths, which the proofs take as the program works it out.
+- Everything that's printed, since the proofs stop at the findings. That includes whether a page prints
+  all that was picked for it, word for word as without `--roof`.
+- That the order of the files, their radios and their partners doesn't change the report or the plan.
+
+Indexes and sums that aren't proved safe are checked at run time.
 
 The tests compare the whole report with a plain model, which has its own geometry, on valleys of up
 to 8 roofs and 12 planned links. Those are drawn with varied places, gateways, channel widths, powers,

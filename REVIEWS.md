@@ -48,3 +48,52 @@ Each of these was seen, and follows a written rule or looks deliberate. The wors
 6. **Of two `--plan` or two `--roof` options, the first is dropped without a word.** On example/,
    `--plan 100 --plan 104` says that no step clears El Molí's link to La Granja, which `--plan 100,104`
    clears. Should a repeat be refused?
+
+## 2027-01-09, a second look
+
+No bug was found. This review went where the first didn't, and the first one's six cases still await a decision.
+
+### What was tried, on the built tool
+- 8,000 random valleys of up to 22 roofs, against a new model that writes the whole text: each reason for
+  a broken link, the shortened lists, the good links and the plan. They had all four bands, channels that
+  partly overlap, other formulas, partners on a beam's edge, roofs at one position, and places by the pole,
+  the equator and 180°. Every line and exit code agreed, over 82,111 faults and 6,159 steps.
+- Three volunteers who work through their own pages at the same time, with their steps shuffled together,
+  in 1,474 of those valleys. No link was harmed.
+- File and folder names that aren't UTF-8, or hold a line break or shell characters. Paths through `..` and
+  links, `/dev/stdin`, a loop of links, a closed output, and 10,000 paths with 256 open files allowed.
+- Meshes of all-round radios on one channel. With 1,000 roofs that each name 8 or more neighbors, the
+  report takes 3 s. With 3,000 roofs and 10,676 links it takes 20 s and 1.4 GB, or 41 s and 2.7 GB with a
+  plan and a page. With 300 roofs that all name each other it takes 27 s.
+
+### For the owner to decide
+Each of these was seen, and follows a written rule or looks deliberate. The worst is first.
+
+1. **A leftover `partner:` line can hide the repairs that a roof really needs.** In example/, turn
+   Ajuntament/riu to 150°, so that La Granja is behind two broken links. Its page shows both. Now add
+   `partner: Ajuntament/vell`, a radio that doesn't exist, to La Granja/molí. Rule 8 takes that for a route
+   with one repair. So the page loses Ajuntament/riu <-> El Molí/poble, and says of La Granja's real link
+   "No home is known to depend on it." Should a link to a missing radio displace routes whose radios exist?
+2. **A slip in a position is reported as antennas that point the wrong way.** Give Ermita `latitude: 24.1200`
+   for 42.1200. Both good links become broken, and three neighbors are told that their antennas are 71° to
+   180° off. Nothing says that the partner is 2,000 km away, since a broken link shows no distance, and a
+   weak signal is held back until the aim is right. `longitude: 23.240` for La Granja also makes the top
+   fault vanish. Rule 6 says that a mistake is never turned into a verdict. Should a link that would be too
+   weak even if well aimed say so?
+3. **A leftover `partner:` line can have the plan retune good links for nothing.** A to B on channel 36, and
+   C to D on 40, are good 1 km links that run north, 4 km apart. A's radio also names D's, which doesn't
+   name it. `--plan 100` moves all four radios to one channel, and the counts stay at 2 good and 1 broken.
+   B's page has the step, under "Faults that concern B: 0 of 1." Deleting the line is all that's needed.
+   Should a step be offered for a link that isn't named back?
+4. **Doing all that one report says can put interference on a good link.** Sud (42, 2) and Pla (42.01, 2) are
+   on 36 and 40, and Sud points at 90°. Est (42.02, 2) has a good link on 100 to Oest (42.02, 1.98). All
+   beams are 20°. The report says that Sud's partner is at 0°, and `--plan 100,104` moves Sud and Pla to 100.
+   With both done, Est and Sud hear each other at -82.6 dBm, which 104 would have avoided. README.md says
+   to plan again after turning an antenna, but the report doesn't. Should such a step carry a warning?
+5. **A `#` in a name cuts it short without a word, so a wrong partner can pass.** Call Ermita's sector
+   `sector #1`, and have Can Puig name `Ermita/sector #2`. Both are read as `sector`, and the link is good.
+   A file with `roof: Casa #3` is accepted too, but `--roof "Casa #3"` says that no file describes it.
+   Should a `#` that's followed at once by a digit be pointed out?
+6. **A link that's drowned out still counts as a route.** A 5.6 km link gets its partner at -65.0 dBm, and a
+   hotspot on its own roof and channel at -39.0 dBm. It's listed as a fault, but under "Every home has a
+   working route to the internet." Should interference that's louder than the partner break a link?

@@ -988,6 +988,7 @@ test "a roof's page has just its faults, with their numbers" with scenarios {
     6 roofs, 11 radios, 5 links: 2 good, 2 broken, 1 with interference.
     Cut off from the internet now: 3 homes (Ca l'Andreu, La Granja).
     Faults that concern La Granja: 2 of 3.
+    La Granja is cut off from the internet now.
 
     1. Moli/vila <-> Vila/moli has interference.
        Cut off without it: 7 homes (La Granja, Moli).
@@ -1045,6 +1046,7 @@ test "a fault concerns a roof that its shortened list leaves out" with scenarios
     9 roofs, 16 radios, 8 links: 6 good, 2 broken, 0 with interference.
     Cut off from the internet now: 9 homes (Alzina, Bosc, Coll, Deu, Era and 3 more).
     Faults that concern Torre: 1 of 2.
+    Torre is cut off from the internet now.
 
     1. Alzina/vila <-> Vila/alzina is broken.
        Cut off without it: 7 homes (Alzina, Bosc, Coll, Deu, Era and 2 more).
@@ -1172,6 +1174,7 @@ test "a page says so if no step concerns its roof" with scenarios {
     6 roofs, 11 radios, 5 links: 2 good, 2 broken, 1 with interference.
     Cut off from the internet now: 3 homes (Ca l'Andreu, La Granja).
     Faults that concern Ca l'Andreu: 1 of 3.
+    Ca l'Andreu is cut off from the internet now.
 
     2. Ca l'Andreu/ermita <-> Ermita/l'andreu is broken.
        Cut off without it: 2 homes (Ca l'Andreu).
@@ -1232,4 +1235,70 @@ test "a page also has the step that frees the channel for one of its own" with s
     """
   expect run_on(files, "--roof Moli --plan 100,5590/40") == CommandResult { exit_code: 1, stdout }
   expect not run_on(files, "--roof Puig --plan 100,5590/40").stdout.contains("   2. For")
+}
+
+// A gateway whose radio faces Alzina, and names no partner.
+const silent_vila =
+  roof_at("Vila", 42.0, 2.0, homes: 0, gateway: "yes") + antenna("alzina", 0, 20, 5180, [])
+
+const slip_for_vila = antenna("vila", 180, 20, 5180, ["Vial/alzina"])
+
+test "a page says that its roof is cut off, and shows the misspelled roof on its way out"
+    with scenarios {
+  clients = [
+    ("Bosc", 1.99, 143),
+    ("Coll", 1.994, 156),
+    ("Deu", 1.998, 172),
+    ("Era", 2.002, 188),
+    ("Font", 2.006, 204),
+    ("Torre", 2.01, 217),
+  ]
+  partners = clients.map(client => "{client.0}/alzina")
+  sector = antenna("nord", 0, 120, 5500, partners.map(name => name[..])) + "gain: 16\n"
+  var files: List<Text> = [silent_vila, roof_at("Alzina", 42.01, 2.0) + slip_for_vila + sector]
+  for (name, longitude, direction) in clients {
+    files.push(
+      roof_at(name, 42.02, longitude) + antenna("alzina", direction, 20, 5500, ["Alzina/nord"])
+    )
+  }
+
+  stdout = """
+    8 roofs, 9 radios, 7 links: 6 good, 1 broken, 0 with interference.
+    Cut off from the internet now: 7 homes (Alzina, Bosc, Coll, Deu, Era and 2 more).
+    Faults that concern Torre: 1 of 1.
+    Torre is cut off from the internet now.
+
+    1. Alzina/vila <-> Vial/alzina is broken.
+       No home is known to depend on it.
+       No file describes a roof named Vial.
+
+    """
+  expect run_on(files, "--roof Torre") == CommandResult { exit_code: 1, stdout }
+}
+
+test "a link to an unknown roof concerns a roof behind a broken link, and not one apart from it"
+    with scenarios {
+  files = [
+    silent_vila,
+    roof_at("Alzina", 42.01, 2.0, homes: 2) + slip_for_vila + dish("Alzina", "Bosc", 0, 5500),
+    roof_at("Bosc", 42.02, 2.0, homes: 3)
+      + dish("Bosc", "Alzina", 180, 5520)
+      + dish("Bosc", "Torre", 0, 5560)
+      + dish("Bosc", "Mas", 90, 5600),
+    roof_at("Torre", 42.03, 2.0, homes: 0) + dish("Torre", "Bosc", 180, 5560),
+    roof_at("Illa", 42.0, 2.03, homes: 4) + antenna("vila", 270, 20, 5660, ["Pont/illa"]),
+    roof_at("Mas", 42.02, 2.02) + dish("Mas", "Bosc", 270, 5620),
+  ]
+  stdout = """
+    6 roofs, 9 radios, 5 links: 1 good, 4 broken, 0 with interference.
+    Cut off from the internet now: 10 homes (Alzina, Bosc, Illa, Mas, Torre).
+    Faults that concern Torre: 1 of 4.
+    Torre is cut off from the internet now.
+
+    2. Alzina/vila <-> Vial/alzina is broken.
+       No home is known to depend on it.
+       No file describes a roof named Vial.
+
+    """
+  expect run_on(files, "--roof Torre") == CommandResult { exit_code: 1, stdout }
 }

@@ -82,8 +82,10 @@ test "a fault concerns a roof whose radio is too far down its list to be printed
 
   whole = report_on(files)
   expect not whole.contains("N8")
-  expect report_on(files, page_for: "N8")
-    == whole.replace("\n\n1. ", "\nFaults that concern N8: 1 of 1.\n\n1. ")
+  expect report_on(files, page_for: "N8") == whole.replace(
+    "\n\n1. ",
+    "\nFaults that concern N8: 1 of 1.\nN8 is cut off from the internet now.\n\n1. ",
+  )
 }
 
 test "a roof with no good link gets no heading for them" {
@@ -92,7 +94,8 @@ test "a roof with no good link gets no heading for them" {
     roof("Mas", 1.0, 0.0) + radio("w", 270, 36, "Hub/e"),
     roof("Bar", 5.0, 5.0),
   ]
-  expect report_on(files, shows_all: true, page_for: "Bar").ends_with("concern Bar: 0 of 0.\n")
+  expect report_on(files, shows_all: true, page_for: "Bar")
+    .ends_with("concern Bar: 0 of 0.\nBar is cut off from the internet now.\n")
 }
 
 test "a page's counts have commas, and its faults' numbers don't" {

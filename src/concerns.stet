@@ -2,7 +2,8 @@
 import ./audit { Audit, Fault }
 import ./links { Link }
 import ./planner { Step }
-import ./valley { Station }
+import ./reach { are_joined, has_route }
+import ./valley { Station, Valley }
 
 // A partner's roof is named even if it has no such radio.
 pub fn is_named_by(roof: Size, link: Link, stations: [Station]) -> Bool {
@@ -33,20 +34,30 @@ spec fn is_in_fault(id: Size, fault: Fault, findings: Audit) -> Bool {
       or any one in fault.heard_at_far { one.transmitter == id })
 }
 
+// The roof has no planned route, and this link to an unknown roof may have been meant as one.
+spec fn may_be_way_out(link: Link, roof: Size, all_links: [Link], network: Valley) -> Bool {
+  link.far is :no_such_roof(_)
+    and not has_route(network, all_links, :all_mended, roof)
+    and network.stations.get(link.near) is some(near)
+    and are_joined(network, all_links, near.roof, roof)
+}
+
 // The claims' own word on what concerns a roof. It goes by the fault's whole lists.
-spec fn concerns(fault: Fault, roof: Size, findings: Audit, stations: [Station]) -> Bool {
+spec fn concerns(fault: Fault, roof: Size, findings: Audit, network: Valley) -> Bool {
   (any id: Size {
-    stands_on(id, roof, stations) and is_in_fault(id, fault, findings)
+    stands_on(id, roof, network.stations) and is_in_fault(id, fault, findings)
   })
     or (findings.links.get(fault.link)?.far is some(:no_such_radio(named, _)) and named == roof)
     or fault.cut_off.has(roof)
+    or (findings.links.get(fault.link) is some(link)
+      and may_be_way_out(link, roof, findings.links, network))
 }
 
 // The positions, in the audit's faults, of those that concern the roof.
-pub fn faults_for(roof: Size, findings: Audit, stations: [Station]) -> List<Size> {
+pub fn faults_for(roof: Size, findings: Audit, network: Valley) -> List<Size> {
   // None is left out, no other is added, and they keep their order.
   claim every at, fault in findings.faults {
-    result.has(at) == concerns(fault, roof, findings, stations)
+    result.has(at) == concerns(fault, roof, findings, network)
   }
 
   claim every at in result { at < findings.faults.size }
@@ -56,7 +67,7 @@ pub fn faults_for(roof: Size, findings: Audit, stations: [Station]) -> List<Size
   for at, fault in findings.faults {
     invariant every i in chosen { i < at }
 
-    if is_concerned(roof, fault, findings.links[fault.link], stations) { chosen.push(at) }
+    if is_concerned(roof, fault, findings.links[fault.link], network.stations) { chosen.push(at) }
   }
 
   chosen
@@ -90,16 +101,16 @@ fn radios_in(chosen: [Size], findings: Audit) -> Set<Size> {
 }
 
 // For each step, whether it retunes a radio of the roof, or one that's in a fault of the roof's.
-pub fn steps_for(roof: Size, steps: [Step], findings: Audit, stations: [Station]) -> List<Bool> {
+pub fn steps_for(roof: Size, steps: [Step], findings: Audit, network: Valley) -> List<Bool> {
   claim result.size == steps.size
   claim every at, step in steps {
     result[at] == any id in step.radios {
-      stands_on(id, roof, stations) or any fault in findings.faults {
-        concerns(fault, roof, findings, stations) and is_in_fault(id, fault, findings)
+      stands_on(id, roof, network.stations) or any fault in findings.faults {
+        concerns(fault, roof, findings, network) and is_in_fault(id, fault, findings)
       }
     }
   }
 
-  in_faults = radios_in(faults_for(roof, findings, stations), findings)
-  steps.map(step => step.radios.any(id => stations[id].roof == roof or in_faults.has(id)))
+  in_faults = radios_in(faults_for(roof, findings, network), findings)
+  steps.map(step => step.radios.any(id => network.stations[id].roof == roof or in_faults.has(id)))
 }

@@ -3,7 +3,7 @@
 import random
 import ./audit
 import ./drawn { Antenna, Band, Drawing, LinkCount, RoofCount, Site }
-import ./model { Model, draw_numbers }
+import ./model { Model, Pair, draw_numbers }
 import ./plan_model { draw_case, harms, stages }
 import ./planner
 import ./report { Report }
@@ -54,10 +54,25 @@ fn has_radio_of(roof: Str, text: Str) -> Bool {
   radios_in(text).any(radio => radio.starts_with("{roof}/"))
 }
 
+fn lacks_route(today: Model, roof: Str, pairs: [Pair]) -> Bool {
+  today.offline(pairs).any(site => site.name == roof)
+}
+
+// The roof has no planned route, but would have one if the other were a gateway.
+fn is_stranded_with(today: Model, roof: Str, other: Str) -> Bool {
+  var with_gateway = copy today
+  for edit site in with_gateway.drawing.sites { site.is_gateway = site.name == other }
+  pairs = today.pairs()
+  lacks_route(today, roof, pairs) and not lacks_route(with_gateway, roof, pairs)
+}
+
 // A fault that's printed in full has no radios but its ends and those that they hear.
-fn concerns(roof: Str, fault: Str) -> Bool {
+fn concerns(roof: Str, fault: Str, today: Model) -> Bool {
   cut_off = fault.lines()[1].cut('(').1 else ""
-  has_radio_of(roof, fault) or cut_off.trim_suffix(").").split_text(", ").has(roof)
+  has_radio_of(roof, fault)
+    or cut_off.trim_suffix(").").split_text(", ").has(roof)
+    or (fault.contains("No file describes")
+      and is_stranded_with(today, roof, radios_in(fault)[0].cut('/').0))
 }
 
 fn retuned_by(step: Str) -> List<Text> { radios_in(step.cut('\n').1 else "") }
@@ -92,13 +107,17 @@ data Page { text: Text, added_steps: Int }
 fn expected_page(roof: Str, today: Model, whole: Pieces, in_full: Pieces) -> Page {
   var faults = List<Text>(), radios = List<Text>(), titles = List<Text>()
   for at, fault in in_full.faults {
-    if not concerns(roof, fault) { continue }
+    if not concerns(roof, fault, today) { continue }
     faults.push("\n{whole.faults[at]}")
     radios += radios_in(fault)
     titles.push(radios_in(fault)[..2].join(" <-> "))
   }
 
   var text = "{whole.summary}Faults that concern {roof}: {faults.size} of {whole.faults.size}.\n"
+  if lacks_route(today, roof, today.pairs().filter(pair => pair.works())) {
+    text.add("{roof} is cut off from the internet now.\n")
+  }
+
   text.add(faults.join(""))
   good_links = whole.good_links.filter(line => has_radio_of(roof, line))
   if not good_links.is_empty() { text.add("\nGood links:\n{good_links.join("")}") }
@@ -159,9 +178,35 @@ test "that holds on busy valleys, which have every kind of page between them" {
 
   for phrase in [
     ": 0 of ", " more\n", " more).", "Good links:", "plan:\n   2. For", "No step clears",
-    "No step concerns", "No channel needs",
+    "No step concerns", "No channel needs", " is cut off from", "No file describes",
   ] {
     expect (phrase, pages.any(page => page.text.contains(phrase))) == (phrase, true)
+  }
+}
+
+test "a roof that loses its way out to a misspelled roof is told so, and shown that line" (
+  seed: u64,
+) {
+  (today, _) = draw_case(seed, 4 + Int(seed % 5), 5 + Int(seed % 8))
+  for slipped in today.drawing.sites {
+    // Each line that names this roof gets it wrong, and the roof's own file names nobody.
+    var after = copy today
+    for edit one in after.drawing.antennas {
+      one.names = one.names.map(name => name.replace("{slipped.name}/", "Slip/"))
+      if one.site == slipped { one.names = [] }
+    }
+
+    network = samples.valley_of(after.drawing.files())
+    formula = after.numbers.formula()
+    findings = audit.run(network, formula)
+    working = today.pairs().filter(pair => pair.works())
+    for site in after.offline(after.pairs()) {
+      if site == slipped or lacks_route(today, site.name, working) { continue }
+      roof = network.find_roof(site.name)
+      page = Report { network, findings, formula, shows_all: false, roof }.text()
+      expect page.lines().get(3) == "{site.name} is cut off from the internet now."
+      expect page.contains("No file describes a roof named Slip.")
+    }
   }
 }
 

@@ -58,6 +58,31 @@ pub spec fn has_route(network: Valley, all_links: [Link], situation: Situation, 
   any steps: Steps { is_within(network, all_links, situation, roof, steps.count) }
 }
 
+spec fn is_joined_within(
+  network: Valley,
+  all_links: [Link],
+  roof: Int,
+  other: Int,
+  steps: Int,
+) -> Bool {
+  if steps <= 0 { return roof == other }
+
+  any link in all_links {
+    any next in 0..network.roofs.size {
+      (leads(link, network.stations, roof, next) or leads(link, network.stations, next, roof))
+        and is_joined_within(network, all_links, next, other, steps - 1)
+    }
+  }
+}
+
+// Some chain of links, working or broken, leads from one roof to the other.
+pub spec fn are_joined(network: Valley, all_links: [Link], roof: Int, other: Int) -> Bool {
+  opaque
+  any steps: Steps {
+    is_joined_within(network, all_links, roof, other, steps.count)
+  }
+}
+
 // The links are planned to lead, one after another, from a gateway to the roof.
 spec fn is_route_to(network: Valley, all_links: [Link], crossed: [Int], roof: Int) -> Bool {
   last = crossed.last() else return network.roofs.get(roof) is some(first) and first.is_gateway

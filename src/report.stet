@@ -71,7 +71,7 @@ pub fn Report.plan_text(self, plan: Plan, after: Audit) -> Text {
 
 fn Report.shown_faults(self) -> List<Size> {
   roof = @roof else return List.filled_by(@findings.faults.size, at => at)
-  concerns.faults_for(roof, @findings, @network.stations)
+  concerns.faults_for(roof, @findings, @network)
 }
 
 // The volunteer will get just these steps made, so they have to be safe without the rest.
@@ -82,7 +82,7 @@ fn Report.shown_steps(self, plan: Plan) -> List<Bool> {
   }
 
   roof = @roof else return List.filled(plan.steps.size, true)
-  var is_shown = concerns.steps_for(roof, plan.steps, @findings, @network.stations)
+  var is_shown = concerns.steps_for(roof, plan.steps, @findings, @network)
   prerequisites.add_to(edit is_shown, plan.steps, @network.stations, @formula)
   is_shown
 }

@@ -30,6 +30,7 @@
 13. Each fault and step that I'm shown with `--roof` is word for word as it is without it, and in the same
     order.
 14. No fault that concerns my roof is left out, even if a shortened list hides my roof or its radio.
+15. My page says that my roof is cut off exactly when it has no working route.
 
 ## Other rules
 - The formula is log-distance loss, with free space as its default, and options for other numbers.
@@ -84,6 +85,8 @@
 - A heading names my roof even if the radio that it gives there doesn't exist. An end only "hears" my
   radio as an outside transmitter, so another client's fault doesn't concern me just because we share a
   sector.
+- A chain of links can't pass through an unknown roof, so two roofs aren't joined just because both name
+  the same one. A link that isn't named back, or whose radio is missing, does join its two roofs.
 - A step on my page needs an earlier one if, with that one left undone, it would make a link's end hear an
   outside transmitter that it doesn't today. Such a step is shown too, and so are those that it needs. It
   brings no fault and no "No step clears" with it.

@@ -68,6 +68,7 @@ no roof has gives exit code 2. `tmp/main example --roof "la granja" --plan 100,1
 6 roofs, 10 radios, 5 links: 2 good, 2 broken, 1 with interference.
 Cut off from the internet now: 3 homes (Ca l'Andreu, La Granja).
 Faults that concern La Granja: 2 of 3.
+La Granja is cut off from the internet now.
 
 1. Ajuntament/riu <-> El Molí/poble has interference.
    Cut off without it: 7 homes (El Molí, La Granja).
@@ -87,10 +88,15 @@ Channel plan:
 After the whole plan: 4 good, 1 broken, 0 with interference, 2 homes cut off.
 ```
 
+The fourth line is there just if the roof has no working route, even if it has no homes.
+
 A fault **concerns** a roof if its heading names the roof, either end hears one of the roof's radios, or
-the roof is cut off without it, even where a shortened list doesn't show that. Faults and steps keep their
-numbers and their words. The first two lines, the counts after the plan and the exit code are still the
-whole network's. `--all` lists just the good links with an end on the roof.
+the roof is cut off without it, even where a shortened list doesn't show that. If a roof has no planned
+route, a link to an unknown roof may be a slip for its way out. So that link concerns it too, if any chain
+of links, working or broken, joins it to the link's own roof.
+
+Faults and steps keep their numbers and their words. The first two lines, the counts after the plan and
+the exit code are still the whole network's. `--all` lists just the good links with an end on the roof.
 
 A step is shown if it retunes a radio of the roof, or one that's an end of a shown fault or is heard in
 one. It may take a channel that an earlier step frees. If a link's end would then hear a new outside
@@ -194,7 +200,7 @@ These are proved, for every check that runs to its end.
   that you give are the ones used.
 - The arithmetic of bearings and signal strengths, which the proofs take as the program works it out.
 - Everything that's printed, since the proofs stop at the findings. That includes whether a page prints
-  all that was picked for it, word for word as without `--roof`.
+  all that was picked for it, word for word as without `--roof`, and its line for a roof that's cut off.
 - That the order of the files, their radios and their partners doesn't change the report or the plan.
 
 Indexes and sums that aren't proved safe are checked at run time.

@@ -37,7 +37,7 @@ fn hop_of(link: Link, stations: [Station]) -> Hop {
   }
 }
 
-fn mesh_of(network: Valley, all_links: [Link]) -> Mesh {
+pub fn mesh_of(network: Valley, all_links: [Link]) -> Mesh {
   claim is_mesh_of(result, network, all_links)
 
   Mesh(

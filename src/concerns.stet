@@ -3,6 +3,7 @@ import ./audit { Audit, Fault }
 import ./links { Link }
 import ./planner { Step }
 import ./reach { are_joined, has_route }
+import ./routes { Mesh }
 import ./valley { Station, Valley }
 
 // A partner's roof is named even if it has no such radio.
@@ -14,11 +15,38 @@ pub fn is_named_by(roof: Size, link: Link, stations: [Station]) -> Bool {
   }
 }
 
-fn is_concerned(roof: Size, fault: Fault, link: Link, stations: [Station]) -> Bool {
+// For each roof, whether a chain of links joins it to this one, and leads to no gateway.
+fn stranded_with(roof: Size, network: Valley, all_links: [Link]) -> List<Bool> {
+  claim result.size == network.roofs.size
+  claim every other in 0..result.size {
+    result[other]
+      == (not has_route(network, all_links, :all_mended, roof)
+        and are_joined(network, all_links, other, roof))
+  }
+
+  mesh = audit.mesh_of(network, all_links)
+  mended = List.filled(all_links.size, true)
+  proof reach.mesh_has_same_routes(mesh, mended, network, all_links, :all_mended)
+  if mesh.online(mended)[roof] { return List.filled(network.roofs.size, false) }
+
+  // The roofs that are joined to it are those that would have a route if it were the gateway.
+  around = Mesh(List.filled_by(network.roofs.size, at => at == roof), mesh.hops)
+  proof reach.mesh_has_same_joins(around, mended, network, all_links, roof)
+  around.online(mended)
+}
+
+fn is_concerned(
+  roof: Size,
+  fault: Fault,
+  link: Link,
+  stations: [Station],
+  is_stranded: [Bool],
+) -> Bool {
   is_named_by(roof, link, stations)
     or fault.heard_at_near.any(one => stations[one.transmitter].roof == roof)
     or fault.heard_at_far.any(one => stations[one.transmitter].roof == roof)
     or fault.cut_off.has(roof)
+    or (link.far is :no_such_roof(_) and is_stranded[stations[link.near].roof])
 }
 
 spec fn stands_on(id: Int, roof: Size, stations: [Station]) -> Bool {
@@ -63,11 +91,13 @@ pub fn faults_for(roof: Size, findings: Audit, network: Valley) -> List<Size> {
   claim every at in result { at < findings.faults.size }
   claim every i in 1..result.size { result[i - 1] < result[i] }
 
+  is_stranded = stranded_with(roof, network, findings.links)
   var chosen = List<Size>()
   for at, fault in findings.faults {
     invariant every i in chosen { i < at }
 
-    if is_concerned(roof, fault, findings.links[fault.link], network.stations) { chosen.push(at) }
+    link = findings.links[fault.link]
+    if is_concerned(roof, fault, link, network.stations, is_stranded) { chosen.push(at) }
   }
 
   chosen

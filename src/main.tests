@@ -1218,6 +1218,7 @@ test "a page also has the step that frees the channel for one of its own" with s
     3 roofs, 4 radios, 2 links: 0 good, 2 broken, 0 with interference.
     Cut off from the internet now: 11 homes (Moli, Puig).
     Faults that concern Moli: 1 of 2.
+    Moli is cut off from the internet now.
 
     1. Moli/vila <-> Vila/moli is broken.
        Cut off without it: 9 homes (Moli).

@@ -172,6 +172,61 @@ proof fn mesh_has_same_chains(
   }
 }
 
+// The mesh has a hop for each link, all of them up, and this roof is its only gateway.
+pub spec fn is_mesh_around(
+  mesh: Mesh,
+  is_up: [Bool],
+  network: Valley,
+  all_links: [Link],
+  center: Int,
+) -> Bool {
+  mesh.is_gateway.size == network.roofs.size
+    and mesh.hops.size == all_links.size
+    and is_situation(is_up, all_links, :all_mended)
+    and (every roof, is_gateway in mesh.is_gateway { is_gateway == (roof == center) })
+    and every at, hop in mesh.hops { leads(all_links[at], network.stations, hop.a, hop.b) }
+}
+
+pub proof fn mesh_has_same_joins(
+  mesh: Mesh,
+  is_up: [Bool],
+  network: Valley,
+  all_links: [Link],
+  center: Int,
+) {
+  require is_mesh_around(mesh, is_up, network, all_links, center)
+  claim every roof in 0..network.roofs.size {
+    mesh.has_route(is_up, roof) == are_joined(network, all_links, roof, center)
+  }
+
+  prove every steps: Steps {
+    every roof in 0..network.roofs.size {
+      mesh.is_within(is_up, roof, steps.count)
+        == is_joined_within(network, all_links, roof, center, steps.count)
+    }
+  } by {
+    mesh_has_same_joins_within(mesh, is_up, network, all_links, center, steps.count)
+  }
+}
+
+proof fn mesh_has_same_joins_within(
+  mesh: Mesh,
+  is_up: [Bool],
+  network: Valley,
+  all_links: [Link],
+  center: Int,
+  steps: Int,
+) {
+  require is_mesh_around(mesh, is_up, network, all_links, center)
+  claim every roof in 0..network.roofs.size {
+    mesh.is_within(is_up, roof, steps) == is_joined_within(network, all_links, roof, center, steps)
+  }
+
+  if steps > 0 {
+    mesh_has_same_joins_within(mesh, is_up, network, all_links, center, steps - 1)
+  }
+}
+
 pub proof fn mesh_has_same_repairs(
   mesh: Mesh,
   works: [Bool],

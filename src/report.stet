@@ -24,7 +24,9 @@ pub fn Report.text(self) -> Text {
   shown = @shown_faults()
   if @roof is some(roof) {
     share = "{shown.size.with_commas()} of {@findings.faults.size.with_commas()}"
-    lines.push("Faults that concern {@network.roofs[roof].name.text}: {share}.")
+    name = @network.roofs[roof].name.text
+    lines.push("Faults that concern {name}: {share}.")
+    if @findings.offline.has(roof) { lines.push("{name} is cut off from the internet now.") }
   }
 
   for at in shown {

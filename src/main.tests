@@ -1303,3 +1303,72 @@ test "a link to an unknown roof concerns a roof behind a broken link, and not on
     """
   expect run_on(files, "--roof Torre") == CommandResult { exit_code: 1, stdout }
 }
+
+// The files of example/, with each of these texts replaced in the one file that has it.
+fn example_with(changes: [(Str, Str)]) -> List<Text> {
+  var files = example_files.map(((_, bytes)) => Text(bytes.utf8_lossy()))
+  for (before, after) in changes {
+    expect files.count(text => text.contains(before)) == 1
+    files = files.map(text => text.replace(before, after))
+  }
+
+  files
+}
+
+test "a leftover line to a radio that's gone doesn't hide the real repairs" with scenarios {
+  files = example_with([
+    ("direction: 90\n  beam: 40", "direction: 150\n  beam: 40"),
+    ("partner: El Molí/granja", "partner: El Molí/granja\npartner: Ajuntament/vell"),
+  ])
+  stdout = """
+    6 roofs, 10 radios, 6 links: 2 good, 4 broken, 0 with interference.
+    Cut off from the internet now: 9 homes (Ca l'Andreu, El Molí, La Granja).
+    Faults that concern La Granja: 3 of 4.
+    La Granja is cut off from the internet now.
+
+    1. Ajuntament/riu <-> El Molí/poble is broken.
+       Cut off without it: 7 homes (El Molí, La Granja).
+       Ajuntament/riu points at 150°, but its partner is at 89.99°: 60.01° off the center of its 40° beam.
+
+    3. El Molí/granja <-> La Granja/molí is broken.
+       Cut off without it: 1 home (La Granja).
+       El Molí/granja is on 5220 MHz (20 wide), but La Granja/molí is on 5240 MHz (20 wide).
+
+    4. La Granja/molí <-> Ajuntament/vell is broken.
+       Cut off without it: 1 home (La Granja).
+       Ajuntament has no radio named vell.
+
+    """
+  expect run_on(files, "--roof 'La Granja'") == CommandResult { exit_code: 1, stdout }
+}
+
+test "a neighbor's leftover line takes no home off a link with interference" with scenarios {
+  files =
+    example_with([("partner: Ermita/poble", "partner: Ermita/poble\npartner: La Granja/molí")])
+  stdout = """
+    6 roofs, 10 radios, 6 links: 2 good, 3 broken, 1 with interference.
+    Cut off from the internet now: 3 homes (Ca l'Andreu, La Granja).
+
+    1. Ajuntament/riu <-> El Molí/poble has interference.
+       Cut off without it: 7 homes (El Molí, La Granja).
+       Ajuntament/riu, on 5180 MHz (20 wide), gets its partner at -56.8 dBm, and also hears:
+         La Granja/era at -78.5 dBm, on 5180 MHz (20 wide)
+
+    2. Ca l'Andreu/ermita <-> Ermita/masies is broken.
+       Cut off without it: 2 homes (Ca l'Andreu).
+       Ca l'Andreu/ermita points at 255°, but its partner is at 285.1°: 30.1° off the center of its 20° beam.
+
+    3. Ajuntament/nord <-> La Granja/molí is broken.
+       Cut off without it: 1 home (La Granja).
+       La Granja/molí doesn't name Ajuntament/nord as a partner.
+       Ajuntament/nord is on 5510 MHz (40 wide), but La Granja/molí is on 5240 MHz (20 wide).
+       Ajuntament/nord points at 0°, but its partner is at 105.68°: 105.68° off the center of its 10° beam.
+       La Granja/molí points at 307°, but its partner is at 285.69°: 21.31° off the center of its 20° beam.
+
+    4. El Molí/granja <-> La Granja/molí is broken.
+       Cut off without it: 1 home (La Granja).
+       El Molí/granja is on 5220 MHz (20 wide), but La Granja/molí is on 5240 MHz (20 wide).
+
+    """
+  expect run_on(files) == CommandResult { exit_code: 1, stdout }
+}

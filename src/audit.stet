@@ -154,6 +154,7 @@ pub fn run(network: Valley, formula: Formula) -> Audit {
     fault.blames_exactly(result.links, network.stations, formula)
   }
 
+  claim every link in result.links { link.is_named_back() == link.is_mutual(network.stations) }
   claim every fault in result.faults { fault.counts_fairly(result.links, network) }
   claim every fault in result.faults { fault.counts_exactly(result.links, network) }
 

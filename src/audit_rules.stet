@@ -56,6 +56,19 @@ spec fn depends_on(roof: Int, link: Int, all_links: [Link], network: Valley) -> 
         and not has_route(network, all_links, :all_mended_without(link), roof)))
 }
 
+// The links that would be left if every `partner:` line that isn't named back were deleted.
+spec fn without_leftovers(all_links: [Link]) -> [Link] {
+  all_links.filter(link => link.is_named_back())
+}
+
+// The roof depends on the link as the files stand, or would if those lines were deleted.
+spec fn counts_against(roof: Int, at: Int, all_links: [Link], network: Valley) -> Bool {
+  link = all_links.get(at) else return false
+  kept_at = without_leftovers(all_links[..at]).size
+  depends_on(roof, at, all_links, network)
+    or (link.is_named_back() and depends_on(roof, kept_at, without_leftovers(all_links), network))
+}
+
 // These are roofs of the valley, in its order, and none is there twice.
 spec fn are_roofs_of(chosen: [Size], network: Valley) -> Bool {
   (every roof in chosen { roof < network.roofs.size })
@@ -66,13 +79,13 @@ spec fn homes_under(chosen: [Size], all_roofs: [Roof]) -> Int {
   chosen.sum(at => if all_roofs.get(at) is some(roof) { Int(roof.homes) } else { 0 })
 }
 
-// Just the roofs that depend on the link are listed, and each one's homes are counted once.
+// Just the roofs that count against the link are listed, and each one's homes are counted once.
 spec fn Fault.counts_exactly(self, all_links: [Link], network: Valley) -> Bool {
   opaque
   are_roofs_of(@cut_off, network)
     and @homes == homes_under(@cut_off, network.roofs)
     and every roof in 0..network.roofs.size {
-      @cut_off.has(roof) == depends_on(roof, @link, all_links, network)
+      @cut_off.has(roof) == counts_against(roof, @link, all_links, network)
     }
 }
 

@@ -17,6 +17,10 @@ pub data Link { near: Size, far: Target, defects: List<Defect> }
 
 pub fn Link.works(self) -> Bool { @defects.is_empty() }
 
+pub fn Link.is_named_back(self) -> Bool {
+  not @defects.has(:partner_is_missing) and not @defects.has(:not_named_back)
+}
+
 // Links go by the names in their headings, and a partner that doesn't exist by what was typed.
 pub fn Link.name_keys(self, network: Valley) -> (SortKey, SortKey, SortKey, SortKey) {
   (near_roof, near_radio) = network.name_keys(@near)
@@ -58,6 +62,8 @@ spec fn can_talk(near: Station, far: Station, formula: Formula) -> Bool {
 
 fn find_defects(near: Station, far: Station, formula: Formula) -> List<Defect> {
   claim result.is_empty() == can_talk(near, far, formula)
+  claim result.has(:not_named_back) == not far.targets.has(:station(near.id))
+  claim not result.has(:partner_is_missing)
 
   var defects = List<Defect>()
   if not far.names(near) { defects.push(:not_named_back) }
@@ -94,6 +100,11 @@ pub spec fn Link.should_work(self, stations: [Station], formula: Formula) -> Boo
     and stations.get(id) is some(far)
     and near.targets.has(@far)
     and can_talk(near, far, formula)
+}
+
+// The partner exists, and names the near end too.
+pub spec fn Link.is_mutual(self, stations: [Station]) -> Bool {
+  @far is :station(id) and stations.get(id) is some(far) and far.targets.has(:station(@near))
 }
 
 // The link is the one that a station asks for by naming the target, seen from either end.
@@ -135,6 +146,7 @@ spec fn covers(links: [Link], near: Int, targets: [Target], stations: [Station])
 fn pair_up(network: Valley, formula: Formula) -> List<Link> {
   claim has_one_link_per_partner(result, network.stations)
   claim every link in result { link.works() == link.should_work(network.stations, formula) }
+  claim every link in result { link.is_named_back() == link.is_mutual(network.stations) }
 
   stations = network.stations
   var links = List<Link>()
@@ -174,6 +186,7 @@ pub fn find(network: Valley, formula: Formula) -> List<Link> {
   }
 
   claim every link in result { link.works() == link.should_work(network.stations, formula) }
+  claim every link in result { link.is_named_back() == link.is_mutual(network.stations) }
   claim every at in 1..result.size {
     result[at - 1].name_keys(network) <= result[at].name_keys(network)
   }

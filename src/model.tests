@@ -225,6 +225,27 @@ fn Model.lost_without(self, pair: Pair, pairs: [Pair]) -> List<Site> {
   })
 }
 
+// The valley once every `partner:` line that isn't named back is deleted.
+fn Model.without_leftovers(self) -> Model {
+  var tidied = copy self
+  for edit one in tidied.drawing.antennas {
+    named_by = @drawing.antennas.filter(other => other.names.has(one.label))
+    one.names.retain(name => named_by.any(other => other.label == name))
+  }
+
+  tidied
+}
+
+fn Model.counted_against(self, pair: Pair, pairs: [Pair]) -> List<Site> {
+  var lost = @lost_without(pair, pairs)
+  kept = @without_leftovers().pairs()
+  if kept.first_where(one => one.title() == pair.title()) is some(same) {
+    lost += @lost_without(same, kept)
+  }
+
+  @drawing.sites.filter(site => lost.has(site))
+}
+
 pub fn counted(count: Int, noun: Str) -> Text {
   "{count} {noun}{if count == 1 { "" } else { "s" }}"
 }
@@ -246,7 +267,7 @@ fn Model.finding(self, pair: Pair, pairs: [Pair]) -> Finding? {
 
   if details.is_empty() { return none }
 
-  lost = @lost_without(pair, pairs)
+  lost = @counted_against(pair, pairs)
   var lines: List<Text> = [
     "{pair.title()} {if pair.works() { "has interference" } else { "is broken" }}.",
     if lost.is_empty() {
@@ -294,6 +315,14 @@ pub fn Model.report(self) -> Text {
   text
 }
 
+// The program's own report on the model's valley.
+fn printed_report(model: Model) -> Text {
+  network = samples.valley_of(model.drawing.files())
+  formula = model.numbers.formula()
+  findings = audit.run(network, formula)
+  Report { network, findings, formula, shows_all: model.shows_all }.text()
+}
+
 // Returns the report that both agree on.
 fn compare(seed: u64, roof_count: RoofCount, link_count: LinkCount, shows_all: Bool) -> Text {
   model = Model {
@@ -302,10 +331,7 @@ fn compare(seed: u64, roof_count: RoofCount, link_count: LinkCount, shows_all: B
     shows_all,
   }
 
-  network = samples.valley_of(model.drawing.files())
-  formula = model.numbers.formula()
-  findings = audit.run(network, formula)
-  text = Report { network, findings, formula, shows_all }.text()
+  text = printed_report(model)
   expect text == model.report()
   text
 }
@@ -341,4 +367,33 @@ test "it agrees on busy valleys, which have every kind of finding between them" 
   ] {
     expect (phrase, reports.any(text => text.contains(phrase))) == (phrase, true)
   }
+}
+
+// Each fault's heading, without its number, and the roofs that are counted against it.
+fn counts_in(text: Str) -> Map<Text, Set<Text>> {
+  faults = text.cut_text("\nGood links:").0.split_text("\n\n")[1..].map(fault => fault.lines())
+  Map.of(faults, lines => {
+    names = lines[1].cut('(').1.map(list => list.trim_suffix(").").split_text(", ")) else []
+    (Text(lines[0].cut(' ').1 else ""), Set.of(names.map(name => Text(name))))
+  })
+}
+
+test "no line that isn't named back takes a roof off a link's count" (seed: u64) {
+  drawing = drawn.draw(seed, 4 + Int(seed % 4), 4 + Int(seed % 6))
+  var littered = Model { drawing, numbers: draw_numbers(seed), shows_all: true }
+  var rng = random.new(seed +% 2)
+  for edit one in littered.drawing.antennas {
+    other = drawing.antennas[rng.below(drawing.antennas.size)]
+    if other.site == one.site or rng.chance(0.7) { continue }
+    names: List<Text> = [other.label, "{other.site.name}/gone", "Gone/x"]
+    one.names.push_unique(names[rng.below(names.size)])
+  }
+
+  text = printed_report(littered)
+  counts = counts_in(text)
+  for heading, needed in counts_in(printed_report(littered.without_leftovers())) {
+    expect counts.get(heading) is some(listed) and listed.has_all(needed)
+  }
+
+  expect text == littered.report()
 }

@@ -31,12 +31,16 @@
     order.
 14. No fault that concerns my roof is left out, even if a shortened list hides my roof or its radio.
 15. My page says that my roof is cut off exactly when it has no working route.
+16. A `partner:` line that isn't named back never takes a home off the count that a link would have
+    without all such lines.
 
 ## Other rules
 - The formula is log-distance loss, with free space as its default, and options for other numbers.
 - A home counts against a link if it has no working route without it, and either that link would
   give it one, or every planned route needs it, or rule 8 says so. If several routes tie for the
   fewest broken links, all count. A route with more adds nothing.
+- That's judged twice: as the files stand, and as if every `partner:` line that isn't named back were
+  deleted, including those whose roof or radio doesn't exist. A home counts, once, if either says so.
 - A link with interference is a fault, and still a working route.
 - A link's ends also have to name and to hear each other.
 - Heights and terrain are ignored.

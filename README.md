@@ -136,7 +136,8 @@ hears an outside transmitter on an overlapping channel. A link with interference
 What a hotspot hears isn't checked, and nor is a link whose partner is missing.
 
 A home counts against a link that it can't do without. If it's cut off now, it also counts against
-each broken link on its planned routes that need the fewest repairs.
+each broken link on its planned routes that need the fewest repairs. A `partner:` line that isn't named
+back may only be left over, so a home also counts, once, wherever it would if all such lines were deleted.
 
     signal in dBm = power + both antennas' gains - loss
     loss = 32.45 + 20 × log10(km) + 20 × log10(MHz)
@@ -169,8 +170,10 @@ These are proved, for every check that runs to its end.
 - A link is a fault, and listed once, exactly when it's broken or has interference.
 
 **Homes and ranking**
-- No roof is counted as cut off by a fault while another working route remains. Every roof that
-  depends on the link, by the rule in NOTES.md, is counted, and the fault's homes are those roofs' sum.
+- No roof is counted as cut off by a fault while another working route remains. Just the roofs that
+  depend on the link, by the rule in NOTES.md, are counted, and the fault's homes are those roofs' sum.
+- That includes every roof that would depend on it if only the links that are named back were left. That
+  deleting the other lines from the files leaves just those links is only tested.
 - A roof is listed as cut off now exactly when no chain of working links leads from it to a gateway.
 - Such a roof counts against every broken link on its planned routes that have the fewest broken links.
   So if it has any planned route, it counts against at least one. A link to an unknown roof is no route.

@@ -46,6 +46,48 @@ pub fn mesh_of(network: Valley, all_links: [Link]) -> Mesh {
   )
 }
 
+// The routes that some links make: which of them work, and each roof's fewest repairs.
+data Routing { mesh: Mesh, works: List<Bool>, repairs: List<Size?> }
+
+fn Routing.of(network: Valley, some_links: [Link]) -> Routing {
+  claim result.is_model_of(network, some_links)
+
+  mesh = mesh_of(network, some_links)
+  works = some_links.map(link => link.works())
+  repairs = mesh.fewest_repairs(works)
+  Routing { mesh, works, repairs }
+}
+
+// A `partner:` line that isn't named back may be a route that's half set up, or only left over. So
+// homes are counted both ways: `routing` has all the links, and `tidied` just those named back.
+fn counted_against(
+  at: Size,
+  network: Valley,
+  all_links: [Link],
+  routing: Routing,
+  tidied: Routing,
+) -> List<Size> {
+  require at < all_links.size
+  proved require are_models_of(routing, tidied, network, all_links)
+  claim are_roofs_of(result, network)
+  claim every roof in 0..network.roofs.size {
+    result.has(roof) == counts_against(roof, at, all_links, network)
+  }
+
+  proof mesh_has_same_dependents(routing, network, all_links, at)
+  cut_off = outages.cut_off_by(routing.mesh, routing.works, routing.repairs, at)
+  if not all_links[at].is_named_back() { return cut_off }
+  if tidied.works.size == all_links.size {
+    proof nothing_is_left_over(all_links, at)
+    return cut_off
+  }
+
+  kept_at = all_links[..at].count(link => link.is_named_back())
+  proof mesh_has_same_dependents(tidied, network, without_leftovers(all_links), kept_at)
+  once_tidied = outages.cut_off_by(tidied.mesh, tidied.works, tidied.repairs, kept_at)
+  outages.in_either(routing.mesh, cut_off, once_tidied)
+}
+
 // What the near end hears, and what the far end does.
 fn heard_on(link: Link, stations: [Station], formula: Formula) -> (List<Heard>, List<Heard>) {
   claim (link.works() and result.0.is_empty() and result.1.is_empty())
@@ -65,14 +107,12 @@ fn fault_of(
   at: Size,
   network: Valley,
   all_links: [Link],
-  mesh: Mesh,
-  works: [Bool],
-  repairs: [Size?],
+  routing: Routing,
+  tidied: Routing,
   formula: Formula,
 ) -> Fault? {
   require at < all_links.size
-  proved require is_model_of(mesh, works, network, all_links)
-  proved require mesh.are_fewest_repairs(works, repairs)
+  proved require are_models_of(routing, tidied, network, all_links)
   claim (result is not none) == is_faulty(all_links[at], network.stations, formula)
   claim if result is some(fault) {
     fault.link == at and fault.is_accurate(all_links, network, formula)
@@ -82,8 +122,8 @@ fn fault_of(
   (heard_at_near, heard_at_far) = heard_on(link, network.stations, formula)
   if link.works() and heard_at_near.is_empty() and heard_at_far.is_empty() { return none }
 
-  proof mesh_has_same_dependents(mesh, works, repairs, network, all_links, at)
-  cut_off = outages.cut_off_by(mesh, works, repairs, at)
+  cut_off = counted_against(at, network, all_links, routing, tidied)
+  proof counted_roof_has_no_other_route(network, all_links, at)
   homes = count_homes(network.roofs, cut_off)
   Fault { link: at, heard_at_near, heard_at_far, cut_off, homes }
 }
@@ -91,13 +131,11 @@ fn fault_of(
 fn find_faults(
   network: Valley,
   all_links: [Link],
-  mesh: Mesh,
-  works: [Bool],
-  repairs: [Size?],
+  routing: Routing,
+  tidied: Routing,
   formula: Formula,
 ) -> List<Fault> {
-  proved require is_model_of(mesh, works, network, all_links)
-  proved require mesh.are_fewest_repairs(works, repairs)
+  proved require are_models_of(routing, tidied, network, all_links)
   claim every at, link in all_links {
     is_faulty(link, network.stations, formula) == any fault in result { fault.link == at }
   }
@@ -113,7 +151,7 @@ fn find_faults(
       is_faulty(all_links[i], network.stations, formula) == any fault in faults { fault.link == i }
     }
 
-    if fault_of(at, network, all_links, mesh, works, repairs, formula) is some(fault) {
+    if fault_of(at, network, all_links, routing, tidied, formula) is some(fault) {
       faults.push(fault)
     }
   }
@@ -184,14 +222,13 @@ pub fn run(network: Valley, formula: Formula) -> Audit {
   }
 
   all_links = links.find(network, formula)
-  works = all_links.map(link => link.works())
-  mesh = mesh_of(network, all_links)
-  repairs = mesh.fewest_repairs(works)
-  var faults = find_faults(network, all_links, mesh, works, repairs, formula)
+  routing = Routing.of(network, all_links)
+  tidied = Routing.of(network, all_links.filter(link => link.is_named_back()))
+  var faults = find_faults(network, all_links, routing, tidied, formula)
   spec unranked = faults
   rank(edit faults, all_links, network)
   proof order_changes_no_fault(faults, unranked, all_links, network, formula)
-  proof mesh_has_same_routes(mesh, works, network, all_links, :today)
+  proof mesh_has_same_routes(routing.mesh, routing.works, network, all_links, :today)
   prove every roof in 0..network.roofs.size {
     if has_route(network, all_links, :all_mended, roof)
         and not has_route(network, all_links, :today, roof) {
@@ -200,8 +237,8 @@ pub fn run(network: Valley, formula: Formula) -> Audit {
       }
     }
   } by {
-    offline_roof_depends_on_a_link(mesh, works, repairs, network, all_links, roof)
+    offline_roof_depends_on_a_link(routing, network, all_links, roof)
   }
 
-  Audit { links: all_links, faults, offline: outages.offline(mesh, works) }
+  Audit { links: all_links, faults, offline: outages.offline(routing.mesh, routing.works) }
 }

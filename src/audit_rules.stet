@@ -61,10 +61,15 @@ spec fn without_leftovers(all_links: [Link]) -> [Link] {
   all_links.filter(link => link.is_named_back())
 }
 
+// Where the link at this position would then be.
+spec fn kept_position(all_links: [Link], at: Int) -> Int {
+  without_leftovers(all_links.first_items(max(at, 0))).size
+}
+
 // The roof depends on the link as the files stand, or would if those lines were deleted.
 spec fn counts_against(roof: Int, at: Int, all_links: [Link], network: Valley) -> Bool {
   link = all_links.get(at) else return false
-  kept_at = without_leftovers(all_links[..at]).size
+  kept_at = kept_position(all_links, at)
   depends_on(roof, at, all_links, network)
     or (link.is_named_back() and depends_on(roof, kept_at, without_leftovers(all_links), network))
 }

@@ -68,6 +68,26 @@ pub fn offline(mesh: Mesh, works: [Bool]) -> List<Size> {
   roofs_where(mesh, roof => not is_online[roof])
 }
 
+// The roofs that are in one list or both, once each and in order.
+pub fn in_either(mesh: Mesh, first: [Size], second: [Size]) -> List<Size> {
+  claim every roof in 0..mesh.is_gateway.size {
+    result.has(roof) == (first.has(roof) or second.has(roof))
+  }
+
+  claim every roof in result { roof < mesh.is_gateway.size }
+  claim every at in 1..result.size { result[at - 1] < result[at] }
+
+  var is_listed = List.filled(mesh.is_gateway.size, false)
+  listed = first + second
+  for done, roof in listed {
+    invariant every r in 0..is_listed.size { is_listed[r] == listed[..done].has(r) }
+
+    is_listed[roof] = true
+  }
+
+  roofs_where(mesh, roof => is_listed[roof])
+}
+
 inline fn roofs_where(mesh: Mesh, is_chosen: fn(Size) -> Bool) -> List<Size> {
   var chosen = List<Size>()
   for roof in 0..mesh.is_gateway.size {

@@ -266,3 +266,55 @@ proof fn mesh_has_same_plans(
     mesh_has_same_plans(mesh, works, network, all_links, crossed[..crossed.size - 1])
   }
 }
+
+// Each link that carries traffic among the first links does so among the others too.
+pub spec fn stay_up(first: [Link], before: Situation, others: [Link], after: Situation) -> Bool {
+  every at, link in first {
+    if before.has_up(at, link) {
+      any i, same in others { identical(same, link) and after.has_up(i, same) }
+    }
+  }
+}
+
+pub proof fn same_links_keep_routes(
+  network: Valley,
+  first: [Link],
+  before: Situation,
+  others: [Link],
+  after: Situation,
+) {
+  require stay_up(first, before, others, after)
+  claim every roof in 0..network.roofs.size {
+    if has_route(network, first, before, roof) { has_route(network, others, after, roof) }
+  }
+
+  prove every steps: Steps {
+    every roof in 0..network.roofs.size {
+      if is_within(network, first, before, roof, steps.count) {
+        is_within(network, others, after, roof, steps.count)
+      }
+    }
+  } by {
+    same_links_keep_chains(network, first, before, others, after, steps.count)
+  }
+}
+
+proof fn same_links_keep_chains(
+  network: Valley,
+  first: [Link],
+  before: Situation,
+  others: [Link],
+  after: Situation,
+  steps: Int,
+) {
+  require stay_up(first, before, others, after)
+  claim every roof in 0..network.roofs.size {
+    if is_within(network, first, before, roof, steps) {
+      is_within(network, others, after, roof, steps)
+    }
+  }
+
+  if steps > 0 {
+    same_links_keep_chains(network, first, before, others, after, steps - 1)
+  }
+}

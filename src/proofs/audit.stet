@@ -1,20 +1,29 @@
 // Lemmas for the audit's claims. A reader of the rules can skip them.
 part of audit
 
-// The mesh and the list of the hops that work are true to the valley.
-spec fn is_model_of(mesh: Mesh, works: [Bool], network: Valley, all_links: [Link]) -> Bool {
-  is_mesh_of(mesh, network, all_links) and reach.is_situation(works, all_links, :today)
+// The mesh, the list of the hops that work and the repairs are true to the valley.
+spec fn Routing.is_model_of(self, network: Valley, all_links: [Link]) -> Bool {
+  is_mesh_of(@mesh, network, all_links)
+    and reach.is_situation(@works, all_links, :today)
+    and @mesh.are_fewest_repairs(@works, @repairs)
 }
 
-proof fn mesh_has_same_dependents(
-  mesh: Mesh,
-  works: [Bool],
-  repairs: [Size?],
+spec fn are_models_of(
+  routing: Routing,
+  tidied: Routing,
   network: Valley,
   all_links: [Link],
-  at: Size,
-) {
-  require is_model_of(mesh, works, network, all_links), mesh.are_fewest_repairs(works, repairs)
+) -> Bool {
+  opaque
+  routing.is_model_of(network, all_links)
+    and tidied.is_model_of(network, without_leftovers(all_links))
+}
+
+proof fn mesh_has_same_dependents(routing: Routing, network: Valley, all_links: [Link], at: Size) {
+  require routing.is_model_of(network, all_links)
+
+  spec mesh = routing.mesh
+  spec works = routing.works
   claim every roof in 0..network.roofs.size {
     depends_on(roof, at, all_links, network)
       == (needs(mesh, works, at, roof)
@@ -22,6 +31,7 @@ proof fn mesh_has_same_dependents(
         or mesh.is_among_fewest_repairs(works, at, roof))
   }
 
+  repairs = routing.repairs
   mended = List.filled(works.size, true)
   reach.mesh_has_same_repairs(mesh, works, network, all_links, at)
   mesh_has_same_routes(mesh, with_hop(works, at, true), network, all_links, :today_with(at))
@@ -46,14 +56,12 @@ proof fn mesh_has_same_dependents(
 
 // A roof that repairs could bring back depends on some broken link.
 proof fn offline_roof_depends_on_a_link(
-  mesh: Mesh,
-  works: [Bool],
-  repairs: [Size?],
+  routing: Routing,
   network: Valley,
   all_links: [Link],
   roof: Int,
 ) {
-  require is_model_of(mesh, works, network, all_links), mesh.are_fewest_repairs(works, repairs)
+  require routing.is_model_of(network, all_links)
   require 0 <= roof < network.roofs.size
   require has_route(network, all_links, :all_mended, roof),
     not has_route(network, all_links, :today, roof)
@@ -61,6 +69,7 @@ proof fn offline_roof_depends_on_a_link(
     not link.works() and depends_on(roof, at, all_links, network)
   }
 
+  Routing { mesh, works, repairs } = routing
   mended = works.map(_ => true)
   mesh_has_same_routes(mesh, works, network, all_links, :today)
   mesh_has_same_routes(mesh, mended, network, all_links, :all_mended)
@@ -72,6 +81,48 @@ proof fn offline_roof_depends_on_a_link(
   } by {
     mesh_has_same_routes(mesh, works, network, all_links, :today_without(at))
     reach.mesh_has_same_repairs(mesh, works, network, all_links, at)
+  }
+}
+
+proof fn nothing_is_left_over(all_links: [Link], at: Size) {
+  require at < all_links.size, without_leftovers(all_links).size == all_links.size
+  claim identical(without_leftovers(all_links), all_links)
+  claim kept_position(all_links, at) == at
+
+  prove every link in all_links { link.is_named_back() }
+
+  filter_all(all_links, link => link.is_named_back())
+  filter_all(all_links[..at], link => link.is_named_back())
+}
+
+// A link that's named back has a position of its own among those that are kept.
+proof fn kept_links_keep_their_order(all_links: [Link]) {
+  claim every at, link in all_links {
+    if link.is_named_back() {
+      identical(without_leftovers(all_links).get(kept_position(all_links, at)), some(link))
+        and every later in at + 1..=all_links.size {
+          kept_position(all_links, at) < kept_position(all_links, later)
+        }
+    }
+  }
+
+  if all_links.size > 0 { kept_links_keep_their_order(all_links[..all_links.size - 1]) }
+}
+
+// Every working link is named back, so deleting the other lines loses no working route.
+proof fn counted_roof_has_no_other_route(network: Valley, all_links: [Link], at: Size) {
+  require at < all_links.size
+  claim every roof in 0..network.roofs.size {
+    if counts_against(roof, at, all_links, network) {
+      not has_route(network, all_links, :today_without(at), roof)
+    }
+  }
+
+  if all_links[at].is_named_back() {
+    kept_links_keep_their_order(all_links)
+    kept = without_leftovers(all_links)
+    situation = reach.Situation.today_without(kept_position(all_links, at))
+    reach.same_links_keep_routes(network, all_links, :today_without(at), kept, situation)
   }
 }
 

@@ -89,6 +89,16 @@ fn Pair.far_roof(self) -> Str { @name.cut('/').0 }
 
 pub data Model { drawing: Drawing, numbers: Numbers, shows_all: Bool }
 
+fn turned_to(one: Antenna, other: Antenna) -> Antenna {
+  Antenna { ..one, direction: one.site.bearing_to(other.site) else one.direction }
+}
+
+// Turns both antennas as the report says to, and then listens at each end.
+fn Model.would_hear_if_turned(self, near: Antenna, far: Antenna) -> Bool {
+  (a, b) = (turned_to(near, far), turned_to(far, near))
+  min(@numbers.signal(a, b), @numbers.signal(b, a)) >= @numbers.sensitivity
+}
+
 fn Model.defects(self, near: Antenna, far: Antenna) -> List<Text> {
   var lines = List<Text>()
   if not far.names.has(near.label) {
@@ -114,6 +124,15 @@ fn Model.defects(self, near: Antenna, far: Antenna) -> List<Text> {
         "{one.label} gets its partner at {decibels(strength)} dBm, but needs {needed} dBm."
       )
     }
+  }
+
+  if lines.find_where(line => line.contains(" points at ")) is some(first)
+      and not @would_hear_if_turned(near, far) {
+    apart = near.site.kilometers_to(far.site).to_fixed(2)
+    lines.insert(
+      first,
+      "The roofs are {apart} km apart: too far even if aimed right, so check their positions.",
+    )
   }
 
   lines
@@ -354,6 +373,7 @@ test "it agrees on busy valleys, which have every kind of finding between them" 
     "have the same position",
     "off the center",
     "but needs",
+    "too far even if",
     "has no radio named",
     "No file describes",
     "has interference",
@@ -367,6 +387,18 @@ test "it agrees on busy valleys, which have every kind of finding between them" 
   ] {
     expect (phrase, reports.any(text => text.contains(phrase))) == (phrase, true)
   }
+}
+
+test "it agrees when a roof's position has slipped, by a little or a lot" (seed: u64) {
+  var rng = random.new(seed +% 2), drawing = drawn.draw(seed, 4, 6)
+  slip = rng.between(1, 9) * [1, 10, 100, 1000][rng.below(4)]
+  drawing.sites[0].latitude = F64(nearest(drawing.sites[0].latitude * 1000.0) + slip) / 1000.0
+  for edit one in drawing.antennas {
+    if one.site.name == drawing.sites[0].name { one.site = drawing.sites[0] }
+  }
+
+  model = Model { drawing, numbers: draw_numbers(seed), shows_all: false }
+  expect printed_report(model) == model.report()
 }
 
 // Each fault's heading, without its number, and the roofs that are counted against it.

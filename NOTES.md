@@ -58,7 +58,10 @@
 - A beam includes its edges. Bearings are rounded to 0.01°, and signals to 0.1 dB.
 - Radios on one roof are wired together, and can't be partners. They count as 3 m apart, and as
   outside each other's beams unless a beam is 360°. Roofs at the same position can't be linked.
-- A weak signal is only reported once both antennas point the right way.
+- A weak signal is only reported once both antennas point the right way. Until then, the roofs are called
+  too far apart, just before the first "points at" line, if either end would get its partner below the
+  sensitivity even with both in each other's beams. That's by the run's formula, on the channel that each
+  one sends on today. Exactly the sensitivity is enough.
 - A missing gain is 10 × log10(27000 / (beam × the lesser of beam and 30)) dBi, up to 60.
 - "By name" means by a link's heading: the first end's roof, then its radio, then the second end's
   roof, then its radio. A partner that doesn't exist goes by the name that was typed. The good links

@@ -135,6 +135,10 @@ other's beams, and hear each other. Otherwise it's **broken**. It has **interfer
 hears an outside transmitter on an overlapping channel. A link with interference still carries traffic.
 What a hotspot hears isn't checked, and nor is a link whose partner is missing.
 
+If an antenna points away from its partner, and good aim wouldn't give enough signal either, the report
+first says how far apart the roofs are, and to check their positions. A slip in a position that leaves a
+roof within reach still looks like bad aim.
+
 A home counts against a link that it can't do without. If it's cut off now, it also counts against
 each broken link on its planned routes that need the fewest repairs. A `partner:` line that isn't named
 back may only be left over, so a home also counts, once, wherever it would if all such lines were deleted.

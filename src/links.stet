@@ -9,6 +9,7 @@ pub type Defect =
   | not_named_back
   | channels_differ
   | same_position
+  | too_far  // An antenna points away, but good aim wouldn't give enough signal either.
   | points_away(station: Size, bearing: Direction)  // The bearing is where it should point.
   | too_weak(receiver: Size, strength: Decibels)
 
@@ -49,6 +50,11 @@ fn signal_defect(receiver: Station, transmitter: Station, formula: Formula) -> D
   if formula.is_audible(strength) { none } else { :too_weak(receiver.id, strength) }
 }
 
+fn are_in_reach(near: Station, far: Station, formula: Formula) -> Bool {
+  formula.is_audible(formula.strength_if_aimed(near, far))
+    and formula.is_audible(formula.strength_if_aimed(far, near))
+}
+
 // All that a link asks of its ends, given that the near one names the far one.
 spec fn can_talk(near: Station, far: Station, formula: Formula) -> Bool {
   opaque
@@ -71,6 +77,8 @@ fn find_defects(near: Station, far: Station, formula: Formula) -> List<Defect> {
 
   near_aim = aim_defect(near, far)
   far_aim = aim_defect(far, near)
+  points_away = near_aim is some(:points_away(_, _)) or far_aim is some(:points_away(_, _))
+  if points_away and not are_in_reach(near, far, formula) { defects.push(:too_far) }
   if near_aim is some(defect) { defects.push(defect) }
   if far_aim is some(defect) { defects.push_unique(defect) }
 

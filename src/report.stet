@@ -160,6 +160,7 @@ fn Report.describe(self, link: Link, defect: Defect) -> Text {
     :channels_differ =>
       "{near.label} is on {near.radio.channel}, but {far.label} is on {far.radio.channel}."
     :same_position => "Both roofs have the same position, so neither can be aimed at."
+    :too_far => "The roofs are {distance(near, far)} apart: too far even if aimed right, so check their positions."
     :points_away(id, bearing) => describe_aim(@network.stations[id], bearing)
     :too_weak(id, strength) => {
       receiver = @network.stations[id]
@@ -172,6 +173,10 @@ fn describe_aim(station: Station, bearing: Direction) -> Text {
   beam = station.radio.beam
   "{station.label} points at {degrees(beam.direction)}, but its partner is at {degrees(bearing)}: "
     + "{degrees(beam.angle_to(bearing))} off the center of its {degrees(beam.width)} beam."
+}
+
+fn distance(near: Station, far: Station) -> Text {
+  "{(near.position.meters_to(far.position) / 1000.0).to_fixed(2)} km"
 }
 
 fn degrees(angle: Degrees) -> Text { "{angle.text().without_trailing_zeros()}°" }
@@ -205,11 +210,10 @@ fn Report.passing_links(self) -> List<Text> {
     :station(id) = link.far else panic("a good link has two ends")
     near = @network.stations[link.near]
     far = @network.stations[id]
-    kilometers = (near.position.meters_to(far.position) / 1000.0).to_fixed(2)
     strengths = "{@formula.strength(far, near)} and {@formula.strength(near, far)} dBm"
     if lines.is_empty() { lines = ["", "Good links:"] }
     lines.push(
-      "   {@title(link)}: {kilometers} km on {near.radio.channel}, received at {strengths}"
+      "   {@title(link)}: {distance(near, far)} on {near.radio.channel}, received at {strengths}"
     )
   }
 

@@ -45,11 +45,25 @@ fn Formula.gain_toward(self, station: Station, other: Station) -> Decibels {
   if is_in_beam { station.radio.gain } else { station.radio.gain - @off_beam }
 }
 
+fn Formula.strength_with(
+  self,
+  gains: Decibels,
+  transmitter: Station,
+  receiver: Station,
+) -> Decibels {
+  meters = transmitter.position.meters_to(receiver.position)
+  transmitter.radio.power + gains - @path_loss(meters, transmitter.radio.channel)
+}
+
 // The strength of the transmitter's signal at the receiver, in dBm.
 pub fn Formula.strength(self, transmitter: Station, receiver: Station) -> Decibels {
   gains = @gain_toward(transmitter, receiver) + @gain_toward(receiver, transmitter)
-  meters = transmitter.position.meters_to(receiver.position)
-  transmitter.radio.power + gains - @path_loss(meters, transmitter.radio.channel)
+  @strength_with(gains, transmitter, receiver)
+}
+
+// What it would be with each inside the other's beam.
+pub fn Formula.strength_if_aimed(self, transmitter: Station, receiver: Station) -> Decibels {
+  @strength_with(transmitter.radio.gain + receiver.radio.gain, transmitter, receiver)
 }
 
 pub fn Formula.is_audible(self, strength: Decibels) -> Bool { strength >= @sensitivity }

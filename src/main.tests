@@ -1434,3 +1434,71 @@ test "roofs aren't too far apart if good aim would give just the sensitivity" wi
     """
   expect run_on(files) == CommandResult { exit_code: 1, stdout }
 }
+
+test "a step says so if its link is still broken after the plan, on a page too" with scenarios {
+  files = [
+    roof_at("Vila", 42.0, 2.0, homes: 0, gateway: "yes")
+      + antenna("bosc", 0, 20, 5180, ["Bosc/vila", "Deu/coll"])
+      + dish("Vila", "Era", 270, 5220),
+    roof_at("Bosc", 42.009, 2.0) + dish("Bosc", "Vila", 180, 5180),
+    roof_at("Coll", 42.0, 2.048, homes: 0, gateway: "yes")
+      + dish("Coll", "Deu", 0, 5200)
+      + dish("Coll", "Font", 230, 5260),
+    roof_at("Deu", 42.009, 2.048) + dish("Deu", "Coll", 180, 5200),
+    roof_at("Era", 42.0, 1.988, homes: 3) + dish("Era", "Vila", 90, 5240),
+    roof_at("Font", 41.991, 2.048, homes: 2) + dish("Font", "Coll", 0, 5280),
+  ]
+  stdout = """
+    6 roofs, 8 radios, 5 links: 2 good, 3 broken, 0 with interference.
+    Cut off from the internet now: 5 homes (Era, Font).
+
+    1. Era/vila <-> Vila/era is broken.
+       Cut off without it: 3 homes (Era).
+       Era/vila is on 5240 MHz (20 wide), but Vila/era is on 5220 MHz (20 wide).
+
+    2. Coll/font <-> Font/coll is broken.
+       Cut off without it: 2 homes (Font).
+       Coll/font is on 5260 MHz (20 wide), but Font/coll is on 5280 MHz (20 wide).
+       Coll/font points at 230°, but its partner is at 180°: 50° off the center of its 20° beam.
+
+    3. Vila/bosc <-> Deu/coll is broken.
+       No home is known to depend on it.
+       Deu/coll doesn't name Vila/bosc as a partner.
+       Vila/bosc is on 5180 MHz (20 wide), but Deu/coll is on 5200 MHz (20 wide).
+       Vila/bosc points at 0°, but its partner is at 75.82°: 75.82° off the center of its 20° beam.
+       Deu/coll points at 180°, but its partner is at 255.85°: 75.85° off the center of its 20° beam.
+
+    Channel plan:
+       1. For Era/vila <-> Vila/era, move to 5500 MHz (20 wide):
+          Era/vila
+          Vila/era
+       2. For Coll/font <-> Font/coll, move to 5500 MHz (20 wide):
+          Coll/font
+          Font/coll
+       Step 2 leaves its link broken, so mend that first and plan again.
+       3. For Vila/bosc <-> Deu/coll, move to 5520 MHz (20 wide):
+          Bosc/vila
+          Coll/deu
+          Deu/coll
+          Vila/bosc
+       Step 3 leaves its link broken, so mend that first and plan again.
+    After the plan: 3 good, 2 broken, 0 with interference, 2 homes cut off.
+
+    """
+  expect run_on(files, "--plan 100,104,108") == CommandResult { exit_code: 1, stdout }
+
+  page = """
+    Faults that concern Bosc: 0 of 3.
+
+    Channel plan:
+       3. For Vila/bosc <-> Deu/coll, move to 5520 MHz (20 wide):
+          Bosc/vila
+          Coll/deu
+          Deu/coll
+          Vila/bosc
+       Step 3 leaves its link broken, so mend that first and plan again.
+    After the whole plan: 3 good, 2 broken, 0 with interference, 2 homes cut off.
+
+    """
+  expect run_on(files, "--plan 100,104,108 --roof Bosc").stdout.ends_with(page)
+}

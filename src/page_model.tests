@@ -179,6 +179,7 @@ test "that holds on busy valleys, which have every kind of page between them" {
   for phrase in [
     ": 0 of ", " more\n", " more).", "Good links:", "plan:\n   2. For", "No step clears",
     "No step concerns", "No channel needs", " is cut off from", "No file describes",
+    "leaves its link",
   ] {
     expect (phrase, pages.any(page => page.text.contains(phrase))) == (phrase, true)
   }

@@ -113,14 +113,22 @@ fn last_line(model: Model) -> Text {
 
 fn expected_plan(today: Model, listed: [Band]) -> Text {
   faults = faults_in(today.report())
-  var text = "\nChannel plan:\n", model = today, count = 0
+  var model = today, steps = List<(Text, Choice)>()
   while next_step(model, faults, listed) is some((title, choice)) {
-    count += 1
+    steps.push((title, choice))
+    model = choice.after
+  }
+
+  broken = model.pairs().filter(pair => not pair.works())
+  var text = "\nChannel plan:\n"
+  for at, (title, choice) in steps {
     text.add(
-      "   {count}. For {title}, move to {choice.band.center} MHz ({choice.band.width} wide):\n"
+      "   {at + 1}. For {title}, move to {choice.band.center} MHz ({choice.band.width} wide):\n"
     )
     for one in choice.changed() { text.add("      {one.label}\n") }
-    model = choice.after
+    if broken.any(pair => pair.title() == title) {
+      text.add("   Step {at + 1} leaves its link broken, so mend that first and plan again.\n")
+    }
   }
 
   left = troubled(model)
@@ -208,6 +216,7 @@ test "it agrees on busy valleys, which have long plans and short ones between th
   plans = List.filled_by(300, at => compare(u64(at), 4 + at % 5, 5 + at % 8))
   for phrase in [
     "   4. For", "/wifi\n", "/omni\n", "(40 wide):", "No step clears", "No channel needs",
+    "Step 2 leaves",
   ] {
     expect (phrase, plans.any(text => text.contains(phrase))) == (phrase, true)
   }

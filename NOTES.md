@@ -87,6 +87,8 @@
   a neighbor's group before the link's own, then the channel listed first.
 - A step lists just the radios that change, by name, and is never shortened. Each link that's left with
   channel trouble follows the steps, in the report's order. The counts after the plan always come last.
+- A step says that it leaves its link broken if that link is broken after the whole plan, even on a page
+  that hides other steps. It's still a step, and the counts after the plan take it as made.
 - `--roof` is looked up once the files are known to be usable. A name that no roof could have, such as an
   empty one, is refused like any other that's unknown. So is one that only `partner:` lines give.
 - A heading names my roof even if the radio that it gives there doesn't exist. An end only "hears" my

@@ -53,7 +53,9 @@ clears one link's trouble by putting its group, or a neighbor's, on one listed c
   a hotspot, and none of the group's links has channel trouble.
 - No signal between the group's partners that reached the sensitivity falls below it.
 
-Faults are taken in the report's order. Make the steps in theirs, and stop after any of them.
+Faults are taken in the report's order. Make the steps in theirs, and stop after any of them. A step only
+clears channel trouble. If its link is still broken after the plan, say by bad aim or a leftover `partner:`
+line, the step is followed by `Step 3 leaves its link broken, so mend that first and plan again.`
 
 The plan has two limits. Antennas are taken as they point today, so plan again after you turn one. And
 a cure that needs two groups to move at once isn't found, so "No step clears" doesn't mean that nothing
@@ -190,7 +192,7 @@ These are proved, for every check that runs to its end.
 - You can stop after any step of a plan: none breaks a working link, or makes a link's end hear an
   outside transmitter that it didn't. "After the plan" judges today's radios, with just the listed ones
   retuned. The rest is only tested: the other conditions on a step, that it clears its link, which step
-  is chosen, that none is left, and the counts.
+  is chosen, that none is left, which steps leave their link broken, and the counts.
 - You can also make just the steps on a roof's page, in order, and stop after any. That protects links,
   but not hotspots: one may hear a retuned radio until the steps that aren't on your page are made.
 - The faults picked for a roof are exactly those that concern it, even where a shortened list hides it,

@@ -959,8 +959,9 @@ test "steps and the counts after them go by the run's formula" with scenarios {
   still_broken = "After the plan: 0 good, 1 broken, 0 with interference, 1 home cut off.\n"
   expect run_on(files, "--plan 7125/20 --sensitivity -62").stdout
     .ends_with("No step clears Ermita/nord <-> Vila/ermita.\n{still_broken}")
+  warning = "   Step 1 leaves its link broken, so mend that first and plan again.\n"
   expect run_on(files, "--plan 7125/20 --sensitivity -60").stdout
-    .ends_with("      Vila/ermita\n{still_broken}")
+    .ends_with("      Vila/ermita\n{warning}{still_broken}")
 }
 
 const small_valley: List<Text> = [

@@ -50,6 +50,11 @@ pub fn Report.plan_text(self, plan: Plan, after: Audit) -> Text {
     if not is_shown[at] { continue }
     lines.push("   {at + 1}. For {@title(@findings.links[step.link])}, move to {step.channel}:")
     for id in step.radios { lines.push("      {@network.stations[id].label}") }
+
+    // Links go by name, so retuning leaves each at the same position.
+    if not after.links[step.link].works() {
+      lines.push("   Step {at + 1} leaves its link broken, so mend that first and plan again.")
+    }
   }
 
   shown_links = Set.of(@shown_faults().map(at => @findings.faults[at].link))

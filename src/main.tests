@@ -62,6 +62,33 @@ test "the example prints what README.md shows" with scenarios {
   })
 }
 
+test "a file that an editor saved as .roof.txt is read, and a .roof.bak isn't" with scenarios {
+  with_tool(() => {
+    for (name, bytes) in example_files {
+      saved_as = match name {
+        "ermita.roof" => "ermita.roof.txt"
+        "can-puig.roof" => "CAN-PUIG.ROOF.TXT"
+        else => name
+      }
+
+      write_file("example/{name}", bytes)
+      write_file("valley/{saved_as}", bytes)
+      if name == "el-moli.roof" { write_file("valley/el-moli.roof.bak", bytes) }
+    }
+
+    write_file("valley/notes.txt", "Bring the long ladder.\n")
+    expect run_command("valley") == run_command("example")
+  })
+}
+
+test "two files for one roof are duplicates, whatever their endings" with scenarios {
+  with_tool(() => {
+    write_file("net/hub.roof.txt", roof("Hub", 0.0, 0.0))
+    expect run_command("net")
+      == refusal("linkcheck: net/hub.roof.txt: the roof Hub is also described in net/hub.roof\n")
+  })
+}
+
 test "options supply the formula" with scenarios {
   with_tool(() => {
     // 20 + 2 * 14.8 - (100 + 30 * log10(2) + 1 * log10(5180)) is -63.1.

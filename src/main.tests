@@ -81,6 +81,37 @@ test "a file that an editor saved as .roof.txt is read, and a .roof.bak isn't" w
   })
 }
 
+// The bits of `capitals` say which of the name's characters are in upper case.
+test "a folder's file is read just if it has a roof's ending, in any case" (capitals: u32)
+    with scenarios {
+  with_tool(() => {
+    for (ending, is_read) in [
+      (".roof", true),
+      (".roof.txt", true),
+      (".txt.roof", true),
+      (".txt", false),
+      ("roof.txt", false),
+      (".roof.bak", false),
+      (".roof.txt~", false),
+      (".roof.txt.txt", false),
+    ] {
+      var name = ""
+      for at, c in "mas{ending}".char_list() {
+        name.add(if (capitals >> at) & 1 == 1 { "{c}".upper_ascii() } else { "{c}" })
+      }
+
+      // A hidden copy and a subfolder are passed over, whatever their endings.
+      folder = "with{ending}"
+      write_file("{folder}/hub.roof", roof("Hub", 0.0, 0.0))
+      write_file("{folder}/{name}", roof("Mas", 1.0, 0.0))
+      write_file("{folder}/.{name}", "not a roof")
+      write_file("{folder}/old-{name}/hub.roof", "not a roof")
+      count = run_command(folder).stdout.cut(',').0
+      expect (name, count) == (name, if is_read { "2 roofs" } else { "1 roof" })
+    }
+  })
+}
+
 test "two files for one roof are duplicates, whatever their endings" with scenarios {
   with_tool(() => {
     write_file("net/hub.roof.txt", roof("Hub", 0.0, 0.0))

@@ -107,7 +107,9 @@ their order, and stop after any of them.
 
 ## A roof's file
 
-Each volunteer keeps one UTF-8 file. example/ has six.
+Each volunteer keeps one UTF-8 file. example/ has six. In a folder, its name has to end in `.roof` or
+`.roof.txt`, in any case. Other endings, such as `.roof.bak`, are passed over. Two files for one roof are
+duplicates, whichever of the two endings they have.
 
 ```text
 roof: Can Puig

@@ -44,9 +44,9 @@ fn Options.formula(self) -> Formula {
   }
 }
 
-// Editors and file managers leave hidden copies beside a file.
+// Some editors add .txt unasked. They and file managers also leave hidden copies beside a file.
 fn is_roof_file(name: Str) -> Bool {
-  name.lower_ascii().ends_with(".roof") and not name.starts_with(".")
+  name.lower_ascii().trim_suffix(".txt").ends_with(".roof") and not name.starts_with(".")
 }
 
 fn is_folder(path: Path) -> Bool { io.stat(path)?.kind == :folder }

@@ -1,13 +1,5 @@
 # Notes
 
-## Open questions about the spec
-- With `--roof` and `--plan`, a step that concerns my roof can take a channel that an earlier step, which
-  doesn't, has to free. The ticket would hide the earlier one, but a volunteer who then made the steps on
-  their page would break rule 10. So just then the earlier step is shown too. Is that what's wanted, or
-  should the page only say which steps to wait for?
-- If no link in the whole network has channel trouble, a roof's page keeps `No channel needs changing.`,
-  since that's an indented line. Should it say `No step concerns …` there too?
-
 ## Rules that must always hold
 1. A link passes only when both ends agree on the channel and each lies within the other's beam.
 2. Channels that don't overlap are never blamed for interference.
@@ -74,6 +66,8 @@
   and ŀ or Ŀ is l·. Any run of spaces counts as one, and invisible characters don't count. Two roofs,
   or two radios of a roof, that differ only so are duplicates. Accents and the dot · do count in
   matching, so Moli and Molí are two roofs. A name can't hold `/` or `#`, which begins a comment.
+- A name with a tab or a mark of text direction, such as U+200E, inside it is refused.
+- If an option is repeated, the last one counts.
 - A number in a file can have a decimal comma, but an option's can't. Angles take two decimals, and
   power and gain take one.
 - Lines end with LF or CR LF. Any other break within a line is a mistake, even in a comment.
@@ -99,3 +93,5 @@
 - A step on my page needs an earlier one if, with that one left undone, it would make a link's end hear an
   outside transmitter that it doesn't today. Such a step is shown too, and so are those that it needs. It
   brings no fault and no "No step clears" with it.
+- If no link in the whole network has channel trouble, a roof's page says `No channel needs changing.`,
+  and not `No step concerns …`.

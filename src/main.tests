@@ -138,6 +138,19 @@ test "options supply the formula" with scenarios {
   })
 }
 
+test "the last of a repeated option counts" with scenarios {
+  (first, last) = each(
+    ("--roof Hub", "--roof Mas"),
+    ("--plan 100", "--plan 104"),
+    ("--sensitivity -10", "--sensitivity -85"),
+  )
+  with_tool(() => {
+    write_file("net/mas.ROOF", roof("Mas", 2.0, 0.0) + radio("west", 270, 40, "Hub/east"))
+    expect run_command("net {first} {last}") == run_command("net {last}")
+    expect run_command("net {first}") != run_command("net {last}")
+  })
+}
+
 fn refusal(stderr: Str) -> CommandResult { CommandResult { exit_code: 2, stderr } }
 
 test "input that can't be used gets no report" with scenarios {

@@ -34,6 +34,7 @@ test "names match whatever their case, and however accents and apostrophes were 
   expect parse_name("Ca l’Àngel")?.key == parse_name("CA L'A\u{300}NGEL")?.key
   expect parse_name("Àngel")?.key != parse_name("Angel")?.key
   expect parse_name(each("", " ", "a/b", "a\u{1b}b")) is none
+  expect parse_name(each("a\tb", "a\u{200e}b", "\u{200f}a", "a\u{202e}b")) is none
 }
 
 test "a value that's out of range is refused on its own line" {

@@ -76,11 +76,9 @@ fn counted_against(
 
   proof mesh_has_same_dependents(routing, network, all_links, at)
   cut_off = outages.cut_off_by(routing.mesh, routing.works, routing.repairs, at)
-  if not all_links[at].is_named_back() { return cut_off }
-  if tidied.works.size == all_links.size {
-    proof nothing_is_left_over(all_links, at)
-    return cut_off
-  }
+
+  // Tidying can add nobody if it would delete this link, or no link at all.
+  if not all_links[at].is_named_back() or tidied.works.size == all_links.size { return cut_off }
 
   kept_at = all_links[..at].count(link => link.is_named_back())
   proof mesh_has_same_dependents(tidied, network, without_leftovers(all_links), kept_at)

@@ -84,31 +84,6 @@ proof fn offline_roof_depends_on_a_link(
   }
 }
 
-proof fn nothing_is_left_over(all_links: [Link], at: Size) {
-  require at < all_links.size, without_leftovers(all_links).size == all_links.size
-  claim identical(without_leftovers(all_links), all_links)
-  claim kept_position(all_links, at) == at
-
-  prove every link in all_links { link.is_named_back() }
-
-  filter_all(all_links, link => link.is_named_back())
-  filter_all(all_links[..at], link => link.is_named_back())
-}
-
-// A link that's named back has a position of its own among those that are kept.
-proof fn kept_links_keep_their_order(all_links: [Link]) {
-  claim every at, link in all_links {
-    if link.is_named_back() {
-      identical(without_leftovers(all_links).get(kept_position(all_links, at)), some(link))
-        and every later in at + 1..=all_links.size {
-          kept_position(all_links, at) < kept_position(all_links, later)
-        }
-    }
-  }
-
-  if all_links.size > 0 { kept_links_keep_their_order(all_links[..all_links.size - 1]) }
-}
-
 // Every working link is named back, so deleting the other lines loses no working route.
 proof fn counted_roof_has_no_other_route(network: Valley, all_links: [Link], at: Size) {
   require at < all_links.size
@@ -119,7 +94,6 @@ proof fn counted_roof_has_no_other_route(network: Valley, all_links: [Link], at:
   }
 
   if all_links[at].is_named_back() {
-    kept_links_keep_their_order(all_links)
     kept = without_leftovers(all_links)
     situation = reach.Situation.today_without(kept_position(all_links, at))
     reach.same_links_keep_routes(network, all_links, :today_without(at), kept, situation)

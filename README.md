@@ -218,10 +218,11 @@ Indexes and sums that aren't proved safe are checked at run time.
 
 The tests compare the whole report with a plain model, which has its own geometry, on valleys of up
 to 8 roofs and 12 planned links. Those are drawn with varied places, gateways, channel widths, powers,
-beams, formulas and missing partners. Other tests put a slip on each line of a few such valleys, and
+beams, formulas and missing partners. Some get a roof moved, and some get leftover `partner:` lines, to
+compare with the same files without them. Other tests put a slip on each line of a few such valleys, and
 run a chain of 3,000 roofs, a sector with 6,000 clients and other lopsided networks. Time and memory
 grow with the square of the network: that chain takes under a second, that sector about 2 seconds,
-and a chain of 10,000 roofs takes 6 to 9 seconds and 600 MB.
+and a chain of 10,000 roofs takes 6 to 9 seconds and 600 MB, or about 11 with a line that isn't named back.
 
 Plans are compared with a model that tries every group on every channel, on such valleys with hotspots
 added. Their printed steps are also typed into the files, to check each stage and the final counts. With
@@ -231,4 +232,5 @@ Planning grows with the square too, so the chain of 10,000 roofs, all faults, ta
 
 Every roof's page is compared with one that's cut from the whole printed report and plan, on such valleys
 and on crowded ones of 12 roofs. The model makes the page's steps, to see which earlier ones they need.
+Each roof is also misspelled in turn, and those that lose their route by it have to be told so.
 The whole network is still checked and planned, so a page takes at least as long as the whole report.

@@ -93,4 +93,9 @@ pub proof fn safe_move_does_no_harm(
     }
 
   claim does_no_harm(before, after, formula)
+
+  // Taking this half by itself keeps the search short.
+  prove every link: Link {
+    if link.should_work(before, formula) { link.should_work(after, formula) }
+  }
 }

@@ -4,48 +4,57 @@
 1. A link passes only when both ends agree on the channel and each lies within the other's beam.
 2. Channels that don't overlap are never blamed for interference.
 3. If both of my link's radios exist, no outside transmitter that either would hear on an overlapping
-   channel is missed. Only the ends of such links are checked for what they hear.
-4. A home counts as cut off only when no other working route remains.
+   channel is missed.
+4. A home counts as cut off only when no other working route remains. It then counts against a link if
+   that link would give it one, if every planned route needs that link, or if the link is broken and lies
+   on a planned route that needs the fewest repairs. Routes that tie all count, and one with more repairs
+   adds nothing. That's judged twice: as the files stand, and as if every `partner:` line that isn't named
+   back were deleted, including those whose roof or radio doesn't exist. A home counts, once, if either
+   says so. So such a line never takes a home off a link's count.
 5. Without `--roof`, every fault is reported. Faults go by most homes, then broken before interference,
    then by name.
-6. A mistake in my file is pointed out, and never turned into a verdict on the network.
-7. The report is the same in whatever order I give my files, their radios or a radio's partners.
-8. A home that's cut off now, and has a planned route, counts against every broken link on its routes
-   that need the fewest repairs.
-9. A radio whose center is outside the bands is pointed out, and never turned into a verdict on the
-   network.
-10. We may stop after any step of a plan: no step breaks a working link, or makes a link's end hear an
-    outside transmitter that it didn't. That goes for the steps on a roof's page too, if only they're made.
-11. Once a plan's steps are typed into the files, the report has the counts that "After the plan" gave,
-    and the same list gives no more steps.
-12. The plan is the same in whatever order I give my files, their radios or a radio's partners.
-13. Each fault and step that I'm shown with `--roof` is word for word as it is without it, and in the same
-    order.
-14. No fault that concerns my roof is left out, even if a shortened list hides my roof or its radio.
-15. My page says that my roof is cut off exactly when it has no working route.
-16. A `partner:` line that isn't named back never takes a home off the count that a link would have
-    without all such lines.
+6. A mistake in my file, such as a center outside the bands, is pointed out, and never turned into a
+   verdict on the network.
+7. The report and the plan are the same in whatever order I give my files, their radios or a radio's
+   partners.
+8. We may stop after any step of a plan: no step breaks a working link, or makes a link's end hear an
+   outside transmitter that it didn't. That goes for the steps on a roof's page too, if only they're made.
+9. Once a plan's steps are typed into the files, the report has the counts that "After the plan" gave,
+   and the same list gives no more steps.
+10. My page leaves out no fault that concerns my roof, even if a shortened list hides my roof or its radio.
+    Each fault and step on it is word for word as it is without `--roof`, and in the same order.
+11. My page says that my roof is cut off exactly when it has no working route.
 
 ## Other rules
-- The formula is log-distance loss, with free space as its default, and options for other numbers.
-- A home counts against a link if it has no working route without it, and either that link would
-  give it one, or every planned route needs it, or rule 8 says so. If several routes tie for the
-  fewest broken links, all count. A route with more adds nothing.
-- That's judged twice: as the files stand, and as if every `partner:` line that isn't named back were
-  deleted, including those whose roof or radio doesn't exist. A home counts, once, if either says so.
-- A link with interference is a fault, and still a working route.
-- A link's ends also have to name and to hear each other.
-- Heights and terrain are ignored.
-- If any file has a mistake or can't be read, there's no report. Each such file is listed, with the
-  first mistake found in it.
-- A partner that doesn't exist is a broken link, and not a mistake in a file. Such a link isn't
-  checked for interference. If the partner's roof is unknown too, no home is counted against it.
-- A radio with no partner can interfere with others, but what it hears isn't reported.
-- Radios that name each other on one channel take turns. So a sector's clients aren't blamed for
-  interfering with that sector's other links. A client that's on the sector's channel, names it and is
-  named by it takes turns even while its own link is broken.
-- Only a channel's center has to lie in a band. One of 177 MHz or less also gets a hint, since it's
-  likely to be a channel's number. A width that would reach below 0 MHz is a mistake.
+
+### Files and options
+- A file with several mistakes is listed with just the first that's found.
+- A number in a file can have a decimal comma, but an option's can't. Angles take two decimals, and
+  power and gain take one.
+- Lines end with LF or CR LF. Any other break within a line is a mistake, even in a comment.
+- In a folder, hidden files and subfolders aren't read, and a symbolic link can't lead out of it.
+- The mistake for a center of 177 MHz or less has a hint, since it's likely to be a channel's number.
+- A missing gain is 10 × log10(27000 / (beam × the lesser of beam and 30)) dBi, up to 60.
+- If an option is repeated, the last one counts.
+
+### Names
+- In matching and in order, a name's case doesn't count, a curled apostrophe or ´ is an apostrophe,
+  and ŀ or Ŀ is l·. Any run of spaces counts as one, and invisible characters don't count. Two roofs,
+  or two radios of a roof, that differ only so are duplicates. Accents and the dot · do count in
+  matching, so Moli and Molí are two roofs.
+- A name can't hold `/`, or `#`, which begins a comment. One with a tab or a mark of text direction,
+  such as U+200E, inside it is refused.
+- Two names, of roofs or of radios, are compared first with their accents and the dot · left off, so
+  à goes as a, ç as c, ñ as n and l·l as ll. Those only settle a tie: Moli, Molí, Moli Nou, and Cella,
+  Cel·la, Celler.
+- "By name" means by a link's heading: the first end's roof, then its radio, then the second end's
+  roof, then its radio. Of two ends that name each other, the one whose name comes first is shown first.
+  A partner that doesn't exist goes by the name that was typed.
+
+### Links
+- A partner that doesn't exist is a broken link, and not a mistake in a file. If the partner's roof is
+  unknown too, no home is counted against it.
+- A sector's client takes turns with it, and isn't an outside transmitter, even while its own link is broken.
 - Channels that only touch don't overlap. Any overlap counts in full.
 - A beam includes its edges. Bearings are rounded to 0.01°, and signals to 0.1 dB.
 - Radios on one roof are wired together, and can't be partners. They count as 3 m apart, and as
@@ -54,24 +63,8 @@
   too far apart, just before the first "points at" line, if either end would get its partner below the
   sensitivity even with both in each other's beams. That's by the run's formula, on the channel that each
   one sends on today. Exactly the sensitivity is enough.
-- A missing gain is 10 × log10(27000 / (beam × the lesser of beam and 30)) dBi, up to 60.
-- "By name" means by a link's heading: the first end's roof, then its radio, then the second end's
-  roof, then its radio. A partner that doesn't exist goes by the name that was typed. The good links
-  that `--all` lists go by name too.
-- Two names, of roofs or of radios, are compared first with their accents and the dot · left off, so
-  à goes as a, ç as c, ñ as n and l·l as ll. Those only settle a tie: Moli, Molí, Moli Nou, and Cella,
-  Cel·la, Celler. Of two ends that name each other, the one that comes first in that order is shown
-  first.
-- In matching and in order, a name's case doesn't count, a curled apostrophe or ´ is an apostrophe,
-  and ŀ or Ŀ is l·. Any run of spaces counts as one, and invisible characters don't count. Two roofs,
-  or two radios of a roof, that differ only so are duplicates. Accents and the dot · do count in
-  matching, so Moli and Molí are two roofs. A name can't hold `/` or `#`, which begins a comment.
-- A name with a tab or a mark of text direction, such as U+200E, inside it is refused.
-- If an option is repeated, the last one counts.
-- A number in a file can have a decimal comma, but an option's can't. Angles take two decimals, and
-  power and gain take one.
-- Lines end with LF or CR LF. Any other break within a line is a mistake, even in a comment.
-- In a folder, hidden files and subfolders aren't read, and a symbolic link can't lead out of it.
+
+### Plans
 - An item of `--plan` is read as a file's `channel:` and `width:` are, so spaces around it don't count.
   A center needs its width. The first item that's empty or refused is quoted, and no file is read.
 - A step's signals are those between any two radios of which either names the other, both ways, even
@@ -81,8 +74,8 @@
   a neighbor's group before the link's own, then the channel listed first.
 - A step lists just the radios that change, by name, and is never shortened. Each link that's left with
   channel trouble follows the steps, in the report's order. The counts after the plan always come last.
-- A step says that it leaves its link broken if that link is broken after the whole plan, even on a page
-  that hides other steps. It's still a step, and the counts after the plan take it as made.
+
+### Pages
 - `--roof` is looked up once the files are known to be usable. A name that no roof could have, such as an
   empty one, is refused like any other that's unknown. So is one that only `partner:` lines give.
 - A heading names my roof even if the radio that it gives there doesn't exist. An end only "hears" my
@@ -90,8 +83,8 @@
   sector.
 - A chain of links can't pass through an unknown roof, so two roofs aren't joined just because both name
   the same one. A link that isn't named back, or whose radio is missing, does join its two roofs.
-- A step on my page needs an earlier one if, with that one left undone, it would make a link's end hear an
-  outside transmitter that it doesn't today. Such a step is shown too, and so are those that it needs. It
+- An earlier step that's shown because my page's steps need it brings those that it needs in turn. It
   brings no fault and no "No step clears" with it.
+- Whether a step leaves its link broken goes by the whole plan, even on a page that hides other steps.
 - If no link in the whole network has channel trouble, a roof's page says `No channel needs changing.`,
   and not `No step concerns …`.

@@ -1,11 +1,13 @@
 import ./samples { radio, roof, valley_of }
 
-// Each roof has one radio, x, with these partners. This gives the roofs of each group.
+// Each roof has one radio, x, with these partners, which are separated by spaces. This gives the
+// roofs of each group.
 fn groups_of(partners: [Str]) -> List<Text> {
   names = "ABCDEF"
   files = List.filled_by(
     partners.size,
-    at => roof(names[at..at + 1], F64(at), 0.0) + radio("x", 0, 36, partners[at]),
+    at => roof(names[at..at + 1], F64(at), 0.0)
+      + radio("x", 0, 36, partners[at].words().map(name => Text(name))),
   )
   Groups(valley_of(files).stations).members
     .filter(ids => not ids.is_empty())

@@ -1,8 +1,8 @@
 import ./samples { radio, roof, valley_of }
 
 // A/x links to B/x, which is 1 km to the east. This lists what A/x hears from the other roofs.
-fn heard_at_a(others: [Text], a_radios: Str = "", b_partners: Str = "A/x") -> List<Text> {
-  a = roof("A", 0.0, 0.0) + radio("x", 90, 36, "B/x") + a_radios
+fn heard_at_a(others: [Text], a_radios: Str = "", b_partners: [Text] = ["A/x"]) -> List<Text> {
+  a = roof("A", 0.0, 0.0) + radio("x", 90, 36, ["B/x"]) + a_radios
   b = roof("B", 1.0, 0.0) + radio("x", 270, 36, b_partners)
   stations = valley_of([a, b] + others).stations
   partner = stations.first_where(station => station.label == "B/x") else panic("B has a radio")
@@ -30,8 +30,8 @@ test "the loudest comes first, even from outside the beam or the same roof" {
 
 test "a sector's other clients take turns, but only if they really are its clients" {
   near_a = roof("C", 0.1, 0.0)
-  client = near_a + radio("x", 90, 36, "B/x")
-  expect heard_at_a([client], b_partners: "A/x C/x").is_empty()
+  client = near_a + radio("x", 90, 36, ["B/x"])
+  expect heard_at_a([client], b_partners: ["A/x", "C/x"]).is_empty()
   expect heard_at_a([client]) is [_]
-  expect heard_at_a([near_a + radio("x", 90, 37, "B/x")], b_partners: "A/x C/x") is [_]
+  expect heard_at_a([near_a + radio("x", 90, 37, ["B/x"])], b_partners: ["A/x", "C/x"]) is [_]
 }

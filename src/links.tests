@@ -6,33 +6,33 @@ fn defects_of(a_radios: Str, b_radios: Str, kilometers: F64 = 1.0) -> List<List<
   find(network, signal.free_space).map(link => link.defects)
 }
 
-const good_a = radio("x", 90, 36, "B/x")
-const good_b = radio("x", 270, 36, "A/x")
+const good_a = radio("x", 90, 36, ["B/x"])
+const good_b = radio("x", 270, 36, ["A/x"])
 
 test "radios that face and name each other make one link that works" {
   expect defects_of(good_a, good_b) == [[]]
-  expect defects_of(radio("x", 105, 36, "B/x"), radio("x", 255, 36, "A/x")) == [[]]
+  expect defects_of(radio("x", 105, 36, ["B/x"]), radio("x", 255, 36, ["A/x"])) == [[]]
 }
 
 test "the ends have to agree on a channel's center and its width" {
-  expect defects_of(good_a, radio("x", 270, 37, "A/x")) == [[:channels_differ]]
+  expect defects_of(good_a, radio("x", 270, 37, ["A/x"])) == [[:channels_differ]]
   expect defects_of(good_a, good_b + "width: 10") == [[:channels_differ]]
   expect defects_of(good_a, good_b.replace("channel: 36", "channel: 5180 MHz")) == [[]]
 }
 
 test "either end can point the wrong way" {
-  expect defects_of(radio("x", 106, 36, "B/x"), good_b) == [[:points_away(0, 90)]]
-  expect defects_of(good_a, radio("x", 90, 36, "A/x")) == [[:points_away(1, 270)]]
+  expect defects_of(radio("x", 106, 36, ["B/x"]), good_b) == [[:points_away(0, 90)]]
+  expect defects_of(good_a, radio("x", 90, 36, ["A/x"])) == [[:points_away(1, 270)]]
 }
 
 test "every defect of a link is found" {
-  expect defects_of(radio("x", 0, 36, "B/x"), radio("x", 0, 40))
+  expect defects_of(radio("x", 0, 36, ["B/x"]), radio("x", 0, 40))
     == [[:not_named_back, :channels_differ, :points_away(0, 90), :points_away(1, 270)]]
 }
 
 test "a partner has to exist, and to name the radio back" {
   expect defects_of(radio("x", 90, 36), good_b) == [[:not_named_back]]
-  expect defects_of(radio("x", 90, 36, "B/y C/x"), "")
+  expect defects_of(radio("x", 90, 36, ["B/y", "C/x"]), "")
     == [[:partner_is_missing], [:partner_is_missing]]
 }
 
@@ -46,7 +46,7 @@ test "roofs at the same position can't be aimed at each other" {
 }
 
 test "a sector has a link with each of its partners" {
-  expect defects_of(radio("x", 90, 36, "B/x B/y"), good_b + radio("y", 270, 40, "A/x"))
+  expect defects_of(radio("x", 90, 36, ["B/x", "B/y"]), good_b + radio("y", 270, 40, ["A/x"]))
     == [[], [:channels_differ]]
 }
 

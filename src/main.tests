@@ -1,11 +1,11 @@
 // These tests run the real main on a simulated machine.
 import server/scenarios { CommandResult, main_host, run_command, start_command, write_file }
-import ./samples { radio, roof }
+import ./samples { radio, roof, roof_at }
 
 // Runs a test's commands on a machine whose folder net has two roofs with a good link.
 fn with_tool(scene: fn()) {
-  hub = roof("Hub", 0.0, 0.0) + radio("east", 90, 36, "Mas/west")
-  mas = roof("Mas", 2.0, 0.0, homes: 3) + radio("west", 270, 36, "Hub/east")
+  hub = roof("Hub", 0.0, 0.0) + radio("east", 90, 36, ["Mas/west"])
+  mas = roof("Mas", 2.0, 0.0, homes: 3) + radio("west", 270, 36, ["Hub/east"])
   files: [(Str, [u8])] = [("net/hub.roof", hub), ("net/mas.ROOF", mas), ("docs/notes.txt", "hi")]
   scenarios.run(main, autostart: false, files: files, scene)
 }
@@ -130,7 +130,7 @@ test "options supply the formula" with scenarios {
 
     write_file(
       "net/hub.roof",
-      roof("Hub", 0.0, 0.0) + radio("east", 90, 36, "Mas/west") + radio("back", 270, 36),
+      roof("Hub", 0.0, 0.0) + radio("east", 90, 36, ["Mas/west"]) + radio("back", 270, 36),
     )
     expect run_command("net").exit_code == 1
     expect run_command("net --off-beam 40").exit_code == 0
@@ -145,7 +145,7 @@ test "the last of a repeated option counts" with scenarios {
     ("--sensitivity -10", "--sensitivity -85"),
   )
   with_tool(() => {
-    write_file("net/mas.ROOF", roof("Mas", 2.0, 0.0) + radio("west", 270, 40, "Hub/east"))
+    write_file("net/mas.ROOF", roof("Mas", 2.0, 0.0) + radio("west", 270, 40, ["Hub/east"]))
     expect run_command("net {first} {last}") == run_command("net {last}")
     expect run_command("net {first}") != run_command("net {last}")
   })
@@ -202,26 +202,17 @@ fn run_on(files: [Text], options: Str = "") -> CommandResult {
   result
 }
 
-fn roof_at(name: Str, latitude: F64, longitude: F64, homes: Int = 1, gateway: Str = "no") -> Text {
-  "roof: {name}\nlatitude: {latitude}\nlongitude: {longitude}\nhomes: {homes}\ngateway: {gateway}\n"
-}
-
-fn antenna(name: Str, direction: Int, beam: Int, megahertz: Int, partners: [Str]) -> Text {
-  "radio: {name}\ndirection: {direction}\nbeam: {beam}\nchannel: {megahertz} MHz\n"
-    + partners.map(partner => "partner: {partner}\n").join("")
-}
-
 // A gateway whose sector faces north, on 5500 MHz.
-fn ermita(partners: [Str]) -> Text {
-  roof_at("Ermita", 42.1, 2.3, gateway: "yes") + antenna("nord", 0, 120, 5500, partners)
+fn ermita(partners: [Text]) -> Text {
+  roof_at("Ermita", 42.1, 2.3, gateway: "yes") + radio("nord", 0, "5500 MHz", partners, beam: 120)
 }
 
 fn dish_to_ermita(direction: Int, megahertz: Int) -> Text {
-  antenna("ermita", direction, 20, megahertz, ["Ermita/nord"])
+  radio("ermita", direction, "{megahertz} MHz", ["Ermita/nord"], beam: 20)
 }
 
 // A hotspot that Ermita's sector hears.
-const bar = roof_at("Bar", 42.105, 2.3, gateway: "yes") + antenna("wifi", 0, 360, 5500, [])
+const bar = roof_at("Bar", 42.105, 2.3, gateway: "yes") + radio("wifi", 0, "5500 MHz", beam: 360)
 
 test "a sector's tied broken links go by name" with scenarios {
   files = [
@@ -377,7 +368,7 @@ test "names go by their letters, and accents only settle a tie" with scenarios {
     roof_at("Àngel", 42.11, 2.291) + dish_to_ermita(146, 5520),
     roof_at("Bosc", 42.11, 2.294) + dish_to_ermita(156, 5520),
     roof_at("Moli Nou", 42.11, 2.297) + dish_to_ermita(167, 5500),
-    roof_at("Molí", 42.11, 2.3) + antenna("dalt", 180, 20, 5500, ["Ermita/nord"]),
+    roof_at("Molí", 42.11, 2.3) + radio("dalt", 180, "5500 MHz", ["Ermita/nord"], beam: 20),
     roof_at("Moli", 42.11, 2.303) + dish_to_ermita(193, 5500),
     roof_at("Pucs", 42.11, 2.306) + dish_to_ermita(204, 5500),
     roof_at("Puça", 42.11, 2.309) + dish_to_ermita(214, 5500),
@@ -411,9 +402,9 @@ test "names go by their letters, and accents only settle a tie" with scenarios {
 
 test "a link goes by the end that's shown first" with scenarios {
   files = [
-    ermita(["Bosc/ermita"]) + antenna("est", 90, 20, 5600, ["Vila/ermita"]),
+    ermita(["Bosc/ermita"]) + radio("est", 90, "5600 MHz", ["Vila/ermita"], beam: 20),
     roof_at("Bosc", 42.11, 2.3) + dish_to_ermita(180, 5520),
-    roof_at("Vila", 42.1, 2.32) + antenna("ermita", 270, 20, 5620, ["Ermita/est"]),
+    roof_at("Vila", 42.1, 2.32) + radio("ermita", 270, "5620 MHz", ["Ermita/est"], beam: 20),
   ]
   stdout = """
     3 roofs, 4 radios, 2 links: 0 good, 2 broken, 0 with interference.
@@ -463,7 +454,7 @@ test "a center with a slipped digit is pointed out, at both ends or at one" with
 
 test "a center can be on the edge of a band" with scenarios {
   hotspots = [2400, 2500, 4900, 7125, 24_000, 24_250, 57_000, 71_000].map(
-    center => antenna("prova {center}", 0, 360, center, [])
+    center => radio("prova {center}", 0, "{center} MHz", beam: 360)
   )
   stdout = "1 roof, 8 radios, 0 links: 0 good, 0 broken, 0 with interference.\n"
     + "Every home has a working route to the internet.\n"
@@ -504,7 +495,7 @@ test "a partner is found when it's typed with ´ or ŀ" with scenarios {
 }
 
 test "a comment doesn't swallow the lines that an editor shows below it" with scenarios {
-  hotspot = "# for customers\n" + antenna("wifi", 0, 360, 5500, [])
+  hotspot = "# for customers\n" + radio("wifi", 0, "5500 MHz", beam: 360)
   pasted =
     roof_at("Bar", 42.105, 2.3, gateway: "yes") + hotspot.replace("\n", each("\r", "\u{2028}"))
   files = linked_on("100")[..2] + [pasted]
@@ -514,7 +505,13 @@ test "a comment doesn't swallow the lines that an editor shows below it" with sc
 
 // A radio that's named after the roof that it faces. Its partner there is named after its own roof.
 fn dish(own_roof: Str, far_roof: Str, direction: Int, megahertz: Int) -> Text {
-  antenna(far_roof.lower_ascii(), direction, 20, megahertz, ["{far_roof}/{own_roof.lower_ascii()}"])
+  radio(
+    far_roof.lower_ascii(),
+    direction,
+    "{megahertz} MHz",
+    ["{far_roof}/{own_roof.lower_ascii()}"],
+    beam: 20,
+  )
 }
 
 const ajuntament = roof_at("Ajuntament", 42.1, 2.3, homes: 0, gateway: "yes")
@@ -570,7 +567,8 @@ test "a misspelled radio behind a broken link doesn't hide its homes" with scena
     roof_at("Coll", 42.11, 2.3, homes: 0)
       + dish("Coll", "Ajuntament", 180, 5200)
       + dish("Coll", "Vila", 0, 5500),
-    roof_at("Vila", 42.12, 2.3, homes: 40) + antenna("coll", 180, 20, 5500, ["Coll/vial"]),
+    roof_at("Vila", 42.12, 2.3, homes: 40)
+      + radio("coll", 180, "5500 MHz", ["Coll/vial"], beam: 20),
   ]
   stdout = """
     3 roofs, 4 radios, 3 links: 0 good, 3 broken, 0 with interference.
@@ -598,7 +596,7 @@ test "homes aren't added to a route with more repairs, or to a link that works" 
     roof_at("Bosc", 42.11, 2.29, homes: 0)
       + dish("Bosc", "Ajuntament", 143, 5180)
       + dish("Bosc", "Pont", 0, 5220)
-      + antenna("wifi", 0, 360, 5180, []),
+      + radio("wifi", 0, "5180 MHz", beam: 360),
     roof_at("Coll", 42.11, 2.31, homes: 0)
       + dish("Coll", "Ajuntament", 217, 5320)
       + dish("Coll", "Torre", 0, 5500),
@@ -649,7 +647,7 @@ test "homes aren't added to a route with more repairs, or to a link that works" 
 
 test "a plan follows the report, and changes neither the exit code nor a file" with scenarios {
   with_tool(() => {
-    mas = roof("Mas", 2.0, 0.0, homes: 3) + radio("west", 270, 40, "Hub/east")
+    mas = roof("Mas", 2.0, 0.0, homes: 3) + radio("west", 270, 40, ["Hub/east"])
     write_file("net/mas.ROOF", mas)
     write_file("net/alone.roof", roof("Alone", 5.0, 5.0, homes: 2026))
     plan = """
@@ -684,7 +682,7 @@ test "a hotspot is moved, and then one end of a mismatched link" with scenarios 
       + dish("Moli", "Granja", 90, 5220),
     roof_at("Granja", 42.1, 2.336364)
       + dish("Granja", "Moli", 270, 5240)
-      + antenna("era", 0, 360, 5180, [])
+      + radio("era", 0, "5180 MHz", beam: 360)
       + "power: 17\n",
     roof_at("Puig", 42.126978, 2.3, homes: 2) + dish("Puig", "Vila", 210, 5660),
   ]
@@ -719,47 +717,59 @@ test "a hotspot is moved, and then one end of a mismatched link" with scenarios 
 test "one step for a sector clears all that it clashes with" with scenarios {
   files = [
     roof_at("Alt", 42.1, 2.3, homes: 2, gateway: "yes")
-      + antenna("est", 90, 120, 5500, [
-        "Mas 1/dish", "Mas 2/dish", "Mas 3/dish", "Mas 4/dish", "Mas 5/dish",
-      ])
+      + radio(
+        "est",
+        90,
+        "5500 MHz",
+        ["Mas 1/dish", "Mas 2/dish", "Mas 3/dish", "Mas 4/dish", "Mas 5/dish"],
+        beam: 120,
+      )
       + "power: 14\ngain: 16\n"
-      + antenna("pati", 0, 360, 5520, []),
+      + radio("pati", 0, "5520 MHz", beam: 360),
     roof_at("Baix", 42.1, 2.372727, homes: 2, gateway: "yes")
-      + antenna("oest", 270, 120, 5500, [
-        "Torre 1/dish", "Torre 2/dish", "Torre 3/dish", "Torre 4/dish", "Torre 5/dish",
-        "Torre 6/dish",
-      ])
+      + radio(
+        "oest",
+        270,
+        "5500 MHz",
+        [
+          "Torre 1/dish", "Torre 2/dish", "Torre 3/dish", "Torre 4/dish", "Torre 5/dish",
+          "Torre 6/dish",
+        ],
+        beam: 120,
+      )
       + "power: 14\ngain: 16\n",
     roof_at("Mas 1", 42.094604, 2.312121)
-      + antenna("dish", 301, 20, 5500, ["Alt/est"])
+      + radio("dish", 301, "5500 MHz", ["Alt/est"], beam: 20)
       + "power: 10\n",
     roof_at("Mas 2", 42.097302, 2.312121)
-      + antenna("dish", 287, 20, 5500, ["Alt/est"])
+      + radio("dish", 287, "5500 MHz", ["Alt/est"], beam: 20)
       + "power: 10\n",
-    roof_at("Mas 3", 42.1, 2.312121) + antenna("dish", 270, 20, 5500, ["Alt/est"]) + "power: 10\n",
+    roof_at("Mas 3", 42.1, 2.312121)
+      + radio("dish", 270, "5500 MHz", ["Alt/est"], beam: 20)
+      + "power: 10\n",
     roof_at("Mas 4", 42.102698, 2.312121)
-      + antenna("dish", 253, 20, 5500, ["Alt/est"])
+      + radio("dish", 253, "5500 MHz", ["Alt/est"], beam: 20)
       + "power: 10\n",
     roof_at("Mas 5", 42.105396, 2.312121)
-      + antenna("dish", 239, 20, 5500, ["Alt/est"])
+      + radio("dish", 239, "5500 MHz", ["Alt/est"], beam: 20)
       + "power: 10\n",
     roof_at("Torre 1", 42.093705, 2.360606, homes: 3)
-      + antenna("dish", 55, 20, 5500, ["Baix/oest"])
+      + radio("dish", 55, "5500 MHz", ["Baix/oest"], beam: 20)
       + "power: 10\n",
     roof_at("Torre 2", 42.096403, 2.360606)
-      + antenna("dish", 68, 20, 5500, ["Baix/oest"])
+      + radio("dish", 68, "5500 MHz", ["Baix/oest"], beam: 20)
       + "power: 10\n",
     roof_at("Torre 3", 42.099101, 2.360606)
-      + antenna("dish", 84, 20, 5500, ["Baix/oest"])
+      + radio("dish", 84, "5500 MHz", ["Baix/oest"], beam: 20)
       + "power: 10\n",
     roof_at("Torre 4", 42.101799, 2.360606)
-      + antenna("dish", 101, 20, 5500, ["Baix/oest"])
+      + radio("dish", 101, "5500 MHz", ["Baix/oest"], beam: 20)
       + "power: 10\n",
     roof_at("Torre 5", 42.104496, 2.360606)
-      + antenna("dish", 117, 20, 5500, ["Baix/oest"])
+      + radio("dish", 117, "5500 MHz", ["Baix/oest"], beam: 20)
       + "power: 10\n",
     roof_at("Torre 6", 42.107194, 2.360606)
-      + antenna("dish", 129, 20, 5500, ["Baix/oest"])
+      + radio("dish", 129, "5500 MHz", ["Baix/oest"], beam: 20)
       + "power: 10\n",
   ]
   stdout = """
@@ -893,9 +903,9 @@ test "a step keeps its band and its signals, and stays clear of hotspots both wa
       + dish("Moli", "Vila", 270, 5200)
       + "power: 10\ngain: 16\n",
     roof_at("Puig", 42.1, 2.348485, gateway: "yes")
-      + antenna("fluix", 0, 360, 5240, [])
+      + radio("fluix", 0, "5240 MHz", beam: 360)
       + "power: -10\ngain: 20\n"
-      + antenna("fort", 0, 360, 5260, [])
+      + radio("fort", 0, "5260 MHz", beam: 360)
       + "power: 30\ngain: -10\n",
   ]
   stdout = """
@@ -921,7 +931,7 @@ test "a group with a missing partner isn't moved, and its trouble is listed" wit
     roof_at("Vila", 42.1, 2.3, gateway: "yes")
       + dish("Vila", "Moli", 90, 5180)
       + dish("Vila", "Serra", 180, 5180)
-      + antenna("puig", 0, 20, 5500, ["Puig/vila", "Font/vila"]),
+      + radio("puig", 0, "5500 MHz", ["Puig/vila", "Font/vila"], beam: 20),
     roof_at("Moli", 42.1, 2.324242, homes: 5) + dish("Moli", "Vila", 270, 5180),
     roof_at("Puig", 42.117986, 2.3, homes: 2) + dish("Puig", "Vila", 180, 5520),
   ]
@@ -996,12 +1006,12 @@ test "after each step, the plan starts again from the top" with scenarios {
 test "Cel·la goes between Cella and Celler, and a good network needs no step" with scenarios {
   files = [
     roof_at("Vila", 42.1, 2.3, gateway: "yes")
-      + antenna("r0", 90, 20, 5500, ["Celler/vila"])
-      + antenna("r1", 0, 20, 5520, ["Cel·la/vila"])
-      + antenna("r2", 180, 20, 5540, ["Cella/vila"]),
-    roof_at("Celler", 42.1, 2.324242) + antenna("vila", 270, 20, 5500, ["Vila/r0"]),
-    roof_at("Cel·la", 42.117986, 2.3) + antenna("vila", 180, 20, 5520, ["Vila/r1"]),
-    roof_at("Cella", 42.082014, 2.3) + antenna("vila", 0, 20, 5540, ["Vila/r2"]),
+      + radio("r0", 90, "5500 MHz", ["Celler/vila"], beam: 20)
+      + radio("r1", 0, "5520 MHz", ["Cel·la/vila"], beam: 20)
+      + radio("r2", 180, "5540 MHz", ["Cella/vila"], beam: 20),
+    roof_at("Celler", 42.1, 2.324242) + radio("vila", 270, "5500 MHz", ["Vila/r0"], beam: 20),
+    roof_at("Cel·la", 42.117986, 2.3) + radio("vila", 180, "5520 MHz", ["Vila/r1"], beam: 20),
+    roof_at("Cella", 42.082014, 2.3) + radio("vila", 0, "5540 MHz", ["Vila/r2"], beam: 20),
   ]
   stdout = """
     4 roofs, 6 radios, 3 links: 3 good, 0 broken, 0 with interference.
@@ -1041,18 +1051,19 @@ const small_valley: List<Text> = [
     + dish("Vila", "Ermita", 0, 5300),
   roof_at("Moli", 42.1, 2.315, homes: 6)
     + dish("Moli", "Vila", 270, 5180)
-    + antenna("granja", 127, 20, 5220, ["La Granja/moli"]),
+    + radio("granja", 127, "5220 MHz", ["La Granja/moli"], beam: 20),
   roof_at("La Granja", 42.095, 2.324)
-    + antenna("moli", 307, 20, 5240, ["Moli/granja"])
-    + antenna("era", 0, 360, 5180, [])
+    + radio("moli", 307, "5240 MHz", ["Moli/granja"], beam: 20)
+    + radio("era", 0, "5180 MHz", beam: 360)
     + "gain: 8\n",
   roof_at("Ermita", 42.12, 2.3, homes: 0)
     + dish("Ermita", "Vila", 180, 5300)
-    + antenna("puig", 71, 20, 5660, ["Can Puig/ermita"])
-    + antenna("l'andreu", 105, 20, 5700, ["Ca l'Andreu/ermita"]),
-  roof_at("Can Puig", 42.125, 2.32, homes: 3) + antenna("ermita", 251, 20, 5660, ["Ermita/puig"]),
+    + radio("puig", 71, "5660 MHz", ["Can Puig/ermita"], beam: 20)
+    + radio("l'andreu", 105, "5700 MHz", ["Ca l'Andreu/ermita"], beam: 20),
+  roof_at("Can Puig", 42.125, 2.32, homes: 3)
+    + radio("ermita", 251, "5660 MHz", ["Ermita/puig"], beam: 20),
   roof_at("Ca l'Andreu", 42.115, 2.325, homes: 2)
-    + antenna("ermita", 255, 20, 5700, ["Ermita/l'andreu"]),
+    + radio("ermita", 255, "5700 MHz", ["Ermita/l'andreu"], beam: 20),
 ]
 
 test "a roof's page has just its faults, with their numbers" with scenarios {
@@ -1135,7 +1146,7 @@ test "a fault concerns a roof that's only heard, or that lacks the radio named" 
       + dish("Vila", "Serra", 180, 5600),
     roof_at("Moli", 42.1, 2.315, homes: 6) + dish("Moli", "Vila", 270, 5180),
     roof_at("Escola", 42.1, 2.32, gateway: "yes")
-      + antenna("pati", 0, 360, 5180, [])
+      + radio("pati", 0, "5180 MHz", beam: 360)
       + "power: 17\n",
     roof_at("Puig", 42.12, 2.3, homes: 3) + dish("Puig", "Escola", 143, 5500),
     roof_at("Serra", 42.08, 2.3, homes: 2) + dish("Serra", "Vila", 0, 5620),
@@ -1162,12 +1173,12 @@ test "a fault concerns a roof that's only heard, or that lacks the radio named" 
 
 // A gateway with a sector for Alzina and Bosc, and a link to Obaga.
 const nord = roof_at("Nord", 42.14, 2.3, homes: 0, gateway: "yes")
-  + antenna("sector", 180, 120, 5500, ["Alzina/nord", "Bosc/nord"])
+  + radio("sector", 180, "5500 MHz", ["Alzina/nord", "Bosc/nord"], beam: 120)
   + "power: 14\ngain: 16\n"
   + dish("Nord", "Obaga", 270, 2412)
 
 fn client_of(sector: Str, direction: Int) -> Text {
-  antenna(sector.lower_ascii(), direction, 20, 5500, ["{sector}/sector"]) + "power: 10\n"
+  radio(sector.lower_ascii(), direction, "5500 MHz", ["{sector}/sector"], beam: 20) + "power: 10\n"
 }
 
 test "a step that retunes my radio is shown, though it's for another roof's fault" with scenarios {
@@ -1175,7 +1186,7 @@ test "a step that retunes my radio is shown, though it's for another roof's faul
     nord,
     roof_at("Alzina", 42.135, 2.306, homes: 4)
       + client_of("Nord", 318)
-      + antenna("vell", 130, 20, 5500, ["Castell/alzina"])
+      + radio("vell", 130, "5500 MHz", ["Castell/alzina"], beam: 20)
       + "power: 0\ngain: 5\n",
     roof_at("Bosc", 42.13, 2.288) + client_of("Nord", 42),
     roof_at("Obaga", 42.14, 2.28, homes: 9) + dish("Obaga", "Nord", 90, 2437),
@@ -1201,7 +1212,7 @@ test "a step for a radio that my fault hears is shown, as is my trouble that's l
   files = [
     nord,
     roof_at("Sud", 42.1, 2.3, homes: 0, gateway: "yes")
-      + antenna("sector", 0, 120, 5500, ["Coll/sud", "Deu/sud", "Era/sud"])
+      + radio("sector", 0, "5500 MHz", ["Coll/sud", "Deu/sud", "Era/sud"], beam: 120)
       + "power: 14\ngain: 16\n"
       + dish("Sud", "Torre", 270, 2462),
     roof_at("Alzina", 42.135, 2.306, homes: 4) + client_of("Nord", 318),
@@ -1210,10 +1221,10 @@ test "a step for a radio that my fault hears is shown, as is my trouble that's l
     roof_at("Deu", 42.105, 2.294, homes: 2) + client_of("Sud", 138),
     roof_at("Era", 42.104, 2.293)
       + client_of("Sud", 128)
-      + antenna("font", 270, 5, 24100, ["Font/era"]),
+      + radio("font", 270, "24100 MHz", ["Font/era"], beam: 5),
     roof_at("Obaga", 42.14, 2.28, homes: 2) + dish("Obaga", "Nord", 90, 2437),
     roof_at("Torre", 42.1, 2.28, homes: 9) + dish("Torre", "Sud", 90, 2437),
-    roof_at("Font", 42.104, 2.289) + antenna("era", 90, 5, 24150, ["Era/font"]),
+    roof_at("Font", 42.104, 2.289) + radio("era", 90, "24150 MHz", ["Era/font"], beam: 5),
   ]
   stdout = """
     10 roofs, 13 radios, 8 links: 0 good, 3 broken, 5 with interference.
@@ -1312,9 +1323,9 @@ test "a page also has the step that frees the channel for one of its own" with s
 
 // A gateway whose radio faces Alzina, and names no partner.
 const silent_vila =
-  roof_at("Vila", 42.0, 2.0, homes: 0, gateway: "yes") + antenna("alzina", 0, 20, 5180, [])
+  roof_at("Vila", 42.0, 2.0, homes: 0, gateway: "yes") + radio("alzina", 0, "5180 MHz", beam: 20)
 
-const slip_for_vila = antenna("vila", 180, 20, 5180, ["Vial/alzina"])
+const slip_for_vila = radio("vila", 180, "5180 MHz", ["Vial/alzina"], beam: 20)
 
 test "a page says that its roof is cut off, and shows the misspelled roof on its way out"
     with scenarios {
@@ -1327,11 +1338,12 @@ test "a page says that its roof is cut off, and shows the misspelled roof on its
     ("Torre", 2.01, 217),
   ]
   partners = clients.map(client => "{client.0}/alzina")
-  sector = antenna("nord", 0, 120, 5500, partners.map(name => name[..])) + "gain: 16\n"
+  sector = radio("nord", 0, "5500 MHz", partners, beam: 120) + "gain: 16\n"
   var files: List<Text> = [silent_vila, roof_at("Alzina", 42.01, 2.0) + slip_for_vila + sector]
   for (name, longitude, direction) in clients {
     files.push(
-      roof_at(name, 42.02, longitude) + antenna("alzina", direction, 20, 5500, ["Alzina/nord"])
+      roof_at(name, 42.02, longitude)
+        + radio("alzina", direction, "5500 MHz", ["Alzina/nord"], beam: 20)
     )
   }
 
@@ -1359,7 +1371,7 @@ test "a link to an unknown roof concerns a roof behind a broken link, and not on
       + dish("Bosc", "Torre", 0, 5560)
       + dish("Bosc", "Mas", 90, 5600),
     roof_at("Torre", 42.03, 2.0, homes: 0) + dish("Torre", "Bosc", 180, 5560),
-    roof_at("Illa", 42.0, 2.03, homes: 4) + antenna("vila", 270, 20, 5660, ["Pont/illa"]),
+    roof_at("Illa", 42.0, 2.03, homes: 4) + radio("vila", 270, "5660 MHz", ["Pont/illa"], beam: 20),
     roof_at("Mas", 42.02, 2.02) + dish("Mas", "Bosc", 270, 5620),
   ]
   stdout = """
@@ -1510,7 +1522,7 @@ test "roofs aren't too far apart if good aim would give just the sensitivity" wi
 test "a step says so if its link is still broken after the plan, on a page too" with scenarios {
   files = [
     roof_at("Vila", 42.0, 2.0, homes: 0, gateway: "yes")
-      + antenna("bosc", 0, 20, 5180, ["Bosc/vila", "Deu/coll"])
+      + radio("bosc", 0, "5180 MHz", ["Bosc/vila", "Deu/coll"], beam: 20)
       + dish("Vila", "Era", 270, 5220),
     roof_at("Bosc", 42.009, 2.0) + dish("Bosc", "Vila", 180, 5180),
     roof_at("Coll", 42.0, 2.048, homes: 0, gateway: "yes")

@@ -10,8 +10,8 @@ fn obstacle_to(item: Str, files: [Text]) -> Obstacle? {
   )
 }
 
-const a = roof("A", 0.0, 0.0) + radio("x", 90, 36, "B/x")
-const b = roof("B", 1.0, 0.0) + radio("x", 270, 36, "A/x")
+const a = roof("A", 0.0, 0.0) + radio("x", 90, 36, ["B/x"])
+const b = roof("B", 1.0, 0.0) + radio("x", 270, 36, ["A/x"])
 
 test "a group that names a partner that doesn't exist stays where it is" {
   expect obstacle_to("100", [a, b]) is none
@@ -34,7 +34,7 @@ test "a hotspot on an overlapping channel is in the way, whether it hears or is 
 }
 
 test "a member that wouldn't take turns keeps the group from sharing a channel" {
-  client = roof("C", 2.0, 0.0) + radio("x", 270, 44, "A/x")
+  client = roof("C", 2.0, 0.0) + radio("x", 270, 44, ["A/x"])
   expect obstacle_to("100", [a + "partner: C/x", b, client]) is none
   expect obstacle_to("100", [a, b, client]) == :unsuited
 }

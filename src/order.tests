@@ -3,7 +3,7 @@ import random
 import unicode
 import ./audit
 import ./report { Report }
-import ./samples
+import ./samples { radio }
 import ./signal
 
 // Both lists are in order of their names.
@@ -39,13 +39,12 @@ fn files_of(plans: [Plan], seed: u64) -> List<Text> {
   var rng = random.new(seed), files = List<Text>()
   for roof, roof_name in roof_names {
     var radios = List<Text>()
-    for radio, radio_name in radio_names {
-      partners = partners_of(End { roof, radio }, plans)
-        .map(end => "partner: {roof_names[end.roof].upper_ascii()}/{radio_names[end.radio]}\n")
+    for at, radio_name in radio_names {
+      partners = partners_of(End { roof, radio: at }, plans)
+        .map(end => "{roof_names[end.roof].upper_ascii()}/{radio_names[end.radio]}")
       if partners.is_empty() { continue }
-      settings =
-        "radio: {radio_name}\ndirection: 0\nbeam: 360\nchannel: {[36, 100, 100, 100][radio]}\n"
-      radios.push(settings + shuffled(partners, edit rng).join(""))
+      channel = [36, 100, 100, 100][at]
+      radios.push(radio(radio_name, 0, channel, shuffled(partners, edit rng), beam: 360))
     }
 
     if radios.is_empty() { continue }
@@ -113,11 +112,6 @@ const ordered_names: List<Text> = [
   "Raix", "sé", "Següent", "Seguit", "Úrsula", "Vila",
 ]
 
-fn omni(name: Str, partners: [Text]) -> Text {
-  "radio: {name}\ndirection: 0\nbeam: 360\nchannel: 36\n"
-    + partners.map(partner => "partner: {partner}\n").join("")
-}
-
 // The report has both texts, in this order.
 fn expect_order(files: [Text], first: Str, second: Str) {
   network = samples.valley_of(files)
@@ -138,25 +132,36 @@ test "any two names have one order, wherever the report lists them" {
 
       // Roofs that are cut off, and the ends of a link.
       expect_order([hub, other, one], "({first}, ", " {later})")
-      linked: List<Text> = [other + omni("x", ["{first}/x"]), one + omni("x", ["{later}/x"])]
+      linked: List<Text> = [
+        other + radio("x", 0, 36, ["{first}/x"], beam: 360),
+        one + radio("x", 0, 36, ["{later}/x"], beam: 360),
+      ]
       expect_order(linked, "{first}/x <->", "<-> {later}/x")
 
       // Links from a roof's radios, and links to roofs and to radios that don't exist.
       expect_order(
-        [hub + omni(later, ["Z/x"]) + omni(first, ["Z/x"])],
+        [hub + radio(later, 0, 36, ["Z/x"], beam: 360) + radio(first, 0, 36, ["Z/x"], beam: 360)],
         "/{first} <->",
         "/{later} <->",
       )
-      expect_order([hub + omni("x", ["{later}/a", "{first}/b"])], " {first}/b", " {later}/a")
-      expect_order([hub + omni("x", ["Z/{later}", "Z/{first}"])], "Z/{first} is", "Z/{later} is")
+      expect_order(
+        [hub + radio("x", 0, 36, ["{later}/a", "{first}/b"], beam: 360)],
+        " {first}/b",
+        " {later}/a",
+      )
+      expect_order(
+        [hub + radio("x", 0, 36, ["Z/{later}", "Z/{first}"], beam: 360)],
+        "Z/{first} is",
+        "Z/{later} is",
+      )
 
       // Transmitters that are equally loud.
       link: List<Text> = [
-        hub + omni("x", ["Z/x"]),
-        samples.roof("Z", 0.0, 0.1) + omni("x", ["Hub/x"]),
+        hub + radio("x", 0, 36, ["Z/x"], beam: 360),
+        samples.roof("Z", 0.0, 0.1) + radio("x", 0, 36, ["Hub/x"], beam: 360),
       ]
       expect_order(
-        link + [other + omni("x", []), one + omni("x", [])],
+        link + [other + radio("x", 0, 36, beam: 360), one + radio("x", 0, 36, beam: 360)],
         " {first}/x at",
         " {later}/x at",
       )

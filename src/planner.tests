@@ -13,11 +13,11 @@ fn plan_for(list: Str, files: [Text]) -> List<Text> {
 
 // A link from Hub to a roof that's so many kilometers east.
 fn link_to(name: Str, east: F64, channel: Int, homes: Int = 1) -> Text {
-  roof(name, east, 0.0, homes) + radio("w", 270, channel, "Hub/{name}")
+  roof(name, east, 0.0, homes) + radio("w", 270, channel, ["Hub/{name}"])
 }
 
 fn hub(name: Str, channel: Int) -> Text {
-  roof("Hub", 0.0, 0.0) + radio(name, 90, channel, "{name}/w")
+  roof("Hub", 0.0, 0.0) + radio(name, 90, channel, ["{name}/w"])
 }
 
 fn hotspot(name: Str, channel: Int) -> Text { roof(name, 0.5, 0.0) + radio("wifi", 270, channel) }
@@ -35,7 +35,7 @@ test "the fewest radios change, and only then does the list's order count" {
 }
 
 test "a neighbor moves before the link's own group, unless that changes more radios" {
-  files: List<Text> = [hub("A", 36) + radio("B", 90, 36, "B/w"), link_to("A", 1.0, 36, homes: 5)]
+  files: List<Text> = [hub("A", 36) + radio("B", 90, 36, ["B/w"]), link_to("A", 1.0, 36, homes: 5)]
   expect plan_for("100", files + [link_to("B", 2.0, 36)]) == ["5500: B/w Hub/B"]
 
   second_client = link_to("C", 3.0, 36).replace("Hub/C", "Hub/B")

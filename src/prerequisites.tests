@@ -18,8 +18,8 @@ fn needed_for_last(list: Str, files: [Text]) -> List<Text> {
 // A link that runs 1 km east, and has the channels given at its ends.
 fn link(name: Str, north: F64, near: Int, far: Int, power: Int = 20) -> List<Text> {
   [
-    roof("{name}1", 0.0, north) + radio("x", 90, near, "{name}2/x") + "power: {power}\n",
-    roof("{name}2", 1.0, north) + radio("x", 270, far, "{name}1/x") + "power: {power}\n",
+    roof("{name}1", 0.0, north) + radio("x", 90, near, ["{name}2/x"]) + "power: {power}\n",
+    roof("{name}2", 1.0, north) + radio("x", 270, far, ["{name}1/x"]) + "power: {power}\n",
   ]
 }
 
@@ -47,8 +47,8 @@ test "it's enough for either link to hear the other" {
 fn with_hotspot(power: Int) -> List<Text> {
   link("B", 0.0, 36, 40) + [
     roof("Bar", 0.5, 0.0) + radio("wifi", 0, 100) + "width: 10\npower: {power}\n",
-    roof("A1", 0.5, 1.0) + radio("x", 180, 100, "A2/x Nowhere/x") + "power: -30\ngain: 30\n",
-    roof("A2", 0.5, 0.99) + radio("x", 0, 100, "A1/x") + "power: -30\n",
+    roof("A1", 0.5, 1.0) + radio("x", 180, 100, ["A2/x", "Nowhere/x"]) + "power: -30\ngain: 30\n",
+    roof("A2", 0.5, 0.99) + radio("x", 0, 100, ["A1/x"]) + "power: -30\n",
   ]
 }
 

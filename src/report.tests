@@ -8,10 +8,10 @@ fn report_on(files: [Text], shows_all: Bool = false, page_for: Str? = none) -> T
   Report { network, findings, formula, shows_all, roof: chosen }.text()
 }
 
-const hub = roof("Hub", 0.0, 0.0) + radio("e", 90, 36, "Mas/w")
+const hub = roof("Hub", 0.0, 0.0) + radio("e", 90, 36, ["Mas/w"])
 
 test "a good link is only listed on request" {
-  mas = roof("Mas", 1.0, 0.0) + radio("w", 270, 36, "Hub/e") + "power: 10"
+  mas = roof("Mas", 1.0, 0.0) + radio("w", 270, 36, ["Hub/e"]) + "power: 10"
   summary = """
     2 roofs, 2 radios, 1 link: 1 good, 0 broken, 0 with interference.
     Every home has a working route to the internet.
@@ -39,7 +39,7 @@ test "mismatched ends" {
 }
 
 test "each other defect has its own words" {
-  west = radio("w", 270, 36, "Hub/e")
+  west = radio("w", 270, 36, ["Hub/e"])
   expect report_on([hub]).ends_with("depend on it.\n   No file describes a roof named Mas.\n")
   expect report_on([hub, roof("Mas", 1.0, 0.0)]).ends_with("   Mas has no radio named w.\n")
   expect report_on([hub, roof("Mas", 0.0, 0.0) + west]).contains("have the same position")
@@ -49,7 +49,7 @@ test "each other defect has its own words" {
 }
 
 test "long lists are cut short, unless all is asked for" {
-  var files: List<Text> = [hub, roof("Mas", 1.0, 0.0) + radio("w", 270, 36, "Hub/e")]
+  var files: List<Text> = [hub, roof("Mas", 1.0, 0.0) + radio("w", 270, 36, ["Hub/e"])]
   for n in 2..=8 { files.push(roof("N{n}", F64(n), 0.0) + radio("x", 270, 38)) }
 
   expect report_on(files) == """
@@ -77,7 +77,7 @@ test "long lists are cut short, unless all is asked for" {
 }
 
 test "a fault concerns a roof whose radio is too far down its list to be printed" {
-  var files: List<Text> = [hub, roof("Mas", 1.0, 0.0) + radio("w", 270, 36, "Hub/e")]
+  var files: List<Text> = [hub, roof("Mas", 1.0, 0.0) + radio("w", 270, 36, ["Hub/e"])]
   for n in 2..=8 { files.push(roof("N{n}", F64(n), 0.0) + radio("x", 270, 38)) }
 
   whole = report_on(files)
@@ -91,7 +91,7 @@ test "a fault concerns a roof whose radio is too far down its list to be printed
 test "a roof with no good link gets no heading for them" {
   files: List<Text> = [
     hub,
-    roof("Mas", 1.0, 0.0) + radio("w", 270, 36, "Hub/e"),
+    roof("Mas", 1.0, 0.0) + radio("w", 270, 36, ["Hub/e"]),
     roof("Bar", 5.0, 5.0),
   ]
   expect report_on(files, shows_all: true, page_for: "Bar")
@@ -99,7 +99,7 @@ test "a roof with no good link gets no heading for them" {
 }
 
 test "a page's counts have commas, and its faults' numbers don't" {
-  missing = List.filled_by(1001, at => "Mas/x{at.zero_pad(4)}").join(" ")
+  missing = List.filled_by(1001, at => "Mas/x{at.zero_pad(4)}")
   files: List<Text> = [roof("Hub", 0.0, 0.0) + radio("e", 90, 36, missing), roof("Mas", 1.0, 0.0)]
   page = report_on(files, page_for: "Mas")
   expect page.lines()[2] == "Faults that concern Mas: 1,001 of 1,001."

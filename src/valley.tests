@@ -2,7 +2,7 @@ import ./drawn { LinkCount, RoofCount, Site }
 import ./samples { radio, roof, valley_of }
 
 test "partners are looked up by name, whatever the order of the files" {
-  a = roof("A", 0.0, 0.0) + radio("x", 0, 36, "b/Y B/nope C/x")
+  a = roof("A", 0.0, 0.0) + radio("x", 0, 36, ["b/Y", "B/nope", "C/x"])
   b = roof("B", 0.0, 1.0) + radio("z", 0, 36) + radio("y", 0, 36)
   stations = valley_of([b, a]).stations
   expect stations == valley_of([a, b]).stations
@@ -13,7 +13,7 @@ test "partners are looked up by name, whatever the order of the files" {
 
 test "a roof is found by any spelling that a partner's could have, and by no other" {
   network = valley_of([
-    roof("Molí", 0.0, 0.0) + radio("x", 0, 36, "Font/x"),
+    roof("Molí", 0.0, 0.0) + radio("x", 0, 36, ["Font/x"]),
     roof("La Cel·la", 1.0, 0.0),
     roof("Ca l'Andreu", 2.0, 0.0),
   ])
@@ -24,8 +24,8 @@ test "a roof is found by any spelling that a partner's could have, and by no oth
 }
 
 test "a retuned valley is the one that the edited files describe" {
-  a = roof("A", 0.0, 0.0) + radio("x", 0, 36, "B/y")
-  b = roof("B", 0.0, 1.0) + radio("z", 0, 40) + radio("y", 0, 44, "A/x")
+  a = roof("A", 0.0, 0.0) + radio("x", 0, 36, ["B/y"])
+  b = roof("B", 0.0, 1.0) + radio("z", 0, 40) + radio("y", 0, 44, ["A/x"])
   var network = valley_of([a, b])
   network.retune(1, roofs.parse_channels("5590/40")[0])
   expect network == valley_of([a, b.replace("channel: 44", "channel: 5590 MHz\nwidth: 40")])

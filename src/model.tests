@@ -1,11 +1,9 @@
 // Compares the whole printed report with a slow and obvious model, on small drawn valleys. The
 // model has its own geometry, and uses none of the program's rules.
 import random
-import ./audit
+import ./checked { check }
 import ./drawn { Antenna, Band, Drawing, LinkCount, RoofCount, Site, decibels, degrees, nearest }
-import ./report { Report }
 import ./roofs { Decibels }
-import ./samples
 import ./signal { Coefficient, Formula }
 
 // The formula's coefficients are in hundredths, and the rest in tenths of a decibel.
@@ -336,10 +334,7 @@ pub fn Model.report(self) -> Text {
 
 // The program's own report on the model's valley.
 fn printed_report(model: Model) -> Text {
-  network = samples.valley_of(model.drawing.files())
-  formula = model.numbers.formula()
-  findings = audit.run(network, formula)
-  Report { network, findings, formula, shows_all: model.shows_all }.text()
+  check(model.drawing.files(), model.numbers.formula()).text(model.shows_all)
 }
 
 // Returns the report that both agree on.

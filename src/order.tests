@@ -1,10 +1,8 @@
 // Checks the order of the printed report, on generated valleys whose names are awkward to sort.
 import random
 import unicode
-import ./audit
-import ./report { Report }
+import ./checked { check }
 import ./samples { radio }
-import ./signal
 
 // Both lists are in order of their names.
 const roof_names: List<Text> = ["Àngel", "bosc", "Hub", "Mas", "Màs", "Mas Nou"]
@@ -55,9 +53,7 @@ fn files_of(plans: [Plan], seed: u64) -> List<Text> {
 }
 
 fn report_on(plans: [Plan], seed: u64, shows_all: Bool) -> Text {
-  network = samples.valley_of(files_of(plans, seed))
-  findings = audit.run(network, signal.free_space)
-  Report { network, findings, formula: signal.free_space, shows_all }.text()
+  check(files_of(plans, seed)).text(shows_all)
 }
 
 fn place_of(name: Str, names: [Text]) -> Int {
@@ -114,9 +110,7 @@ const ordered_names: List<Text> = [
 
 // The report has both texts, in this order.
 fn expect_order(files: [Text], first: Str, second: Str) {
-  network = samples.valley_of(files)
-  findings = audit.run(network, signal.free_space)
-  text = Report { network, findings, formula: signal.free_space, shows_all: true }.text()
+  text = check(files).text(shows_all: true)
   expect text.find_bytes(first) is some(one)
     and text.find_bytes(second) is some(other)
     and one < other

@@ -1,14 +1,10 @@
 // Compares each roof's page with what a volunteer would cut out of the whole printed report and
 // plan, on small drawn valleys. The model of the valley judges what harm a page's steps would do.
 import random
-import ./audit
+import ./checked { check }
 import ./drawn { Antenna, Band, Drawing, LinkCount, RoofCount, Site }
 import ./model { Model, Pair, draw_numbers }
 import ./plan_model { draw_case, harms, stages }
-import ./planner
-import ./report { Report }
-import ./roofs
-import ./samples
 
 // A printed report and plan, in the pieces that a page keeps or drops.
 data Pieces {
@@ -139,21 +135,15 @@ fn expected_page(roof: Str, today: Model, whole: Pieces, in_full: Pieces) -> Pag
 
 // Returns the pages that both agree on, one for each roof.
 fn compare(today: Model, bands: [Band], shows_all: Bool) -> List<Page> {
-  listed = roofs.parse_channels(bands.map(band => "{band.center}/{band.width}").join(","))
-  network = samples.valley_of(today.drawing.files())
-  formula = today.numbers.formula()
-  findings = audit.run(network, formula)
-  plan = planner.plan(network, findings, listed, formula)
-  after = audit.run(plan.retuned, formula)
-
-  report = Report { network, findings, formula, shows_all }
-  plan_text = report.plan_text(plan, after)
-  whole = Pieces.of(report.text() + plan_text)
-  in_full = Pieces.of(Report { ..report, shows_all: true }.text() + plan_text)
+  printed = check(today.drawing.files(), today.numbers.formula())
+  planned = printed.plan(bands.map(band => "{band.center}/{band.width}").join(","))
+  plan_text = printed.plan_text(planned)
+  whole = Pieces.of(printed.text(shows_all) + plan_text)
+  in_full = Pieces.of(printed.text(shows_all: true) + plan_text)
   today.drawing.sites.map(site => {
-    page = Report { ..report, roof: network.find_roof(site.name) }
+    page = printed.text(shows_all, site.name) + printed.plan_text(planned, site.name)
     expected = expected_page(site.name, today, whole, in_full)
-    expect page.text() + page.plan_text(plan, after) == expected.text
+    expect page == expected.text
     expected
   })
 }
@@ -197,14 +187,11 @@ test "a roof that loses its way out to a misspelled roof is told so, and shown t
       if one.site == slipped { one.names = [] }
     }
 
-    network = samples.valley_of(after.drawing.files())
-    formula = after.numbers.formula()
-    findings = audit.run(network, formula)
+    printed = check(after.drawing.files(), after.numbers.formula())
     working = today.pairs().filter(pair => pair.works())
     for site in after.offline(after.pairs()) {
       if site == slipped or lacks_route(today, site.name, working) { continue }
-      roof = network.find_roof(site.name)
-      page = Report { network, findings, formula, shows_all: false, roof }.text()
+      page = printed.text(page_for: site.name)
       expect page.lines().get(3) == "{site.name} is cut off from the internet now."
       expect page.contains("No file describes a roof named Slip.")
     }

@@ -1,13 +1,9 @@
 // Compares the printed plan with a slow and obvious model, on small drawn valleys. The model tries
 // every group on every channel at each step, and judges the whole valley afresh each time.
 import random
-import ./audit
+import ./checked { check }
 import ./drawn { Antenna, Band, Drawing, LinkCount, RoofCount }
 import ./model { Model, Pair, channel_of, counted, draw_numbers, overlap }
-import ./planner
-import ./report { Report }
-import ./roofs
-import ./samples
 
 fn are_partners(a: Antenna, b: Antenna) -> Bool { a.names.has(b.label) or b.names.has(a.label) }
 
@@ -189,14 +185,8 @@ fn printed_plan(files: [Text], model: Model, listed: [Band]) -> Text {
     else => "{band.center}/{band.width}"
   })
 
-  network = samples.valley_of(files)
-  formula = model.numbers.formula()
-  findings = audit.run(network, formula)
-  plan = planner.plan(network, findings, roofs.parse_channels(items.join(",")), formula)
-  Report { network, findings, formula, shows_all: false }.plan_text(
-    plan,
-    audit.run(plan.retuned, formula),
-  )
+  today = check(files, model.numbers.formula())
+  today.plan_text(today.plan(items.join(",")))
 }
 
 // Returns the plan that both agree on.

@@ -1,14 +1,13 @@
-import ./roofs
-import ./samples { radio, roof, valley_of }
+import ./checked { check }
+import ./samples { radio, roof }
 
 // Each step's center and radios, and then the near end of each link that's left with trouble.
 fn plan_for(list: Str, files: [Text]) -> List<Text> {
-  network = valley_of(files)
-  findings = audit.run(network, signal.free_space)
-  found = plan(network, findings, roofs.parse_channels(list), signal.free_space)
-  labels = network.stations.map(station => station.label)
+  today = check(files)
+  found = today.plan(list).plan
+  labels = today.network.stations.map(station => station.label)
   found.steps.map(step => "{step.channel.center}: {step.radios.map(id => labels[id]).join(" ")}")
-    + found.uncleared.map(link => "left: {labels[findings.links[link].near]}")
+    + found.uncleared.map(link => "left: {labels[today.findings.links[link].near]}")
 }
 
 // A link from Hub to a roof that's so many kilometers east.

@@ -1,16 +1,14 @@
-import ./audit
-import ./roofs
-import ./samples { radio, roof, valley_of }
+import ./checked { check }
+import ./samples { radio, roof }
 
 // The radios of each step that has to be made for the plan's last one.
 fn needed_for_last(list: Str, files: [Text]) -> List<Text> {
-  network = valley_of(files)
-  findings = audit.run(network, signal.free_space)
-  steps = planner.plan(network, findings, roofs.parse_channels(list), signal.free_space).steps
+  today = check(files)
+  steps = today.plan(list).plan.steps
   var is_chosen = List.filled_by(steps.size, at => at == steps.size - 1)
-  add_to(edit is_chosen, steps, network.stations, signal.free_space)
+  add_to(edit is_chosen, steps, today.network.stations, today.formula)
   List.filled_by(steps.size, at => {
-    labels = steps[at].radios.map(id => network.stations[id].label).join(" ")
+    labels = steps[at].radios.map(id => today.network.stations[id].label).join(" ")
     if is_chosen[at] { labels } else { "not {labels}" }
   })
 }

@@ -1,12 +1,5 @@
-import ./samples { radio, roof, valley_of }
-
-fn report_on(files: [Text], shows_all: Bool = false, page_for: Str? = none) -> Text {
-  network = valley_of(files)
-  formula = signal.free_space
-  findings = audit.run(network, formula)
-  chosen = page_for.map(name => network.find_roof(name) else panic("a known roof"))
-  Report { network, findings, formula, shows_all, roof: chosen }.text()
-}
+import ./checked { check }
+import ./samples { radio, roof }
 
 const hub = roof("Hub", 0.0, 0.0) + radio("e", 90, 36, ["Mas/w"])
 
@@ -17,15 +10,15 @@ test "a good link is only listed on request" {
     Every home has a working route to the internet.
 
     """
-  expect report_on([hub, mas]) == summary
-  expect report_on([hub, mas], shows_all: true)
+  expect check([hub, mas]).text() == summary
+  expect check([hub, mas]).text(shows_all: true)
     == summary
       + "\nGood links:\n"
       + "   Hub/e <-> Mas/w: 1.00 km on 5180 MHz (20 wide), received at -67.1 and -57.1 dBm\n"
 }
 
 test "mismatched ends" {
-  expect report_on([hub, roof("Mas", 1.0, 0.0, homes: 3) + radio("w", 300, 40)]) == """
+  expect check([hub, roof("Mas", 1.0, 0.0, homes: 3) + radio("w", 300, 40)]).text() == """
     2 roofs, 2 radios, 1 link: 0 good, 1 broken, 0 with interference.
     Cut off from the internet now: 3 homes (Mas).
 
@@ -40,19 +33,20 @@ test "mismatched ends" {
 
 test "each other defect has its own words" {
   west = radio("w", 270, 36, ["Hub/e"])
-  expect report_on([hub]).ends_with("depend on it.\n   No file describes a roof named Mas.\n")
-  expect report_on([hub, roof("Mas", 1.0, 0.0)]).ends_with("   Mas has no radio named w.\n")
-  expect report_on([hub, roof("Mas", 0.0, 0.0) + west]).contains("have the same position")
-  expect report_on([hub, roof("Mas", 100.0, 0.0) + west])
+  expect check([hub]).text().ends_with("depend on it.\n   No file describes a roof named Mas.\n")
+  expect check([hub, roof("Mas", 1.0, 0.0)]).text().ends_with("   Mas has no radio named w.\n")
+  expect check([hub, roof("Mas", 0.0, 0.0) + west]).text().contains("have the same position")
+  expect check([hub, roof("Mas", 100.0, 0.0) + west])
+    .text()
     .ends_with("   Mas/w gets its partner at -97.1 dBm, but needs -85.0 dBm.\n")
-  expect report_on([roof("Mas", 1.0, 0.0)]).contains("No roof is a gateway")
+  expect check([roof("Mas", 1.0, 0.0)]).text().contains("No roof is a gateway")
 }
 
 test "long lists are cut short, unless all is asked for" {
   var files: List<Text> = [hub, roof("Mas", 1.0, 0.0) + radio("w", 270, 36, ["Hub/e"])]
   for n in 2..=8 { files.push(roof("N{n}", F64(n), 0.0) + radio("x", 270, 38)) }
 
-  expect report_on(files) == """
+  expect check(files).text() == """
     9 roofs, 9 radios, 1 link: 0 good, 0 broken, 1 with interference.
     Cut off from the internet now: 7 homes (N2, N3, N4, N5, N6 and 2 more).
 
@@ -70,7 +64,7 @@ test "long lists are cut short, unless all is asked for" {
 
     """
 
-  in_full = report_on(files, shows_all: true)
+  in_full = check(files).text(shows_all: true)
   expect in_full.contains("N7, N8).")
     and in_full.contains("N8/x at")
     and not in_full.contains("more")
@@ -80,9 +74,9 @@ test "a fault concerns a roof whose radio is too far down its list to be printed
   var files: List<Text> = [hub, roof("Mas", 1.0, 0.0) + radio("w", 270, 36, ["Hub/e"])]
   for n in 2..=8 { files.push(roof("N{n}", F64(n), 0.0) + radio("x", 270, 38)) }
 
-  whole = report_on(files)
+  whole = check(files).text()
   expect not whole.contains("N8")
-  expect report_on(files, page_for: "N8") == whole.replace(
+  expect check(files).text(page_for: "N8") == whole.replace(
     "\n\n1. ",
     "\nFaults that concern N8: 1 of 1.\nN8 is cut off from the internet now.\n\n1. ",
   )
@@ -94,14 +88,15 @@ test "a roof with no good link gets no heading for them" {
     roof("Mas", 1.0, 0.0) + radio("w", 270, 36, ["Hub/e"]),
     roof("Bar", 5.0, 5.0),
   ]
-  expect report_on(files, shows_all: true, page_for: "Bar")
+  expect check(files)
+    .text(shows_all: true, page_for: "Bar")
     .ends_with("concern Bar: 0 of 0.\nBar is cut off from the internet now.\n")
 }
 
 test "a page's counts have commas, and its faults' numbers don't" {
   missing = List.filled_by(1001, at => "Mas/x{at.zero_pad(4)}")
   files: List<Text> = [roof("Hub", 0.0, 0.0) + radio("e", 90, 36, missing), roof("Mas", 1.0, 0.0)]
-  page = report_on(files, page_for: "Mas")
+  page = check(files).text(page_for: "Mas")
   expect page.lines()[2] == "Faults that concern Mas: 1,001 of 1,001."
   expect page.contains("\n1001. Hub/e <-> Mas/x1000 is broken.\n")
 }

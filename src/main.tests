@@ -1,17 +1,35 @@
-// These tests run the real main on a simulated machine.
+// Runs the real main on a simulated machine, and tests its options and exit codes. The tests of
+// every other subject are in end_to_end/, and use these helpers.
 import server/scenarios { CommandResult, main_host, run_command, start_command, write_file }
 import ./samples { radio, roof, roof_at }
+import ./end_to_end/valleys {
+  ajuntament, bar, dish, dish_to_ermita, ermita, example_files, example_with, linked_on, the_bands,
+}
 
 // Runs a test's commands on a machine whose folder net has two roofs with a good link.
-fn with_tool(scene: fn()) {
+pub fn with_tool(scene: fn()) {
   hub = roof("Hub", 0.0, 0.0) + radio("east", 90, 36, ["Mas/west"])
   mas = roof("Mas", 2.0, 0.0, homes: 3) + radio("west", 270, 36, ["Hub/east"])
   files: [(Str, [u8])] = [("net/hub.roof", hub), ("net/mas.ROOF", mas), ("docs/notes.txt", "hi")]
   scenarios.run(main, autostart: false, files: files, scene)
 }
 
-const all_is_well = "2 roofs, 2 radios, 1 link: 1 good, 0 broken, 0 with interference.\n"
+// The report on the folder net.
+pub const all_is_well = "2 roofs, 2 radios, 1 link: 1 good, 0 broken, 0 with interference.\n"
   + "Every home has a working route to the internet.\n"
+
+// Runs the tool on a folder that has these files.
+pub fn run_on(files: [Text], options: Str = "") -> CommandResult {
+  var result = CommandResult {}
+  with_tool(() => {
+    for at, text in files { write_file("valley/{at}.roof", text) }
+    result = run_command("valley {options}")
+  })
+
+  result
+}
+
+pub fn refusal(stderr: Str) -> CommandResult { CommandResult { exit_code: 2, stderr } }
 
 test "a folder is the same as its roof files, and other files in it are ignored" with scenarios {
   with_tool(() => {
@@ -44,7 +62,6 @@ test "a fault, or a roof that's cut off, exits with 1" with scenarios {
   })
 }
 
-const example_files = embed "../example/"
 const readme: [u8] = embed "../README.md"
 
 test "the example prints what README.md shows" with scenarios {
@@ -151,8 +168,6 @@ test "the last of a repeated option counts" with scenarios {
   })
 }
 
-fn refusal(stderr: Str) -> CommandResult { CommandResult { exit_code: 2, stderr } }
-
 test "input that can't be used gets no report" with scenarios {
   with_tool(() => {
     expect run_command("x") == refusal("linkcheck: x: no such file or folder\n")
@@ -190,29 +205,6 @@ test "a reader that goes away ends the tool with 141" with scenarios {
     expect process.wait_for_exit(1m) == 141
   })
 }
-
-// Runs the tool on a folder that has these files.
-fn run_on(files: [Text], options: Str = "") -> CommandResult {
-  var result = CommandResult {}
-  with_tool(() => {
-    for at, text in files { write_file("valley/{at}.roof", text) }
-    result = run_command("valley {options}")
-  })
-
-  result
-}
-
-// A gateway whose sector faces north, on 5500 MHz.
-fn ermita(partners: [Text]) -> Text {
-  roof_at("Ermita", 42.1, 2.3, gateway: "yes") + radio("nord", 0, "5500 MHz", partners, beam: 120)
-}
-
-fn dish_to_ermita(direction: Int, megahertz: Int) -> Text {
-  radio("ermita", direction, "{megahertz} MHz", ["Ermita/nord"], beam: 20)
-}
-
-// A hotspot that Ermita's sector hears.
-const bar = roof_at("Bar", 42.105, 2.3, gateway: "yes") + radio("wifi", 0, "5500 MHz", beam: 360)
 
 test "a sector's tied broken links go by name" with scenarios {
   files = [
@@ -422,17 +414,6 @@ test "a link goes by the end that's shown first" with scenarios {
   expect run_on(files) == CommandResult { exit_code: 1, stdout }
 }
 
-// Ermita and Vila, with a link on this channel. Bar's hotspot is between them.
-fn linked_on(channel: Str) -> List<Text> {
-  pair: List<Text> = [
-    ermita(["Vila/ermita"]),
-    roof_at("Vila", 42.11, 2.3) + dish_to_ermita(180, 5500),
-  ]
-  pair.map(file => file.replace("5500 MHz", channel)) + [bar]
-}
-
-const the_bands = "The bands are 2400 to 2500, 4900 to 7125, 24000 to 24250, 57000 to 71000 MHz"
-
 test "a channel's number isn't taken for a frequency" with scenarios {
   expect run_on(linked_on("100")).stdout.contains("Bar/wifi at")
 
@@ -502,19 +483,6 @@ test "a comment doesn't swallow the lines that an editor shows below it" with sc
   expect run_on(files)
     == refusal("linkcheck: valley/2.roof:6: each line has to end with LF or CR LF\n")
 }
-
-// A radio that's named after the roof that it faces. Its partner there is named after its own roof.
-fn dish(own_roof: Str, far_roof: Str, direction: Int, megahertz: Int) -> Text {
-  radio(
-    far_roof.lower_ascii(),
-    direction,
-    "{megahertz} MHz",
-    ["{far_roof}/{own_roof.lower_ascii()}"],
-    beam: 20,
-  )
-}
-
-const ajuntament = roof_at("Ajuntament", 42.1, 2.3, homes: 0, gateway: "yes")
 
 test "homes with two routes, each broken twice, count against all four links" with scenarios {
   files = [
@@ -1386,17 +1354,6 @@ test "a link to an unknown roof concerns a roof behind a broken link, and not on
 
     """
   expect run_on(files, "--roof Torre") == CommandResult { exit_code: 1, stdout }
-}
-
-// The files of example/, with each of these texts replaced in the one file that has it.
-fn example_with(changes: [(Str, Str)]) -> List<Text> {
-  var files = example_files.map(((_, bytes)) => Text(bytes.utf8_lossy()))
-  for (before, after) in changes {
-    expect files.count(text => text.contains(before)) == 1
-    files = files.map(text => text.replace(before, after))
-  }
-
-  files
 }
 
 test "a leftover line to a radio that's gone doesn't hide the real repairs" with scenarios {

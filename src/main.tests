@@ -1,9 +1,9 @@
 // Runs the real main on a simulated machine, and tests its options and exit codes. The tests of
 // every other subject are in end_to_end/, and use these helpers.
-import server/scenarios { CommandResult, main_host, run_command, start_command, write_file }
+import server/scenarios { CommandResult, run_command, start_command, write_file }
 import ./samples { radio, roof, roof_at }
 import ./end_to_end/valleys {
-  ajuntament, bar, dish, dish_to_ermita, ermita, example_files, example_with, linked_on, the_bands,
+  ajuntament, bar, dish, dish_to_ermita, ermita, example_with, linked_on, the_bands,
 }
 
 // Runs a test's commands on a machine whose folder net has two roofs with a good link.
@@ -31,26 +31,6 @@ pub fn run_on(files: [Text], options: Str = "") -> CommandResult {
 
 pub fn refusal(stderr: Str) -> CommandResult { CommandResult { exit_code: 2, stderr } }
 
-test "a folder is the same as its roof files, and other files in it are ignored" with scenarios {
-  with_tool(() => {
-    write_file("net/README", "not a roof")
-    write_file("net/._hub.roof", "not a roof")
-    expect run_command("net") == CommandResult { stdout: all_is_well }
-    expect run_command("net/mas.ROOF net/hub.roof") == run_command("net")
-  })
-}
-
-test "a subfolder isn't read, even if it's named like a roof's file" with scenarios {
-  with_tool(() => {
-    write_file("net/2025/hub.roof", "not a roof")
-    write_file("net/old.roof/hub.roof", "not a roof")
-    expect run_command("net") == CommandResult { stdout: all_is_well }
-
-    write_file("docs/old.roof/hub.roof", "not a roof")
-    expect run_command("docs") == refusal("linkcheck: docs: this folder has no .roof files\n")
-  })
-}
-
 test "a fault, or a roof that's cut off, exits with 1" with scenarios {
   with_tool(() => {
     expect run_command("net/hub.roof").exit_code == 1
@@ -59,81 +39,6 @@ test "a fault, or a roof that's cut off, exits with 1" with scenarios {
     result = run_command("net --all")
     expect result.exit_code == 1
     expect result.stdout.contains("now: 1 home (Alone).") and result.stdout.contains("Good links:")
-  })
-}
-
-const readme: [u8] = embed "../README.md"
-
-test "the example prints what README.md shows" with scenarios {
-  with_tool(() => {
-    for (name, bytes) in example_files { write_file("example/{name}", bytes) }
-    result = run_command("example")
-    expect result.exit_code == 1 and readme.contains("```text\n{result.stdout}```")
-
-    planned = run_command("example --plan 100,104,5590/40")
-    plan = planned.stdout.trim_prefix("{result.stdout}\n")
-    expect plan.starts_with("Channel plan:") and readme.contains("```text\n{plan}```")
-
-    page = run_command("example --roof 'la granja' --plan 100,104,5590/40")
-    expect page.exit_code == 1 and readme.contains("```text\n{page.stdout}```")
-  })
-}
-
-test "a file that an editor saved as .roof.txt is read, and a .roof.bak isn't" with scenarios {
-  with_tool(() => {
-    for (name, bytes) in example_files {
-      saved_as = match name {
-        "ermita.roof" => "ermita.roof.txt"
-        "can-puig.roof" => "CAN-PUIG.ROOF.TXT"
-        else => name
-      }
-
-      write_file("example/{name}", bytes)
-      write_file("valley/{saved_as}", bytes)
-      if name == "el-moli.roof" { write_file("valley/el-moli.roof.bak", bytes) }
-    }
-
-    write_file("valley/notes.txt", "Bring the long ladder.\n")
-    expect run_command("valley") == run_command("example")
-  })
-}
-
-// The bits of `capitals` say which of the name's characters are in upper case.
-test "a folder's file is read just if it has a roof's ending, in any case" (capitals: u32)
-    with scenarios {
-  with_tool(() => {
-    for (ending, is_read) in [
-      (".roof", true),
-      (".roof.txt", true),
-      (".txt.roof", true),
-      (".txt", false),
-      ("roof.txt", false),
-      (".roof.bak", false),
-      (".roof.txt~", false),
-      (".roof.txt.txt", false),
-    ] {
-      var name = ""
-      for at, c in "mas{ending}".char_list() {
-        name.add(if (capitals >> at) & 1 == 1 { "{c}".upper_ascii() } else { "{c}" })
-      }
-
-      // A hidden copy and a subfolder are passed over, whatever their endings.
-      folder = "with{ending}"
-      write_file("{folder}/hub.roof", roof("Hub", 0.0, 0.0))
-      write_file("{folder}/{name}", roof("Mas", 1.0, 0.0))
-      write_file("{folder}/.{name}", "not a roof")
-      write_file("{folder}/old-{name}/hub.roof", "not a roof")
-      count = run_command(folder).stdout.cut(',').0
-      expect (name, count) == (name, if is_read { "2 roofs" } else { "1 roof" })
-    }
-  })
-}
-
-test "two files for one roof are duplicates, whatever their endings" with scenarios {
-  with_tool(() => {
-    write_file("net/hub.roof.txt", roof("Hub", 0.0, 0.0))
-    expect run_command("net")
-      == refusal("linkcheck: net/hub.roof.txt: the roof Hub is also described in net/hub.roof\n")
   })
 }
 
@@ -165,36 +70,6 @@ test "the last of a repeated option counts" with scenarios {
     write_file("net/mas.ROOF", roof("Mas", 2.0, 0.0) + radio("west", 270, 40, ["Hub/east"]))
     expect run_command("net {first} {last}") == run_command("net {last}")
     expect run_command("net {first}") != run_command("net {last}")
-  })
-}
-
-test "input that can't be used gets no report" with scenarios {
-  with_tool(() => {
-    expect run_command("x") == refusal("linkcheck: x: no such file or folder\n")
-    expect run_command("docs") == refusal("linkcheck: docs: this folder has no .roof files\n")
-    expect run_command("").exit_code == 2
-
-    write_file("net/a.roof", "roof: A\nlatitude: north")
-    write_file("net/b.roof", "")
-    expect run_command("net/") == refusal(
-      "linkcheck: net/a.roof:2: latitude should be degrees north, from -90 to 90, not \"north\"\n"
-        + "linkcheck: net/b.roof:1: this roof has no `roof:` line\n"
-    )
-  })
-}
-
-test "a file that can't be read doesn't hide what's wrong with the others" with scenarios {
-  with_tool(() => {
-    write_file("net/a.roof", "")
-    write_file("net/z.roof", "homes")
-    main_host().edit_disk(disk => { disk.denied = ["net/hub.roof"] })
-    expect run_command("x docs net") == refusal(
-      "linkcheck: x: no such file or folder\n"
-        + "linkcheck: docs: this folder has no .roof files\n"
-        + "linkcheck: net/a.roof:1: this roof has no `roof:` line\n"
-        + "linkcheck: net/hub.roof: access is denied\n"
-        + "linkcheck: net/z.roof:1: expected `key: value`, not \"homes\"\n"
-    )
   })
 }
 
@@ -414,40 +289,6 @@ test "a link goes by the end that's shown first" with scenarios {
   expect run_on(files) == CommandResult { exit_code: 1, stdout }
 }
 
-test "a channel's number isn't taken for a frequency" with scenarios {
-  expect run_on(linked_on("100")).stdout.contains("Bar/wifi at")
-
-  message =
-    "100 MHz is too low for a center, so leave out MHz if it's a channel's number. " + the_bands
-  expect run_on(linked_on("100 MHz"))
-    == refusal("linkcheck: valley/0.roof:9: {message}\nlinkcheck: valley/1.roof:9: {message}\n")
-}
-
-test "a center with a slipped digit is pointed out, at both ends or at one" with scenarios {
-  too_low = "518 MHz isn't in any of the network's bands. {the_bands}"
-  expect run_on(linked_on("518 MHz"))
-    == refusal("linkcheck: valley/0.roof:9: {too_low}\nlinkcheck: valley/1.roof:9: {too_low}\n")
-
-  too_high = "51800 MHz isn't in any of the network's bands. {the_bands}"
-  expect run_on([linked_on("5180 MHz")[0], linked_on("51800 MHz")[1]])
-    == refusal("linkcheck: valley/1.roof:9: {too_high}\n")
-}
-
-test "a center can be on the edge of a band" with scenarios {
-  hotspots = [2400, 2500, 4900, 7125, 24_000, 24_250, 57_000, 71_000].map(
-    center => radio("prova {center}", 0, "{center} MHz", beam: 360)
-  )
-  stdout = "1 roof, 8 radios, 0 links: 0 good, 0 broken, 0 with interference.\n"
-    + "Every home has a working route to the internet.\n"
-  expect run_on([ajuntament + hotspots.join("")]) == CommandResult { stdout }
-}
-
-test "a width in kHz doesn't get another band blamed" with scenarios {
-  message = "a channel that's 20000 MHz wide would reach below 0 MHz"
-  expect run_on(linked_on("2412 MHz\nwidth: 20000"))
-    == refusal("linkcheck: valley/0.roof:10: {message}\nlinkcheck: valley/1.roof:10: {message}\n")
-}
-
 test "a partner is found when its name only looks the same" with scenarios {
   typed = each("Ca l‘Andreu", "Ca\u{a0}l'Andreu", "Ca  l'Andreu", "Ca l'An\u{ad}dreu\u{200b}")
   files = [
@@ -473,15 +314,6 @@ test "a partner is found when it's typed with ´ or ŀ" with scenarios {
 
     """
   expect run_on(files, "--all") == CommandResult { stdout }
-}
-
-test "a comment doesn't swallow the lines that an editor shows below it" with scenarios {
-  hotspot = "# for customers\n" + radio("wifi", 0, "5500 MHz", beam: 360)
-  pasted =
-    roof_at("Bar", 42.105, 2.3, gateway: "yes") + hotspot.replace("\n", each("\r", "\u{2028}"))
-  files = linked_on("100")[..2] + [pasted]
-  expect run_on(files)
-    == refusal("linkcheck: valley/2.roof:6: each line has to end with LF or CR LF\n")
 }
 
 test "homes with two routes, each broken twice, count against all four links" with scenarios {

@@ -1,54 +1,34 @@
 #!/usr/bin/env python3
 # Plans valleys of 3,000 roofs and a thousand faults or more, with eleven channels. Each shape is hard
-# on the planner in its own way. The limit is on processor time, so a busy machine doesn't matter.
-import os
+# on the planner in its own way.
 import random
-import resource
-import subprocess
 import time
 
-limit_in_seconds = 40
+from valleys import radio, report_on, roof, write_folder
+
 centers = [5500 + 20 * at for at in range(11)]
 listed = ",".join(str((center - 5000) // 5) for center in centers)
 
 
-def roof(name, east, north, homes=1, gateway="no"):
-    place = f"latitude: {north / 111.195:.7f}\nlongitude: {east / 111.195:.7f}"
-    return f"roof: {name}\n{place}\nhomes: {homes}\ngateway: {gateway}\n"
-
-
-def radio(name, direction, megahertz, partners=(), beam=20, power=0):
-    settings = f"radio: {name}\ndirection: {direction}\nbeam: {beam}\nchannel: {megahertz} MHz\npower: {power}\n"
-    return settings + "".join(f"partner: {partner}\n" for partner in partners)
+# The place that's so many kilometers east and north of where the equator meets the prime meridian.
+def km(east, north):
+    return north / 111.195, east / 111.195
 
 
 # Two roofs, 200 m apart, with a link between them. Places are in kilometers.
 def pair(name, east, north, near, far, homes=1, power=0):
     return [
-        roof(f"{name}a", east, north, 0, "yes") + radio("x", 0, near, [f"{name}b/x"], power=power),
-        roof(f"{name}b", east, north + 0.2, homes) + radio("x", 180, far, [f"{name}a/x"], power=power),
+        roof(f"{name}a", km(east, north), 0, "yes") + radio("x", 0, near, [f"{name}b/x"], power=power),
+        roof(f"{name}b", km(east, north + 0.2), homes) + radio("x", 180, far, [f"{name}a/x"], power=power),
     ]
-
-
-def limit_time():
-    resource.setrlimit(resource.RLIMIT_CORE, (0, 0))
-    resource.setrlimit(resource.RLIMIT_CPU, (limit_in_seconds, limit_in_seconds))
 
 
 # Returns the number of steps, the number of links that are left with trouble, and the last line.
 def plan(shape, files, *options):
     assert len(files) >= 3000
-    os.mkdir(shape)
-    for at, text in enumerate(files):
-        with open(f"{shape}/{at}.roof", "w") as file:
-            file.write(text)
-
+    write_folder(shape, files)
     began = time.monotonic()
-    command = [os.environ["PROGRAM"], shape, "--plan", listed, *options]
-    run = subprocess.run(command, capture_output=True, text=True, preexec_fn=limit_time)
-    assert run.returncode >= 0, f"{shape}: stopped by signal {-run.returncode}, so probably out of time"
-    assert run.returncode == 1, f"{shape}: {run.stderr}"
-    report, text = run.stdout.split("\nChannel plan:\n")
+    report, text = report_on(shape, "--plan", listed, *options, exit_code=1).split("\nChannel plan:\n")
     assert report.count("\n\n") >= 1000, f"{shape}: too few faults"
     result = text.count(". For "), text.count("No step clears"), text.splitlines()[-1]
     print(f"{shape}: {time.monotonic() - began:.1f} s, {result}")
@@ -68,14 +48,15 @@ for at in range(1500):
     near, far = (5180, 5200) if at < 1000 else (centers[at % 11],) * 2
     files += pair(f"P{at}", east, north, near, far, homes=2 if is_stuck else 1)
     if is_stuck:
-        files.append(roof(f"Z{at}", east, north + 0.1, 0) + radio("wide", 0, 5600, beam=360) + "width: 220\n")
+        hotspot = radio("wide", 0, 5600, beam=360, power=0) + "width: 220\n"
+        files.append(roof(f"Z{at}", km(east, north + 0.1), 0) + hotspot)
 assert plan("stuck-faults-first", files) == (500, 500, after(1000, 500, 1000))
 
 # A sector's 600 clients come first, and have to wait while the links that hear it leave the listed
 # channels one by one. Good links, out of its range, stay on all of them.
 clients = [f"C{at}/x" for at in range(600)]
-files = [roof("Hub", 0, -1, 0, "yes") + radio("x", 0, 5180, clients, beam=120, power=40)]
-files += [roof(f"C{at}", 0, at / 1000, 2) + radio("x", 180, 5200, ["Hub/x"]) for at in range(600)]
+files = [roof("Hub", km(0, -1), 0, "yes") + radio("x", 0, 5180, clients, beam=120, power=40)]
+files += [roof(f"C{at}", km(0, at / 1000), 2) + radio("x", 180, 5200, ["Hub/x"], power=0) for at in range(600)]
 for at in range(700):
     center = centers[at % 11]
     files += pair(f"P{at}", 2 * (at % 28) - 28, 30 + 2 * (at // 28), center + 1, center + 2, power=-25)
@@ -101,7 +82,7 @@ for at in range(1000):
     near, far = (5501, 5502) if at < 500 else (centers[1 + at % 10],) * 2
     files += pair(f"P{at}", 20 * (at % 40), -500 - 20 * (at // 40), near, far, homes=5000)
 for at in range(1001):
-    files.append(roof(f"R{at}", 0, 0.2 * at, 1, "yes" if at == 0 else "no"))
+    files.append(roof(f"R{at}", km(0, 0.2 * at), 1, "yes" if at == 0 else "no"))
     if at > 0:
         files[-1] += radio("south", 180, 5180, [f"R{at - 1}/north"], power=-25)
     if at < 1000:

@@ -1,7 +1,7 @@
 // Runs the real main on a simulated machine, and tests its options and exit codes. The tests of
 // every other subject are in end_to_end/, and use these helpers.
 import server/scenarios { CommandResult, run_command, start_command, write_file }
-import ./samples { radio, roof }
+import ./samples { radio, roof, roof_at }
 
 // Runs a test's commands on a machine whose folder net has two roofs with a good link.
 pub fn with_tool(scene: fn()) {
@@ -76,4 +76,35 @@ test "a reader that goes away ends the tool with 141" with scenarios {
     process.close_output()
     expect process.wait_for_exit(1m) == 141
   })
+}
+
+test "all of the formula's numbers can be supplied at once" with scenarios {
+  files = [
+    roof_at("Vila", 42.0, 2.0, homes: 0, gateway: "yes")
+      + radio("mas", 0, 36, ["Mas/vila"], beam: 20)
+      + radio("puig", 180, 36, ["Puig/vila"], beam: 20),
+    roof_at("Mas", 42.02, 2.0, homes: 2) + radio("vila", 180, 36, ["Vila/mas"], beam: 20),
+    roof_at("Puig", 41.94, 2.0, homes: 3)
+      + radio("vila", 0, 36, ["Vila/puig"], beam: 20)
+      + "power: 17\n",
+  ]
+  options = "--all --loss-base 30 --loss-distance 25.5 --loss-frequency 21 --off-beam 40 "
+    + "--sensitivity -60 --sensitivity -75"
+  stdout = """
+    3 roofs, 4 radios, 2 links: 0 good, 1 broken, 1 with interference.
+    Cut off from the internet now: 3 homes (Puig).
+
+    1. Puig/vila <-> Vila/puig is broken.
+       Cut off without it: 3 homes (Puig).
+       Vila/puig gets its partner at -75.4 dBm, but needs -75.0 dBm.
+       Vila/puig, on 5180 MHz (20 wide), gets its partner at -75.4 dBm, and also hears:
+         Vila/mas at -67.1 dBm, on 5180 MHz (20 wide)
+
+    2. Mas/vila <-> Vila/mas has interference.
+       Cut off without it: 2 homes (Mas).
+       Vila/mas, on 5180 MHz (20 wide), gets its partner at -60.3 dBm, and also hears:
+         Vila/puig at -67.1 dBm, on 5180 MHz (20 wide)
+
+    """
+  expect run_on(files, options) == CommandResult { exit_code: 1, stdout }
 }

@@ -1,7 +1,7 @@
 // Which channels a roof's file may give.
 import server/scenarios { CommandResult }
 import ../main { refusal, run_on }
-import ../samples { radio }
+import ../samples { radio, roof_at }
 import ./valleys { ajuntament, linked_on, the_bands }
 
 test "a channel's number isn't taken for a frequency" with scenarios {
@@ -36,4 +36,18 @@ test "a width in kHz doesn't get another band blamed" with scenarios {
   message = "a channel that's 20000 MHz wide would reach below 0 MHz"
   expect run_on(linked_on("2412 MHz\nwidth: 20000"))
     == refusal("linkcheck: valley/0.roof:10: {message}\nlinkcheck: valley/1.roof:10: {message}\n")
+}
+
+test "a channel can reach down to 0 MHz, and no further" with scenarios {
+  files = [
+    roof_at("Vila", 42.0, 2.0, homes: 0, gateway: "yes")
+      + radio("prova", 0, "2412 MHz", beam: 360)
+      + "width: 4824\n",
+    roof_at("Mas", 42.01, 2.0, homes: 2)
+      + radio("wifi", 0, "2412 MHz", beam: 360)
+      + "width: 4825\n",
+  ]
+  expect run_on(files, "--plan 100") == refusal(
+    "linkcheck: valley/1.roof:10: a channel that's 4825 MHz wide would reach below 0 MHz\n"
+  )
 }

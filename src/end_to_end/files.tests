@@ -120,3 +120,55 @@ test "a comment doesn't swallow the lines that an editor shows below it" with sc
   expect run_on(files)
     == refusal("linkcheck: valley/2.roof:6: each line has to end with LF or CR LF\n")
 }
+
+test "a file from Notepad is read, with its capitals and its decimal commas" with scenarios {
+  vila = """
+    # Desat amb el bloc de notes
+    Roof: Vila
+    Latitude: 42,00
+    Longitude: 2
+    Homes: 0
+    Gateway: Yes
+
+    Radio: nord  # al campanar
+      Direction: 347,5
+      Beam: 25
+      Channel: 5510 MHz
+      Width: 40
+      Power: 17,5
+      Partner: MAS  NOU/vila
+      Partner: Coll/vila
+
+    """
+  client = radio("vila", 180, "5510 MHz", ["Vila/nord"], beam: 20) + "width: 40\n"
+  files = [
+    "\u{feff}" + vila.replace("\n", "\r\n"),
+    roof_at("Mas Nou", 42.01, 2.0, homes: 2) + client,
+    roof_at("Coll", 42.02, 2.0, homes: 3) + client.replace("direction: 180", "direction: 190.01"),
+  ]
+  stdout = """
+    3 roofs, 3 radios, 2 links: 1 good, 1 broken, 0 with interference.
+    Cut off from the internet now: 3 homes (Coll).
+
+    1. Coll/vila <-> Vila/nord is broken.
+       Cut off without it: 3 homes (Coll).
+       Coll/vila points at 190.01°, but its partner is at 180°: 10.01° off the center of its 20° beam.
+
+    Good links:
+       Mas Nou/vila <-> Vila/nord: 1.11 km on 5510 MHz (40 wide), received at -56.0 and -53.5 dBm
+
+    """
+  expect run_on(files, "--all") == CommandResult { exit_code: 1, stdout }
+}
+
+test "a second file for a roof is a duplicate, even if it differs in its case and its homes"
+    with scenarios {
+  with_tool(() => {
+    write_file("valley/vila.roof", roof_at("Vila", 42.0, 2.0, homes: 0, gateway: "yes"))
+    write_file("valley/mas.roof", roof_at("Mas", 42.01, 2.0, homes: 2))
+    write_file("valley/mas.roof.txt", roof_at("MAS", 42.01, 2.0, homes: 3))
+    expect run_command("valley") == refusal(
+      "linkcheck: valley/mas.roof.txt: the roof MAS is also described in valley/mas.roof\n"
+    )
+  })
+}

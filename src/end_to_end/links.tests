@@ -1,7 +1,7 @@
 // Why a link is broken: its aim, its distance and its signal.
 import server/scenarios { CommandResult }
 import ../main { run_on }
-import ../samples { roof_at }
+import ../samples { radio, roof_at }
 import ./valleys { dish, example_with }
 
 test "a slip in a position is pointed out before the antennas are blamed" with scenarios {
@@ -64,4 +64,33 @@ test "roofs aren't too far apart if good aim would give just the sensitivity" wi
 
     """
   expect run_on(files) == CommandResult { exit_code: 1, stdout }
+}
+
+test "a link needs just the sensitivity, and roofs that aren't at one position" with scenarios {
+  files = [
+    roof_at("Vila", 42.0, 2.0, homes: 0, gateway: "yes")
+      + dish("Vila", "Coll", 0, 5180)
+      + dish("Vila", "Puig", 180, 5500)
+      + radio("annex", 90, 120, ["Annex/vila"], beam: 360),
+    roof_at("Coll", 42.09, 2.0, homes: 2) + dish("Coll", "Vila", 180, 5180) + "power: 5.1\n",
+    roof_at("Puig", 41.91, 2.0, homes: 3) + dish("Puig", "Vila", 0, 5500) + "power: 5.6\n",
+    roof_at("Annex", 42.0, 2.0) + radio("vila", 270, 120, ["Vila/annex"], beam: 360),
+  ]
+  stdout = """
+    4 roofs, 6 radios, 3 links: 1 good, 2 broken, 0 with interference.
+    Cut off from the internet now: 4 homes (Annex, Puig).
+
+    1. Puig/vila <-> Vila/puig is broken.
+       Cut off without it: 3 homes (Puig).
+       Vila/puig gets its partner at -85.1 dBm, but needs -85.0 dBm.
+
+    2. Annex/vila <-> Vila/annex is broken.
+       Cut off without it: 1 home (Annex).
+       Both roofs have the same position, so neither can be aimed at.
+
+    Good links:
+       Coll/vila <-> Vila/coll: 10.01 km on 5180 MHz (20 wide), received at -70.1 and -85.0 dBm
+
+    """
+  expect run_on(files, "--all") == CommandResult { exit_code: 1, stdout }
 }

@@ -346,3 +346,101 @@ test "a good network's page says that no channel needs changing, and exits with 
     expect run_command("net --roof mas --plan 100") == CommandResult { stdout }
   })
 }
+
+test "with no gateway, a page says that its roof is cut off, though its links are good"
+    with scenarios {
+  files = [
+    roof_at("Vila", 42.0, 2.0, homes: 4) + dish("Vila", "Mas", 0, 5180),
+    roof_at("Mas", 42.01, 2.0) + dish("Mas", "Vila", 180, 5180),
+  ]
+  stdout = """
+    2 roofs, 2 radios, 1 link: 1 good, 0 broken, 0 with interference.
+    No roof is a gateway, so no home has a route to the internet.
+    Faults that concern Mas: 0 of 0.
+    Mas is cut off from the internet now.
+
+    Good links:
+       Mas/vila <-> Vila/mas: 1.11 km on 5180 MHz (20 wide), received at -51.1 and -51.1 dBm
+
+    """
+  expect run_on(files, "--all --roof mas") == CommandResult { exit_code: 1, stdout }
+}
+
+test "a fault concerns a roof whose radio is heard, but is past the end of the list"
+    with scenarios {
+  var files: List<Text> = [
+    roof_at("Vila", 42.0, 2.0, homes: 0, gateway: "yes") + dish("Vila", "Mas", 0, 5500),
+    roof_at("Mas", 42.01, 2.0, homes: 2) + dish("Mas", "Vila", 180, 5500) + "gain: 10\n",
+
+    // Bar's channel only touches the link's, and each tower's overlaps it by 1 MHz.
+    roof_at("Bar", 42.005, 2.0, gateway: "yes") + radio("wifi", 0, 104, beam: 360),
+  ]
+  for at, latitude in [42.015, 42.02, 42.025, 42.03, 42.035, 42.04, 42.045] {
+    tower = roof_at("Torre {at + 1}", latitude, 2.0, gateway: "yes")
+    files.push(tower + radio("wifi", 0, "5519 MHz", beam: 360))
+  }
+
+  stdout = """
+    10 roofs, 10 radios, 1 link: 0 good, 0 broken, 1 with interference.
+    Every home has a working route to the internet.
+    Faults that concern Torre 7: 1 of 1.
+
+    1. Mas/vila <-> Vila/mas has interference.
+       Cut off without it: 2 homes (Mas).
+       Vila/mas, on 5500 MHz (20 wide), gets its partner at -59.9 dBm, and also hears:
+         Torre 1/wifi at -69.4 dBm, on 5519 MHz (20 wide)
+         Torre 2/wifi at -71.9 dBm, on 5519 MHz (20 wide)
+         Torre 3/wifi at -73.9 dBm, on 5519 MHz (20 wide)
+         Torre 4/wifi at -75.5 dBm, on 5519 MHz (20 wide)
+         Torre 5/wifi at -76.8 dBm, on 5519 MHz (20 wide)
+         and 2 more
+
+    """
+  expect run_on(files, "--roof 'Torre 7'") == CommandResult { exit_code: 1, stdout }
+}
+
+test "a page has the steps that its step needs in turn, and not one that's out of range"
+    with scenarios {
+  var files = List<Text>()
+  for (name, longitude, homes, lower, upper) in [
+    ("Alzina", 2.0, 9, 100, 102),
+    ("Bosc", 2.002, 5, 108, 110),
+    ("Coll", 2.001, 2, 36, 40),
+    ("Era", 2.6, 7, 44, 48),
+  ] {
+    files.push(
+      roof_at("{name} Baix", 42.0, longitude, homes: 0, gateway: "yes")
+        + radio("dalt", 0, lower, ["{name} Dalt/baix"], beam: 20)
+    )
+    files.push(
+      roof_at("{name} Dalt", 42.009, longitude, homes)
+        + radio("baix", 180, upper, ["{name} Baix/dalt"], beam: 20)
+    )
+  }
+
+  stdout = """
+    8 roofs, 8 radios, 4 links: 0 good, 4 broken, 0 with interference.
+    Cut off from the internet now: 23 homes (Alzina Dalt, Bosc Dalt, Coll Dalt, Era Dalt).
+    Faults that concern Coll Dalt: 1 of 4.
+    Coll Dalt is cut off from the internet now.
+
+    4. Coll Baix/dalt <-> Coll Dalt/baix is broken.
+       Cut off without it: 2 homes (Coll Dalt).
+       Coll Baix/dalt is on 5180 MHz (20 wide), but Coll Dalt/baix is on 5200 MHz (20 wide).
+
+    Channel plan:
+       1. For Alzina Baix/dalt <-> Alzina Dalt/baix, move to 5600 MHz (20 wide):
+          Alzina Baix/dalt
+          Alzina Dalt/baix
+       3. For Bosc Baix/dalt <-> Bosc Dalt/baix, move to 5505 MHz (20 wide):
+          Bosc Baix/dalt
+          Bosc Dalt/baix
+       4. For Coll Baix/dalt <-> Coll Dalt/baix, move to 5545 MHz (20 wide):
+          Coll Baix/dalt
+          Coll Dalt/baix
+    After the whole plan: 4 good, 0 broken, 0 with interference, 0 homes cut off.
+
+    """
+  expect run_on(files, "--roof 'Coll Dalt' --plan 120,101,109")
+    == CommandResult { exit_code: 1, stdout }
+}

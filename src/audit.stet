@@ -21,6 +21,17 @@ pub data Fault {
 
 pub data Audit { links: List<Link>, faults: List<Fault>, offline: List<Size> }
 
+// The positions of the links that aren't among the faults.
+pub fn Audit.good_links(self) -> List<Size> {
+  faulty = Set.of(@faults.map(fault => fault.link))
+  var good = List<Size>()
+  for at in 0..@links.size {
+    if not faulty.has(at) { good.push(at) }
+  }
+
+  good
+}
+
 pub fn count_homes(all_roofs: [Roof], chosen: [Size]) -> Int {
   claim result == homes_under(chosen, all_roofs)
 

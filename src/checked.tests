@@ -1,5 +1,6 @@
 // Audits a valley and words the report as the command does, for tests that don't need to run it.
 import ./audit { Audit }
+import ./pages { Page }
 import ./planner { Plan }
 import ./report { Report }
 import ./roofs
@@ -25,15 +26,16 @@ pub fn Checked.plan(self, list: Str) -> Planned {
   Planned { plan, after }
 }
 
-fn Checked.report(self, shows_all: Bool, page_for: Str?) -> Report {
+fn Checked.report(self, shows_all: Bool, page_for: Str?, plan: Plan?) -> Report {
   roof = page_for.map(name => @network.find_roof(name) else panic("a known roof"))
-  Report { network: @network, findings: @findings, formula: @formula, shows_all, roof }
+  page = Page(roof, @network, @findings, plan, @formula)
+  Report { network: @network, findings: @findings, formula: @formula, page, shows_all }
 }
 
 pub fn Checked.text(self, shows_all: Bool = false, page_for: Str? = none) -> Text {
-  @report(shows_all, page_for).text()
+  @report(shows_all, page_for, none).text()
 }
 
 pub fn Checked.plan_text(self, planned: Planned, page_for: Str? = none) -> Text {
-  @report(false, page_for).plan_text(planned.plan, planned.after)
+  @report(false, page_for, planned.plan).plan_text(planned.plan, planned.after)
 }

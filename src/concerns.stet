@@ -81,15 +81,18 @@ spec fn concerns(fault: Fault, roof: Size, findings: Audit, network: Valley) -> 
       and may_be_way_out(link, roof, findings.links, network))
 }
 
-// The positions, in the audit's faults, of those that concern the roof.
-pub fn faults_for(roof: Size, findings: Audit, network: Valley) -> List<Size> {
-  // None is left out, no other is added, and they keep their order.
-  claim every at, fault in findings.faults {
-    result.has(at) == concerns(fault, roof, findings, network)
-  }
+// These are the positions, in the audit's faults, of those that concern the roof. None is left out,
+// no other is added, and they keep their order.
+pub spec fn are_faults_for(chosen: [Size], roof: Size, findings: Audit, network: Valley) -> Bool {
+  (every at, fault in findings.faults {
+    chosen.has(at) == concerns(fault, roof, findings, network)
+  })
+    and (every at in chosen { at < findings.faults.size })
+    and every i in 1..chosen.size { chosen[i - 1] < chosen[i] }
+}
 
-  claim every at in result { at < findings.faults.size }
-  claim every i in 1..result.size { result[i - 1] < result[i] }
+pub fn faults_for(roof: Size, findings: Audit, network: Valley) -> List<Size> {
+  claim are_faults_for(result, roof, findings, network)
 
   is_stranded = stranded_with(roof, network, findings.links)
   var chosen = List<Size>()
@@ -131,7 +134,14 @@ fn radios_in(chosen: [Size], findings: Audit) -> Set<Size> {
 }
 
 // For each step, whether it retunes a radio of the roof, or one that's in a fault of the roof's.
-pub fn steps_for(roof: Size, steps: [Step], findings: Audit, network: Valley) -> List<Bool> {
+pub fn steps_for(
+  roof: Size,
+  own_faults: [Size],
+  steps: [Step],
+  findings: Audit,
+  network: Valley,
+) -> List<Bool> {
+  proved require are_faults_for(own_faults, roof, findings, network)
   claim result.size == steps.size
   claim every at, step in steps {
     result[at] == any id in step.radios {
@@ -141,6 +151,6 @@ pub fn steps_for(roof: Size, steps: [Step], findings: Audit, network: Valley) ->
     }
   }
 
-  in_faults = radios_in(faults_for(roof, findings, network), findings)
+  in_faults = radios_in(own_faults, findings)
   steps.map(step => step.radios.any(id => network.stations[id].roof == roof or in_faults.has(id)))
 }

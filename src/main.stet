@@ -3,6 +3,7 @@ import cli
 import io
 import printf
 import ./audit { Audit }
+import ./pages { Page }
 import ./planner
 import ./report { Report }
 import ./roofs
@@ -109,7 +110,7 @@ fn main() -> u8 {
   // of it.
   claim before audit.run(network, _) {
     valley.load(_) returned network
-      or any planner.plan(_, _, _, _) returned plan { identical(plan.retuned, network) }
+      or any planner.plan(_, _, _, _) returned planned { identical(planned.retuned, network) }
   }
 
   claim before planner.plan(network, findings, _, _) {
@@ -152,11 +153,12 @@ fn main() -> u8 {
 
   formula = options.formula()
   findings = audit.run(network, formula)
-  today = Report { network, findings, formula, shows_all: options.all, roof }
+  plan = listed.map(choices => planner.plan(network, findings, choices, formula))
+  page = Page(roof, network, findings, plan, formula)
+  today = Report { network, findings, formula, page, shows_all: options.all }
   var text = today.text()
-  if listed is some(channels) {
-    plan = planner.plan(network, findings, channels, formula)
-    text.add(today.plan_text(plan, audit.run(plan.retuned, formula)))
+  if plan is some(given) {
+    text.add(today.plan_text(given, audit.run(given.retuned, formula)))
   }
 
   io.with_stdout(add => add(text)) catch e {

@@ -1,11 +1,10 @@
-// Words an audit for the volunteers.
+// Words a page for the volunteers. pages.stet decides what's on it.
 import ./audit { Audit, Fault }
 import ./beams { Degrees, Direction }
-import ./concerns
 import ./interference { Heard }
 import ./links { Defect, Link }
-import ./planner { Plan, is_plan_for }
-import ./prerequisites
+import ./pages { Page }
+import ./planner { Plan }
 import ./signal { Formula }
 import ./valley { Station, Valley }
 
@@ -15,39 +14,39 @@ pub data Report {
   network: read Valley,
   findings: read Audit,
   formula: Formula,
-  shows_all: Bool,
-  roof: Size? = none,  // If there's one, just what concerns it is shown.
+  page: Page,
+  shows_all: Bool,  // Whether good links are listed, and long lists are given in full.
 }
 
 pub fn Report.text(self) -> Text {
   var lines = @summary()
-  shown = @shown_faults()
-  if @roof is some(roof) {
-    share = "{shown.size.with_commas()} of {@findings.faults.size.with_commas()}"
-    name = @network.roofs[roof].name.text
-    lines.push("Faults that concern {name}: {share}.")
-    if @findings.offline.has(roof) { lines.push("{name} is cut off from the internet now.") }
+  if @page.roof is some(roof) {
+    share = "{@page.faults.size.with_commas()} of {@findings.faults.size.with_commas()}"
+    lines.push("Faults that concern {roof.name}: {share}.")
+    if roof.is_cut_off { lines.push("{roof.name} is cut off from the internet now.") }
   }
 
-  for at in shown {
+  for at in @page.faults {
     fault = @findings.faults[at]
     lines.push("")
     lines.push("{at + 1}. {@heading(fault)}")
     for detail in @details(fault) { lines.push("   {detail}") }
   }
 
-  if @shows_all { lines.append(@passing_links()) }
+  if @shows_all and not @page.good_links.is_empty() {
+    lines.append(["", "Good links:"])
+    for at in @page.good_links { lines.push("   {@describe_good(@findings.links[at])}") }
+  }
+
   lines.join("\n") + "\n"
 }
 
-// What follows the report if a plan was asked for. `after` is the audit of the retuned network.
+// What follows the report if the page was made with a plan. `after` is the audit of the retuned
+// network.
 pub fn Report.plan_text(self, plan: Plan, after: Audit) -> Text {
-  proved require is_plan_for(plan.steps, @network.stations, @formula)
-
   var lines = List<Text>()
-  is_shown = @shown_steps(plan)
   for at, step in plan.steps {
-    if not is_shown[at] { continue }
+    if not @page.is_step_shown[at] { continue }
     lines.push("   {at + 1}. For {@title(@findings.links[step.link])}, move to {step.channel}:")
     for id in step.radios { lines.push("      {@network.stations[id].label}") }
 
@@ -57,41 +56,20 @@ pub fn Report.plan_text(self, plan: Plan, after: Audit) -> Text {
     }
   }
 
-  shown_links = Set.of(@shown_faults().map(at => @findings.faults[at].link))
-  for link in plan.uncleared {
-    if shown_links.has(link) {
-      lines.push("   No step clears {@title(@findings.links[link])}.")
-    }
+  for link in @page.uncleared {
+    lines.push("   No step clears {@title(@findings.links[link])}.")
   }
 
   if plan.steps.is_empty() and plan.uncleared.is_empty() {
     lines.push("   No channel needs changing.")
-  } else if lines.is_empty() and @roof is some(roof) {
-    lines.push("   No step concerns {@network.roofs[roof].name.text}.")
+  } else if lines.is_empty() and @page.roof is some(roof) {
+    lines.push("   No step concerns {roof.name}.")
   }
 
   homes = audit.count_homes(plan.retuned.roofs, after.offline).with_noun("home", "homes")
-  whole = if @roof is none { "" } else { "whole " }
+  whole = if @page.roof is none { "" } else { "whole " }
   lines.push("After the {whole}plan: {verdicts(after)}, {homes} cut off.")
   "\nChannel plan:\n" + lines.join("\n") + "\n"
-}
-
-fn Report.shown_faults(self) -> List<Size> {
-  roof = @roof else return List.filled_by(@findings.faults.size, at => at)
-  concerns.faults_for(roof, @findings, @network)
-}
-
-// The volunteer will get just these steps made, so they have to be safe without the rest.
-fn Report.shown_steps(self, plan: Plan) -> List<Bool> {
-  proved require is_plan_for(plan.steps, @network.stations, @formula)
-  claim if @roof is not none {
-    prerequisites.are_safe(result, plan.steps, @network.stations, @formula)
-  }
-
-  roof = @roof else return List.filled(plan.steps.size, true)
-  var is_shown = concerns.steps_for(roof, plan.steps, @findings, @network)
-  prerequisites.add_to(edit is_shown, plan.steps, @network.stations, @formula)
-  is_shown
 }
 
 fn Report.summary(self) -> List<Text> {
@@ -206,23 +184,12 @@ fn Report.interference_at(self, receiver: Station, partner: Station, heard: [Hea
   lines
 }
 
-fn Report.passing_links(self) -> List<Text> {
-  faulty = Set.of(@findings.faults.map(fault => fault.link))
-  var lines = List<Text>()
-  for at, link in @findings.links {
-    if faulty.has(at) { continue }
-    if @roof is some(roof) and not concerns.is_named_by(roof, link, @network.stations) { continue }
-    :station(id) = link.far else panic("a good link has two ends")
-    near = @network.stations[link.near]
-    far = @network.stations[id]
-    strengths = "{@formula.strength(far, near)} and {@formula.strength(near, far)} dBm"
-    if lines.is_empty() { lines = ["", "Good links:"] }
-    lines.push(
-      "   {@title(link)}: {distance(near, far)} on {near.radio.channel}, received at {strengths}"
-    )
-  }
-
-  lines
+fn Report.describe_good(self, link: Link) -> Text {
+  :station(id) = link.far else panic("a good link has two ends")
+  near = @network.stations[link.near]
+  far = @network.stations[id]
+  strengths = "{@formula.strength(far, near)} and {@formula.strength(near, far)} dBm"
+  "{@title(link)}: {distance(near, far)} on {near.radio.channel}, received at {strengths}"
 }
 
 fn Report.title(self, link: Link) -> Text {

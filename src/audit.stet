@@ -3,10 +3,11 @@ part audit_rules, proofs/audit
 
 import ./interference { Heard, all_overlap, interferes, is_all_that_interferes }
 import ./links { Link }
-import ./outages { needs, with_hop }
+import ./meshes { mesh_of }
+import ./outages { Routing, needs, with_hop }
 import ./reach { has_route, is_among_fewest_repairs, is_mesh_of, mesh_has_same_routes }
 import ./roofs { Roof }
-import ./routes { Hop, Mesh }
+import ./routes
 import ./signal { Formula }
 import ./valley { Station, Valley }
 
@@ -38,35 +39,10 @@ pub fn count_homes(all_roofs: [Roof], chosen: [Size]) -> Int {
   chosen.sum(roof => Int(all_roofs[roof].homes))
 }
 
-// A link to an unknown roof leads nowhere, so its hop comes back to where it began.
-fn hop_of(link: Link, stations: [Station]) -> Hop {
-  a = stations[link.near].roof
-  match link.far {
-    :station(far) => Hop { a, b: stations[far].roof }
-    :no_such_radio(roof, _) => Hop { a, b: roof }
-    :no_such_roof(_) => Hop { a, b: a }
-  }
-}
+fn routing_of(network: Valley, some_links: [Link]) -> Routing {
+  claim is_routing_of(result, network, some_links)
 
-pub fn mesh_of(network: Valley, all_links: [Link]) -> Mesh {
-  claim is_mesh_of(result, network, all_links)
-
-  Mesh(
-    network.roofs.map(roof => roof.is_gateway),
-    all_links.map(link => hop_of(link, network.stations)),
-  )
-}
-
-// The routes that some links make: which of them work, and each roof's fewest repairs.
-data Routing { mesh: Mesh, works: List<Bool>, repairs: List<Size?> }
-
-fn Routing.of(network: Valley, some_links: [Link]) -> Routing {
-  claim result.is_model_of(network, some_links)
-
-  mesh = mesh_of(network, some_links)
-  works = some_links.map(link => link.works())
-  repairs = mesh.fewest_repairs(works)
-  Routing { mesh, works, repairs }
+  Routing(mesh_of(network, some_links), some_links.map(link => link.works()))
 }
 
 // A `partner:` line that isn't named back may be a route that's half set up, or only left over. So
@@ -86,15 +62,15 @@ fn counted_against(
   }
 
   proof mesh_has_same_dependents(routing, network, all_links, at)
-  cut_off = outages.cut_off_by(routing.mesh, routing.works, routing.repairs, at)
+  cut_off = routing.cut_off_by(at)
 
   // Tidying can add nobody if it would delete this link, or no link at all.
   if not all_links[at].is_named_back() or tidied.works.size == all_links.size { return cut_off }
 
   kept_at = all_links[..at].count(link => link.is_named_back())
   proof mesh_has_same_dependents(tidied, network, without_leftovers(all_links), kept_at)
-  once_tidied = outages.cut_off_by(tidied.mesh, tidied.works, tidied.repairs, kept_at)
-  outages.in_either(routing.mesh, cut_off, once_tidied)
+  once_tidied = tidied.cut_off_by(kept_at)
+  outages.in_either(network.roofs.size, cut_off, once_tidied)
 }
 
 // What the near end hears, and what the far end does.
@@ -231,8 +207,8 @@ pub fn run(network: Valley, formula: Formula) -> Audit {
   }
 
   all_links = links.find(network, formula)
-  routing = Routing.of(network, all_links)
-  tidied = Routing.of(network, all_links.filter(link => link.is_named_back()))
+  routing = routing_of(network, all_links)
+  tidied = routing_of(network, all_links.filter(link => link.is_named_back()))
   var faults = find_faults(network, all_links, routing, tidied, formula)
   spec unranked = faults
   rank(edit faults, all_links, network)
@@ -249,5 +225,5 @@ pub fn run(network: Valley, formula: Formula) -> Audit {
     offline_roof_depends_on_a_link(routing, network, all_links, roof)
   }
 
-  Audit { links: all_links, faults, offline: outages.offline(routing.mesh, routing.works) }
+  Audit { links: all_links, faults, offline: routing.offline() }
 }

@@ -1,6 +1,7 @@
 // Picks what concerns one roof, which is known by its position in the valley's roofs.
 import ./audit { Audit, Fault }
 import ./links { Link }
+import ./meshes
 import ./planner { Step }
 import ./reach { are_joined, has_route }
 import ./routes { Mesh }
@@ -24,7 +25,7 @@ fn stranded_with(roof: Size, network: Valley, all_links: [Link]) -> List<Bool> {
         and are_joined(network, all_links, other, roof))
   }
 
-  mesh = audit.mesh_of(network, all_links)
+  mesh = meshes.mesh_of(network, all_links)
   mended = List.filled(all_links.size, true)
   proof reach.mesh_has_same_routes(mesh, mended, network, all_links, :all_mended)
   if mesh.online(mended)[roof] { return List.filled(network.roofs.size, false) }

@@ -1,5 +1,20 @@
-// Which roofs a link's failure would cut off. `works` says which of a mesh's hops work today.
+// Which roofs a link's failure would cut off.
 import ./routes { Mesh }
+
+// A mesh as it is today.
+pub type Routing {
+  pub readonly mesh: Mesh,
+  pub readonly works: List<Bool>,     // For each hop.
+  pub readonly repairs: List<Size?>,  // The fewest that each roof needs.
+}
+  claim @mesh.are_fewest_repairs(@works, @repairs)
+
+pub fn Routing.new(take mesh: Mesh, take works: List<Bool>) -> Routing {
+  claim identical(result.mesh, old mesh) and result.works == old works
+
+  repairs = mesh.fewest_repairs(works)
+  Routing { mesh, works, repairs }
+}
 
 pub fn with_hop(is_up: [Bool], hop: Size, is_hop_up: Bool) -> List<Bool> {
   claim result.size == is_up.size
@@ -17,67 +32,64 @@ pub spec fn needs(mesh: Mesh, is_up: [Bool], hop: Size, roof: Int) -> Bool {
 }
 
 // A roof counts if it needs the hop as things are, or would need it with every link mended, or the
-// hop is among its fewest repairs. `repairs` has the number of those for each roof.
-pub fn cut_off_by(mesh: Mesh, works: [Bool], repairs: [Size?], hop: Size) -> List<Size> {
-  proved require mesh.are_fewest_repairs(works, repairs)
-  claim every roof in result { not mesh.has_route(with_hop(works, hop, false), roof) }
-  claim every roof in 0..mesh.is_gateway.size {
+// hop is among its fewest repairs.
+pub fn Routing.cut_off_by(self, hop: Size) -> List<Size> {
+  claim every roof in result { not @mesh.has_route(with_hop(@works, hop, false), roof) }
+  claim every roof in 0..@mesh.is_gateway.size {
     result.has(roof)
-      == (needs(mesh, works, hop, roof)
-        or needs(mesh, List.filled(works.size, true), hop, roof)
-        or mesh.is_among_fewest_repairs(works, hop, roof))
+      == (needs(@mesh, @works, hop, roof)
+        or needs(@mesh, List.filled(@works.size, true), hop, roof)
+        or @mesh.is_among_fewest_repairs(@works, hop, roof))
   }
 
-  claim every roof in result { roof < mesh.is_gateway.size }
+  claim every roof in result { roof < @mesh.is_gateway.size }
   claim every at in 1..result.size { result[at - 1] < result[at] }
 
   // For a broken hop, the last case takes in the other two, and holds if mending it saves a repair.
-  if not works[hop] {
-    repairs_left = mesh.fewest_repairs(with_hop(works, hop, true))
-    proof saved_repairs_tell_all(mesh, works, repairs, hop, repairs_left)
-    return roofs_where(mesh, roof => repairs_left[roof] != repairs[roof])
+  if not @works[hop] {
+    repairs_left = @mesh.fewest_repairs(with_hop(@works, hop, true))
+    proof saved_repairs_tell_all(@mesh, @works, @repairs, hop, repairs_left)
+    return roofs_where(@mesh.is_gateway.size, roof => repairs_left[roof] != @repairs[roof])
   }
 
-  mended = List.filled(works.size, true)
-  now_up = mesh.online(with_hop(works, hop, true))
-  now_down = mesh.online(with_hop(works, hop, false))
-  mended_up = mesh.online(with_hop(mended, hop, true))
-  mended_down = mesh.online(with_hop(mended, hop, false))
+  mended = List.filled(@works.size, true)
+  now_up = @mesh.online(with_hop(@works, hop, true))
+  now_down = @mesh.online(with_hop(@works, hop, false))
+  mended_up = @mesh.online(with_hop(mended, hop, true))
+  mended_down = @mesh.online(with_hop(mended, hop, false))
   proof routes.more_hops_lose_no_route(
-    mesh,
-    with_hop(works, hop, false),
+    @mesh,
+    with_hop(@works, hop, false),
     with_hop(mended, hop, false),
   )
 
   roofs_where(
-    mesh,
+    @mesh.is_gateway.size,
     roof => (now_up[roof] and not now_down[roof]) or (mended_up[roof] and not mended_down[roof]),
   )
 }
 
 // The roofs that have no working route today.
-pub fn offline(mesh: Mesh, works: [Bool]) -> List<Size> {
-  claim every roof in 0..mesh.is_gateway.size {
-    result.has(roof) == not mesh.has_route(works, roof)
+pub fn Routing.offline(self) -> List<Size> {
+  claim every roof in 0..@mesh.is_gateway.size {
+    result.has(roof) == not @mesh.has_route(@works, roof)
   }
 
-  claim every roof in result { roof < mesh.is_gateway.size }
+  claim every roof in result { roof < @mesh.is_gateway.size }
   claim every at in 1..result.size { result[at - 1] < result[at] }
 
-  is_online = mesh.online(works)
-  roofs_where(mesh, roof => not is_online[roof])
+  is_online = @mesh.online(@works)
+  roofs_where(@mesh.is_gateway.size, roof => not is_online[roof])
 }
 
 // The roofs that are in one list or both, once each and in order.
-pub fn in_either(mesh: Mesh, first: [Size], second: [Size]) -> List<Size> {
-  claim every roof in 0..mesh.is_gateway.size {
-    result.has(roof) == (first.has(roof) or second.has(roof))
-  }
+pub fn in_either(roof_count: Size, first: [Size], second: [Size]) -> List<Size> {
+  claim every roof in 0..roof_count { result.has(roof) == (first.has(roof) or second.has(roof)) }
 
-  claim every roof in result { roof < mesh.is_gateway.size }
+  claim every roof in result { roof < roof_count }
   claim every at in 1..result.size { result[at - 1] < result[at] }
 
-  var is_listed = List.filled(mesh.is_gateway.size, false)
+  var is_listed = List.filled(roof_count, false)
   listed = first + second
   for done, roof in listed {
     invariant every r in 0..is_listed.size { is_listed[r] == listed[..done].has(r) }
@@ -85,12 +97,12 @@ pub fn in_either(mesh: Mesh, first: [Size], second: [Size]) -> List<Size> {
     is_listed[roof] = true
   }
 
-  roofs_where(mesh, roof => is_listed[roof])
+  roofs_where(roof_count, roof => is_listed[roof])
 }
 
-inline fn roofs_where(mesh: Mesh, is_chosen: fn(Size) -> Bool) -> List<Size> {
+inline fn roofs_where(roof_count: Size, is_chosen: fn(Size) -> Bool) -> List<Size> {
   var chosen = List<Size>()
-  for roof in 0..mesh.is_gateway.size {
+  for roof in 0..roof_count {
     if is_chosen(roof) { chosen.push(roof) }
   }
 

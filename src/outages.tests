@@ -4,7 +4,7 @@ fn mesh_of(roof_count: Size, hops: [(Size, Size)]) -> Mesh {
 }
 
 fn counted(mesh: Mesh, works: [Bool], hop: Size) -> List<Size> {
-  cut_off_by(mesh, works, mesh.fewest_repairs(works), hop)
+  Routing(mesh, works).cut_off_by(hop)
 }
 
 test "a link in a chain cuts off all that's behind it, whatever else is broken" {
@@ -26,13 +26,13 @@ test "either of two broken links between the same roofs would bring the roof bac
   pair = mesh_of(2, [(0, 1), (0, 1)])
   expect counted(pair, [false, false], each(0, 1)) == [1]
   expect counted(pair, [true, true], each(0, 1)).is_empty()
-  expect offline(pair, [false, false]) == [1]
+  expect Routing(pair, [false, false]).offline() == [1]
 }
 
 test "a roof with no planned route is offline, but no link is blamed for it" {
   island = mesh_of(3, [(1, 2)])
   expect counted(island, [true], 0).is_empty()
-  expect offline(island, [true]) == [1, 2]
+  expect Routing(island, [true]).offline() == [1, 2]
 }
 
 test "routes that tie for the fewest repairs all count, and one with more doesn't" {

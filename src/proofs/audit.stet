@@ -1,11 +1,10 @@
 // Lemmas for the audit's claims. A reader of the rules can skip them.
 part of audit
 
-// The mesh, the list of the hops that work and the repairs are true to the valley.
-spec fn Routing.is_model_of(self, network: Valley, all_links: [Link]) -> Bool {
-  is_mesh_of(@mesh, network, all_links)
-    and reach.is_situation(@works, all_links, :today)
-    and @mesh.are_fewest_repairs(@works, @repairs)
+// The mesh and the list of the hops that work are true to the valley.
+spec fn is_routing_of(routing: Routing, network: Valley, all_links: [Link]) -> Bool {
+  is_mesh_of(routing.mesh, network, all_links)
+    and reach.is_situation(routing.works, all_links, :today)
 }
 
 spec fn are_models_of(
@@ -15,12 +14,12 @@ spec fn are_models_of(
   all_links: [Link],
 ) -> Bool {
   opaque
-  routing.is_model_of(network, all_links)
-    and tidied.is_model_of(network, without_leftovers(all_links))
+  is_routing_of(routing, network, all_links)
+    and is_routing_of(tidied, network, without_leftovers(all_links))
 }
 
 proof fn mesh_has_same_dependents(routing: Routing, network: Valley, all_links: [Link], at: Size) {
-  require routing.is_model_of(network, all_links)
+  require is_routing_of(routing, network, all_links)
 
   spec mesh = routing.mesh
   spec works = routing.works
@@ -61,7 +60,7 @@ proof fn offline_roof_depends_on_a_link(
   all_links: [Link],
   roof: Int,
 ) {
-  require routing.is_model_of(network, all_links)
+  require is_routing_of(routing, network, all_links)
   require 0 <= roof < network.roofs.size
   require has_route(network, all_links, :all_mended, roof),
     not has_route(network, all_links, :today, roof)

@@ -1,13 +1,10 @@
 // Puts the checks together, and ranks the faults.
 part audit_rules, proofs/audit
 
+import ./counting { Counter, are_roofs_of, counts_against, homes_under }
 import ./interference { Heard, all_overlap, interferes, is_all_that_interferes }
 import ./links { Link }
-import ./meshes { mesh_of }
-import ./outages { Routing, needs, with_hop }
-import ./reach { has_route, is_among_fewest_repairs, is_mesh_of, mesh_has_same_routes }
-import ./roofs { Roof }
-import ./routes
+import ./reach { has_route }
 import ./signal { Formula }
 import ./valley { Station, Valley }
 
@@ -33,46 +30,6 @@ pub fn Audit.good_links(self) -> List<Size> {
   good
 }
 
-pub fn count_homes(all_roofs: [Roof], chosen: [Size]) -> Int {
-  claim result == homes_under(chosen, all_roofs)
-
-  chosen.sum(roof => Int(all_roofs[roof].homes))
-}
-
-fn routing_of(network: Valley, some_links: [Link]) -> Routing {
-  claim is_routing_of(result, network, some_links)
-
-  Routing(mesh_of(network, some_links), some_links.map(link => link.works()))
-}
-
-// A `partner:` line that isn't named back may be a route that's half set up, or only left over. So
-// homes are counted both ways: `routing` has all the links, and `tidied` just those named back.
-fn counted_against(
-  at: Size,
-  network: Valley,
-  all_links: [Link],
-  routing: Routing,
-  tidied: Routing,
-) -> List<Size> {
-  require at < all_links.size
-  proved require are_models_of(routing, tidied, network, all_links)
-  claim are_roofs_of(result, network)
-  claim every roof in 0..network.roofs.size {
-    result.has(roof) == counts_against(roof, at, all_links, network)
-  }
-
-  proof mesh_has_same_dependents(routing, network, all_links, at)
-  cut_off = routing.cut_off_by(at)
-
-  // Tidying can add nobody if it would delete this link, or no link at all.
-  if not all_links[at].is_named_back() or tidied.works.size == all_links.size { return cut_off }
-
-  kept_at = all_links[..at].count(link => link.is_named_back())
-  proof mesh_has_same_dependents(tidied, network, without_leftovers(all_links), kept_at)
-  once_tidied = tidied.cut_off_by(kept_at)
-  outages.in_either(network.roofs.size, cut_off, once_tidied)
-}
-
 // What the near end hears, and what the far end does.
 fn heard_on(link: Link, stations: [Station], formula: Formula) -> (List<Heard>, List<Heard>) {
   claim (link.works() and result.0.is_empty() and result.1.is_empty())
@@ -92,12 +49,11 @@ fn fault_of(
   at: Size,
   network: Valley,
   all_links: [Link],
-  routing: Routing,
-  tidied: Routing,
+  counter: Counter,
   formula: Formula,
 ) -> Fault? {
   require at < all_links.size
-  proved require are_models_of(routing, tidied, network, all_links)
+  proved require counter.is_for(network, all_links)
   claim (result is not none) == is_faulty(all_links[at], network.stations, formula)
   claim if result is some(fault) {
     fault.link == at and fault.is_accurate(all_links, network, formula)
@@ -107,20 +63,19 @@ fn fault_of(
   (heard_at_near, heard_at_far) = heard_on(link, network.stations, formula)
   if link.works() and heard_at_near.is_empty() and heard_at_far.is_empty() { return none }
 
-  cut_off = counted_against(at, network, all_links, routing, tidied)
-  proof counted_roof_has_no_other_route(network, all_links, at)
-  homes = count_homes(network.roofs, cut_off)
+  cut_off = counter.roofs_against(at, network, all_links)
+  proof counting.counted_roof_has_no_other_route(network, all_links, at)
+  homes = counting.count_homes(network.roofs, cut_off)
   Fault { link: at, heard_at_near, heard_at_far, cut_off, homes }
 }
 
 fn find_faults(
   network: Valley,
   all_links: [Link],
-  routing: Routing,
-  tidied: Routing,
+  counter: Counter,
   formula: Formula,
 ) -> List<Fault> {
-  proved require are_models_of(routing, tidied, network, all_links)
+  proved require counter.is_for(network, all_links)
   claim every at, link in all_links {
     is_faulty(link, network.stations, formula) == any fault in result { fault.link == at }
   }
@@ -136,9 +91,7 @@ fn find_faults(
       is_faulty(all_links[i], network.stations, formula) == any fault in faults { fault.link == i }
     }
 
-    if fault_of(at, network, all_links, routing, tidied, formula) is some(fault) {
-      faults.push(fault)
-    }
+    if fault_of(at, network, all_links, counter, formula) is some(fault) { faults.push(fault) }
   }
 
   faults
@@ -207,13 +160,11 @@ pub fn run(network: Valley, formula: Formula) -> Audit {
   }
 
   all_links = links.find(network, formula)
-  routing = routing_of(network, all_links)
-  tidied = routing_of(network, all_links.filter(link => link.is_named_back()))
-  var faults = find_faults(network, all_links, routing, tidied, formula)
+  counter = Counter(network, all_links)
+  var faults = find_faults(network, all_links, counter, formula)
   spec unranked = faults
   rank(edit faults, all_links, network)
   proof order_changes_no_fault(faults, unranked, all_links, network, formula)
-  proof mesh_has_same_routes(routing.mesh, routing.works, network, all_links, :today)
   prove every roof in 0..network.roofs.size {
     if has_route(network, all_links, :all_mended, roof)
         and not has_route(network, all_links, :today, roof) {
@@ -222,8 +173,9 @@ pub fn run(network: Valley, formula: Formula) -> Audit {
       }
     }
   } by {
-    offline_roof_depends_on_a_link(routing, network, all_links, roof)
+    counting.offline_roof_depends_on_a_link(counter, network, all_links, roof)
   }
 
-  Audit { links: all_links, faults, offline: routing.offline() }
+  offline = counter.offline(network, all_links)
+  Audit { links: all_links, faults, offline }
 }

@@ -1,6 +1,7 @@
 // Words a page for the volunteers. pages.stet decides what's on it.
 import ./audit { Audit, Fault }
 import ./beams { Degrees, Direction }
+import ./counting
 import ./interference { Heard }
 import ./links { Defect, Link }
 import ./pages { Page }
@@ -66,7 +67,7 @@ pub fn Report.plan_text(self, plan: Plan, after: Audit) -> Text {
     lines.push("   No step concerns {roof.name}.")
   }
 
-  homes = audit.count_homes(plan.retuned.roofs, after.offline).with_noun("home", "homes")
+  homes = counting.count_homes(plan.retuned.roofs, after.offline).with_noun("home", "homes")
   whole = if @page.roof is none { "" } else { "whole " }
   lines.push("After the {whole}plan: {verdicts(after)}, {homes} cut off.")
   "\nChannel plan:\n" + lines.join("\n") + "\n"
@@ -98,7 +99,7 @@ fn Report.who_is_offline(self) -> Text {
   } else if @findings.offline.is_empty() {
     "Every home has a working route to the internet."
   } else {
-    homes = audit.count_homes(@network.roofs, @findings.offline)
+    homes = counting.count_homes(@network.roofs, @findings.offline)
     "Cut off from the internet now: {@homes_at(homes, @findings.offline)}."
   }
 }

@@ -1,6 +1,7 @@
 // Pairs radios into links, and finds what keeps a link from working.
 import ./beams { Direction }
-import ./roofs { Decibels, SortKey }
+import ./names { SortKey }
+import ./roofs { Decibels }
 import ./signal { Formula }
 import ./valley { Station, Target, Valley }
 

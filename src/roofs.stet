@@ -3,6 +3,7 @@ import unicode
 import ./beams { Beam, BeamWidth, Degrees, Direction }
 import ./channels { Channel, Megahertz, Usable }
 import ./earth { Latitude, Longitude, Position }
+import ./names { Name }
 import ./sections { Entry, Section }
 
 pub type Decibels = Decimal(1)
@@ -11,14 +12,8 @@ pub type Rating = Decibels where -60 <= it <= 60  // An antenna's gain, or a rad
 const default_power: Rating = 20
 const default_width: Megahertz = 20
 
-// A name as it was typed, the key by which it's matched, and that key with its accents left off.
-pub data Name { text: Text, key: Text, unaccented: Text }
+// What a `partner:` line names.
 pub data Partner { roof: Name, radio: Name }
-
-// Names go in the order of these, so accents only settle a tie: Moli, Molí, Moli Nou.
-pub type SortKey = (Str, Str)
-
-pub fn Name.sort_key(self) -> SortKey { (@unaccented, @key) }
 
 pub type Radio {
   pub readonly name: Name,
@@ -56,45 +51,9 @@ pub spec fn has_no_repeats(partners: [Partner]) -> Bool {
   }
 }
 
-// Names that read the same have one key. Editors curl the apostrophe in a name such as Ca l'Andreu,
-// and a Catalan keyboard has ´ close at hand. A name that's pasted may bring other kinds of space,
-// characters that can't be seen, or l· as one character.
-fn key_for(name: Str) -> Text {
-  var plain = ""
-  for c in unicode.nfc(name).chars {
-    match c {
-      '‘' | '’' | 'ʼ' | '´' => plain.push('\'')
-      'ŀ' | 'Ŀ' => plain.add("l·")
-      else => if not unicode.is_default_ignorable(c) { plain.push_char(c) }
-    }
-  }
-
-  unicode.name_key(unicode.words(plain).join(" "))
-}
-
-// The dot in l·l is left off with them, as in a Catalan dictionary.
-fn without_accents(text: Str) -> Text {
-  var plain = ""
-  for c in unicode.nfd(text).chars {
-    if c != '·' and unicode.category(c) is not :nonspacing_mark { plain.push_char(c) }
-  }
-
-  unicode.nfc(plain)
-}
-
-pub fn parse_name(typed: Str) -> Name? {
-  text = unicode.trim(typed)
-  key = key_for(text)
-  if key.is_empty() or text.has('/') or text.char_list().any(c => c.is_unsafe_to_print()) {
-    return none
-  }
-
-  Name { text, key, unaccented: without_accents(key) }
-}
-
 fn parse_partner(text: Str) -> Partner? {
   (roof, radio) = text.cut('/')
-  Partner { roof: try parse_name(roof), radio: try parse_name(try radio) }
+  Partner { roof: try names.parse_name(roof), radio: try names.parse_name(try radio) }
 }
 
 // Catalan is written with a decimal comma.
@@ -229,7 +188,7 @@ fn read_partners(section: Section, own_roof: Name) -> List<Partner> {
 fn read_radio(section: Section, own_roof: Name) -> Radio {
   claim if succeeds { are_partners_in(result.partners, section) }
 
-  name = section.required(:radio, parse_name)
+  name = section.required(:radio, names.parse_name)
   direction = section.required(:direction, text => Direction.of(try parse_degrees(text)))
   width = section.required(:beam, text => BeamWidth.of(try parse_degrees(text)))
   Radio {
@@ -253,18 +212,18 @@ pub fn parse(file: [u8]) -> Roof {
 
   parts = sections.split(file)
   top = parts.roof
-  name = top.required(:roof, parse_name)
+  name = top.required(:roof, names.parse_name)
   latitude = top.required(:latitude, text => Latitude.of(try with_point(text).to_float()))
   longitude = top.required(:longitude, text => Longitude.of(try with_point(text).to_float()))
   homes = top.required(:homes, text => u32.of(try text.to_int()))
   is_gateway = top.optional(:gateway, parse_yes_or_no) else false
 
-  var radios = List<Radio>(), names = Set<Text>()
+  var radios = List<Radio>(), seen = Set<Text>()
   for section in parts.radios {
-    invariant every radio in radios { names.has(radio.name.key) }
+    invariant every radio in radios { seen.has(radio.name.key) }
 
     radio = read_radio(section, name)
-    if not names.add(radio.name.key) {
+    if not seen.add(radio.name.key) {
       message = "this roof already has a radio named {radio.name.text}"
       fail sections.Mistake { line: section.line, message }
     }

@@ -1,7 +1,8 @@
 // The whole network: every volunteer's roof, with the names of partners looked up.
 import ./channels { Usable }
 import ./earth { Position }
-import ./roofs { Partner, Radio, Roof, SortKey }
+import ./names { SortKey }
+import ./roofs { Partner, Radio, Roof }
 
 pub type Contents = bytes(List<u8>) | unreadable(reason: Text)
 pub data File { name: Text, contents: Contents }
@@ -100,14 +101,14 @@ pub fn Valley.name_keys(self, id: Size) -> (SortKey, SortKey) {
 // The position of the roof that a `partner:` line would mean by this name.
 pub fn Valley.find_roof(self, typed: Str) -> Size? {
   claim if result is some(at) {
-    at < @roofs.size and roofs.parse_name(typed)?.key == @roofs[at].name.key
+    at < @roofs.size and names.parse_name(typed)?.key == @roofs[at].name.key
   }
 
   claim if result is none {
-    every roof in @roofs { roofs.parse_name(typed)?.key != roof.name.key }
+    every roof in @roofs { names.parse_name(typed)?.key != roof.name.key }
   }
 
-  name = try roofs.parse_name(typed)
+  name = try names.parse_name(typed)
   @roofs.find_where(roof => roof.name.key == name.key)
 }
 

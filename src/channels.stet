@@ -3,6 +3,13 @@
 // Radio waves end at 3 THz.
 pub type Megahertz = Int where 1 <= it <= 3_000_000
 
+pub const default_width: Megahertz = 20
+
+// The unit can be left out.
+pub fn parse_megahertz(text: Str) -> Megahertz? {
+  Megahertz.of(try text.lower_ascii().trim_suffix("mhz").trim().to_int())
+}
+
 // Two ends agree on a channel when both its center and its width are equal.
 pub data Channel { center: Megahertz, width: Megahertz }
 

@@ -1,9 +1,9 @@
 // Audits a valley and words the report as the command does, for tests that don't need to run it.
 import ./audit { Audit }
+import ./channel_list
 import ./pages { Page }
 import ./planner { Plan }
 import ./report { Report }
-import ./roofs
 import ./samples
 import ./signal { Formula }
 import ./valley { Valley }
@@ -21,7 +21,7 @@ pub fn check(files: [Text], formula: Formula = signal.free_space) -> Checked {
 
 // The list is given as it would be to `--plan`.
 pub fn Checked.plan(self, list: Str) -> Planned {
-  plan = planner.plan(@network, @findings, roofs.parse_channels(list), @formula)
+  plan = planner.plan(@network, @findings, channel_list.parse(list), @formula)
   after = audit.run(plan.retuned, @formula)
   Planned { plan, after }
 }

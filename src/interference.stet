@@ -1,6 +1,6 @@
 // Finds the outside transmitters that one end of a link would hear.
 import ./channels { Channel, share_a_frequency }
-import ./roofs { Decibels }
+import ./levels { Decibels }
 import ./signal { Formula }
 import ./valley { Station, Target }
 

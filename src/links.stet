@@ -1,7 +1,7 @@
 // Pairs radios into links, and finds what keeps a link from working.
 import ./beams { Direction }
+import ./levels { Decibels }
 import ./names { SortKey }
-import ./roofs { Decibels }
 import ./signal { Formula }
 import ./valley { Station, Target, Valley }
 

@@ -3,10 +3,10 @@ import cli
 import io
 import printf
 import ./audit { Audit }
+import ./channel_list
 import ./pages { Page }
 import ./planner
 import ./report { Report }
-import ./roofs
 import ./sections
 import ./signal { Coefficient, Formula, Loss, Threshold, free_space }
 import ./valley { File, Valley }
@@ -103,7 +103,7 @@ spec fn is_exit_code(code: u8, findings: Audit) -> Bool {
 fn main() -> u8 {
   // No trouble with a path ends the run before `load`, which names each bad file that it's given.
   // If there's none, the network is judged, unless it lacks the roof that was asked for.
-  claim not cli.read returned _ or roofs.parse_channels failed or valley.load called
+  claim not cli.read returned _ or channel_list.parse failed or valley.load called
   claim not valley.load returned _ or Valley.find_roof returned none or audit.run called
 
   // If a file can't be used, the network isn't judged. Nor is any other, but for what a plan makes
@@ -121,7 +121,7 @@ fn main() -> u8 {
   claim if valley.load failed { result == 2 }
 
   // A list of channels that can't be used gets no report either.
-  claim if roofs.parse_channels failed { result == 2 and io.with_stdout never called }
+  claim if channel_list.parse failed { result == 2 and io.with_stdout never called }
 
   // Nor does a name that no roof has.
   claim if Valley.find_roof returned none { result == 2 and io.with_stdout never called }
@@ -132,7 +132,7 @@ fn main() -> u8 {
   claim every planner.plan(_, findings, _, _) returned _ { is_exit_code(result, findings) }
 
   options = cli.read<Options>("linkcheck") catch e { return cli.report(e) }
-  listed = options.plan.map(list => roofs.parse_channels(list)) catch bad {
+  listed = options.plan.map(list => channel_list.parse(list)) catch bad {
     complain("--plan: {bad.message()}")
     return exit_cannot_check
   }

@@ -3,7 +3,7 @@
 import random
 import ./checked { check }
 import ./drawn { Antenna, Band, Drawing, LinkCount, RoofCount, Site, decibels, degrees, nearest }
-import ./roofs { Decibels }
+import ./levels { Decibels }
 import ./signal { Coefficient, Formula }
 
 // The formula's coefficients are in hundredths, and the rest in tenths of a decibel.

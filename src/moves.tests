@@ -1,11 +1,11 @@
-import ./roofs
+import ./channel_list
 import ./samples { radio, roof, valley_of }
 
 // What keeps the group of the first radio, by name, from moving to the channel.
 fn obstacle_to(item: Str, files: [Text]) -> Obstacle? {
   stations = valley_of(files).stations
   groups = Groups(stations)
-  Move { group: groups.group_of[0], channel: roofs.parse_channels(item)[0] }.obstacle(
+  Move { group: groups.group_of[0], channel: channel_list.parse(item)[0] }.obstacle(
     stations, groups, signal.free_space,
   )
 }
@@ -52,7 +52,7 @@ test "a partner's signal can't fall below the sensitivity, unless it was below a
 test "a clash is found wherever the search begins, and stands until that radio moves" {
   var network = valley_of([a, b, roof("C", 2.0, 0.0) + radio("x", 270, 100) + radio("y", 0, 1)])
   groups = Groups(network.stations)
-  [taken, free] = roofs.parse_channels("100,104") else panic("two channels")
+  [taken, free] = channel_list.parse("100,104") else panic("two channels")
   move = Move { group: groups.group_of[0], channel: taken }
   clash =
     move.obstacle(network.stations, groups, signal.free_space, each(0..4)) else panic("a clash")

@@ -1,16 +1,14 @@
 // What a volunteer's file says about their roof and its radios.
-import unicode
 import ./beams { Beam, BeamWidth, Degrees, Direction }
-import ./channels { Channel, Megahertz, Usable }
+import ./channels { Channel, Megahertz, Usable, parse_megahertz }
 import ./earth { Latitude, Longitude, Position }
+import ./levels { Decibels }
 import ./names { Name }
 import ./sections { Entry, Section }
 
-pub type Decibels = Decimal(1)
 pub type Rating = Decibels where -60 <= it <= 60  // An antenna's gain, or a radio's power.
 
 const default_power: Rating = 20
-const default_width: Megahertz = 20
 
 // What a `partner:` line names.
 pub data Partner { roof: Name, radio: Name }
@@ -63,10 +61,6 @@ fn parse_degrees(text: Str) -> Degrees? { Degrees.read(with_point(text)) }
 
 fn parse_rating(text: Str) -> Rating? { Rating.of(try Decibels.read(with_point(text))) }
 
-fn parse_megahertz(text: Str) -> Megahertz? {
-  Megahertz.of(try text.lower_ascii().trim_suffix("mhz").trim().to_int())
-}
-
 fn parse_yes_or_no(text: Str) -> Bool? {
   match text.lower_ascii() {
     "yes" => true
@@ -93,7 +87,7 @@ fn read_center(entry: Entry) -> Megahertz {
 fn read_channel(section: Section) -> Channel {
   claim if succeeds { result.is_plausible() }
 
-  width = section.optional(:width, parse_megahertz) else default_width
+  width = section.optional(:width, parse_megahertz) else channels.default_width
   if section.find(:channel) is some(entry) and entry.value.lower_ascii().ends_with("mhz") {
     center = read_center(entry)
     if width > 2 * center {
@@ -113,35 +107,6 @@ fn read_channel(section: Section) -> Channel {
   }
 
   Channel { center, width }
-}
-
-// A channel in one word: a Wi-Fi number, or CENTER/WIDTH. Each part is read as a file's would be.
-fn parse_channel(item: Str) -> Usable? {
-  (first, rest) = item.cut('/')
-  center = unicode.trim(first)
-  Usable.of(match rest {
-    some(width) => Channel {
-      center: try parse_megahertz(center),
-      width: try parse_megahertz(unicode.trim(width)),
-    }
-    none => Channel {
-      center: try channels.center_of_number(try center.to_int()),
-      width: default_width,
-    }
-  })
-}
-
-pub data BadChannel { item: Text }
-
-pub fn BadChannel.message(self) -> Text {
-  "{sections.quoted(@item)} isn't a Wi-Fi number from 1 to 14 or 32 to 177, or a CENTER/WIDTH such "
-    + "as 5590/40 that's centered in a band and doesn't reach below 0 MHz. "
-    + "The bands are {channels.bands_text()}"
-}
-
-// Reads a list such as 100,104,5590/40.
-pub fn parse_channels(list: Str) -> List<Usable> {
-  list.split(',').map(item => parse_channel(item) else fail BadChannel { item })
 }
 
 // The rule of thumb for an antenna's gain is 27,000 divided by its two beam widths. A dish's beam

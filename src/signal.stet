@@ -1,6 +1,6 @@
 // Estimates how strongly one radio hears another.
 import ./channels { Channel }
-import ./roofs { Decibels }
+import ./levels { Decibels }
 import ./valley { Station }
 
 pub type Coefficient = Decimal(2) where -1000 <= it <= 1000

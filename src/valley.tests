@@ -1,3 +1,4 @@
+import ./channel_list
 import ./drawn { LinkCount, RoofCount, Site }
 import ./samples { radio, roof, valley_of }
 
@@ -27,7 +28,7 @@ test "a retuned valley is the one that the edited files describe" {
   a = roof("A", 0.0, 0.0) + radio("x", 0, 36, ["B/y"])
   b = roof("B", 0.0, 1.0) + radio("z", 0, 40) + radio("y", 0, 44, ["A/x"])
   var network = valley_of([a, b])
-  network.retune(1, roofs.parse_channels("5590/40")[0])
+  network.retune(1, channel_list.parse("5590/40")[0])
   expect network == valley_of([a, b.replace("channel: 44", "channel: 5590 MHz\nwidth: 40")])
 }
 

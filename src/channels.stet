@@ -11,7 +11,16 @@ pub fn parse_megahertz(text: Str) -> Megahertz? {
 }
 
 // Two ends agree on a channel when both its center and its width are equal.
-pub data Channel { center: Megahertz, width: Megahertz }
+pub data Channel { center: Megahertz, width: Megahertz } where is_possible(center, width)
+
+// It's centered in a band, and doesn't reach below 0 MHz.
+fn is_possible(center: Megahertz, width: Megahertz) -> Bool {
+  is_allowed(center) and width <= 2 * center
+}
+
+pub fn Channel.of(center: Megahertz, width: Megahertz) -> Channel? {
+  if is_possible(center, width) { Channel { center, width } } else { none }
+}
 
 pub Channel is Shown {
   fn text(self) -> Text { "{@center} MHz ({@width} wide)" }
@@ -59,19 +68,19 @@ pub fn Channel.shares_band_with(self, other: Channel) -> Bool {
   bands.any(((low, high)) => low <= @center <= high and low <= other.center <= high)
 }
 
-// A channel that a roof's file can give.
-pub type Usable = Channel where is_allowed(it.center) and it.width <= 2 * it.center
-
 pub fn bands_text() -> Text {
   bands.map(((low, high)) => "{low} to {high}").join(", ") + " MHz"
 }
 
 pub const highest_number = 177
 
+// The numbers that center_of_number knows, for messages.
+pub const numbers_text = "from 1 to 14 or 32 to {highest_number}"
+
 // The center of a numbered Wi-Fi channel in the 2.4 GHz or the 5 GHz band.
-pub table center_of_number(number: Int) -> Megahertz? {
-  1..=13   => 2407 + 5 * number
-  14       => 2484
-  32..=177 => 5000 + 5 * number
-  else     => none
+pub fn center_of_number(number: Int) -> Megahertz? {
+  if 1 <= number <= 13 { return 2407 + 5 * number }
+  if number == 14 { return 2484 }
+  if 32 <= number <= highest_number { return 5000 + 5 * number }
+  none
 }

@@ -1,14 +1,14 @@
 // Decides whether a group of radios may move to a channel.
 part move_rules
 
-import ./channels { Channel, Usable, share_a_frequency }
+import ./channels { Channel, share_a_frequency }
 import ./groups { Groups }
 import ./interference { interferes }
 import ./links { Link }
 import ./signal { Formula }
 import ./valley { Station, is_retuned }
 
-pub data Move { group: Size, channel: Usable }
+pub data Move { group: Size, channel: Channel }
 
 pub type Obstacle =
   | unsuited                       // The group can't use the channel, whatever its neighbors do.

@@ -1,6 +1,6 @@
 // Plans which radios to retune, one group at a time.
 import ./audit { Audit, Fault }
-import ./channels { Usable }
+import ./channels { Channel }
 import ./groups { Groups }
 import ./links { Link }
 import ./moves { Move, Obstacle, does_no_harm }
@@ -10,7 +10,7 @@ import ./valley { Station, Valley, is_retuned }
 // A link is known by its position in the audit's links, and a radio by its station's.
 pub type Step {
   pub readonly link: Size,  // The link that it's for.
-  pub readonly channel: Usable,
+  pub readonly channel: Channel,
   pub readonly radios: List<Size>,  // Those that change, by name.
   pub readonly group: ProofOnly<Size>,
   pub readonly before: ProofOnly<List<Station>>,
@@ -93,7 +93,7 @@ fn Trouble.cures(self) -> List<Size> {
 type Planner {
   network: Valley,
   groups: Groups,
-  listed: List<Usable>,
+  listed: List<Channel>,
   formula: Formula,
 
   // Every step starts again from the top, so this keeps what last stopped each move. A group that
@@ -188,7 +188,7 @@ fn Planner.make_step(edit self, link: Size, move: Move) -> Step {
 }
 
 // Each step clears a link and troubles none, so the plan ends.
-pub fn plan(network: Valley, findings: Audit, listed: [Usable], formula: Formula) -> Plan {
+pub fn plan(network: Valley, findings: Audit, listed: [Channel], formula: Formula) -> Plan {
   // With the claims on Step, these say that we may stop after any step.
   claim lead_to(result.steps, network.stations, result.retuned.stations)
   claim every step in result.steps { step.formula == formula }

@@ -2,7 +2,7 @@
 // that's only free because an earlier one has moved a neighbor off it.
 part proofs/prerequisites
 
-import ./channels { Usable, share_a_frequency }
+import ./channels { Channel, share_a_frequency }
 import ./groups { Groups }
 import ./interference { interferes }
 import ./links { Link }

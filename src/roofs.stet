@@ -1,6 +1,6 @@
 // What a volunteer's file says about their roof and its radios.
 import ./beams { Beam, BeamWidth, Degrees, Direction }
-import ./channels { Channel, Megahertz, Usable, parse_megahertz }
+import ./channels { Channel, Megahertz, parse_megahertz }
 import ./earth { Latitude, Longitude, Position }
 import ./levels { Decibels }
 import ./names { Name }
@@ -33,9 +33,9 @@ pub type Roof {
 }
   claim @radios.all_distinct(radio => radio.name.key)
 
-pub fn Radio.tuned_to(self, channel: Usable) -> Radio { Radio { ..self, channel } }
+pub fn Radio.tuned_to(self, channel: Channel) -> Radio { Radio { ..self, channel } }
 
-pub fn Roof.retune(edit self, radio: Name, channel: Usable) {
+pub fn Roof.retune(edit self, radio: Name, channel: Channel) {
   at = @radios.find_where(one => one.name.key == radio.key) else panic("the radio is on this roof")
   @radios[at].channel = channel
 }
@@ -89,13 +89,13 @@ fn read_channel(section: Section) -> Channel {
 
   width = section.optional(:width, parse_megahertz) else channels.default_width
   if section.find(:channel) is some(entry) and entry.value.lower_ascii().ends_with("mhz") {
-    center = read_center(entry)
-    if width > 2 * center {
+    // The center is in a band by now, so only the width can be refused.
+    channel = Channel.of(read_center(entry), width) else {
       culprit = section.find(:width) else panic("the default width fits any center")
       fail culprit.mistake("a channel that's {width} MHz wide would reach below 0 MHz")
     }
 
-    return Channel { center, width }
+    return channel
   }
 
   center = section.required(:channel, text => channels.center_of_number(try text.to_int()))

@@ -1,6 +1,7 @@
 // The layout of a roof's file: lines of `key: value`, where each `radio` line begins a section.
 import printf
 import unicode
+import ./channels
 
 pub data Mistake { line: Int, message: Text }
 
@@ -15,7 +16,7 @@ pub table Key | part: Part | expected: Str {
   radio       | :radio     | "a name without a /"
   direction   | :radio     | "degrees from 0 to 360, with up to two decimals"
   beam        | :radio     | "degrees above 0 and up to 360, with up to two decimals"
-  channel     | :radio     | "a number from 1 to 14 or 32 to 177, or a center such as 5500 MHz"
+  channel     | :radio     | "a number {channels.numbers_text}, or a center such as 5500 MHz"
   width       | :radio     | "a whole number of MHz, from 1 to 3000000"
   power       | :radio     | "dBm from -60 to 60, with up to one decimal"
   gain        | :radio     | "dBi from -60 to 60, with up to one decimal"

@@ -1,5 +1,5 @@
 // The whole network: every volunteer's roof, with the names of partners looked up.
-import ./channels { Usable }
+import ./channels { Channel }
 import ./earth { Position }
 import ./names { SortKey }
 import ./roofs { Partner, Radio, Roof }
@@ -73,7 +73,7 @@ pub spec fn Station.has_right_targets(self, stations: [Station], all_roofs: [Roo
 
 pub fn Station.names(self, other: Station) -> Bool { @targets.has(:station(other.id)) }
 
-pub fn Station.tuned_to(self, channel: Usable) -> Station {
+pub fn Station.tuned_to(self, channel: Channel) -> Station {
   Station { ..self, radio: @radio.tuned_to(channel) }
 }
 
@@ -82,7 +82,7 @@ pub spec fn is_retuned(
   after: [Station],
   before: [Station],
   chosen: [Size],
-  channel: Usable,
+  channel: Channel,
 ) -> Bool {
   after.size == before.size and every id, station in before {
     identical(
@@ -113,7 +113,7 @@ pub fn Valley.find_roof(self, typed: Str) -> Size? {
 }
 
 // Changes a radio's channel, as its volunteer would in their file.
-pub fn Valley.retune(edit self, id: Size, channel: Usable) {
+pub fn Valley.retune(edit self, id: Size, channel: Channel) {
   claim is_retuned(@stations, old @stations, [id], channel)
 
   @roofs[@stations[id].roof].retune(@stations[id].radio.name, channel)

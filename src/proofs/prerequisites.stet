@@ -17,7 +17,7 @@ spec fn is_heard(receiver: Station, transmitter: Station, formula: Formula) -> B
 // Putting the one radio on the channel does no harm while the other stays as it is today.
 spec fn is_clear_of(
   id: Size,
-  channel: Usable,
+  channel: Channel,
   other: Size,
   today: [Station],
   formula: Formula,

@@ -5,7 +5,7 @@ part counting_rules, proofs/counting
 
 import ./links { Link }
 import ./meshes
-import ./outages { Routing, needs, with_hop }
+import ./outages { Routing, relies_on, with_hop }
 import ./reach { has_route, is_among_fewest_repairs, is_mesh_of, mesh_has_same_routes }
 import ./roofs { Roof }
 import ./routes

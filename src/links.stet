@@ -81,6 +81,8 @@ fn find_defects(near: Station, far: Station, formula: Formula) -> List<Defect> {
   points_away = near_aim is some(:points_away(_, _)) or far_aim is some(:points_away(_, _))
   if points_away and not are_in_reach(near, far, formula) { defects.push(:too_far) }
   if near_aim is some(defect) { defects.push(defect) }
+
+  // If the roofs are at one position, both ends say so, and once is enough.
   if far_aim is some(defect) { defects.push_unique(defect) }
 
   // A weak signal is only news once both antennas point the right way.

@@ -28,7 +28,8 @@ fn can_move(station: Station, channel: Channel) -> Bool {
     and station.targets.all(target => target is :station(_))
 }
 
-fn hears(receiver: Station, transmitter: Station, formula: Formula) -> Bool {
+// The signal is loud enough to be heard, whether or not the channels overlap.
+fn is_in_range(receiver: Station, transmitter: Station, formula: Formula) -> Bool {
   formula.is_audible(formula.strength(transmitter, receiver))
 }
 
@@ -48,8 +49,8 @@ fn keeps_links_clear(tuned: [Station], stations: [Station], formula: Formula) ->
       }
 
       if not receiver.names(partner) and not partner.names(receiver) { continue }
-      was_heard = hears(stations[receiver.id], stations[partner.id], formula)
-      if was_heard and not hears(receiver, partner, formula) { return false }
+      was_heard = is_in_range(stations[receiver.id], stations[partner.id], formula)
+      if was_heard and not is_in_range(receiver, partner, formula) { return false }
       if not interference.heard_by(receiver, partner, tuned, formula).is_empty() { return false }
     }
   }
@@ -76,7 +77,9 @@ fn Move.find_clash(
       continue
     }
 
-    if tuned.any(member => hears(member, other, formula) or hears(other, member, formula)) {
+    if tuned.any(
+      member => is_in_range(member, other, formula) or is_in_range(other, member, formula)
+    ) {
       return :clash(other.id, other.radio.channel)
     }
   }

@@ -26,7 +26,7 @@ pub fn with_hop(is_up: [Bool], hop: Size, is_hop_up: Bool) -> List<Bool> {
 }
 
 // The roof has a route while the hop is up, and none while it's down.
-pub spec fn needs(mesh: Mesh, is_up: [Bool], hop: Size, roof: Int) -> Bool {
+pub spec fn relies_on(mesh: Mesh, is_up: [Bool], hop: Size, roof: Int) -> Bool {
   mesh.has_route(with_hop(is_up, hop, true), roof)
     and not mesh.has_route(with_hop(is_up, hop, false), roof)
 }
@@ -37,8 +37,8 @@ pub fn Routing.cut_off_by(self, hop: Size) -> List<Size> {
   claim every roof in result { not @mesh.has_route(with_hop(@works, hop, false), roof) }
   claim every roof in 0..@mesh.is_gateway.size {
     result.has(roof)
-      == (needs(@mesh, @works, hop, roof)
-        or needs(@mesh, List.filled(@works.size, true), hop, roof)
+      == (relies_on(@mesh, @works, hop, roof)
+        or relies_on(@mesh, List.filled(@works.size, true), hop, roof)
         or @mesh.is_among_fewest_repairs(@works, hop, roof))
   }
 
@@ -128,8 +128,8 @@ proof fn saved_repairs_tell_all(
       and if is_saved {
         not mesh.has_route(with_hop(works, hop, false), roof)
       } else {
-        not needs(mesh, works, hop, roof)
-          and not needs(mesh, List.filled(works.size, true), hop, roof)
+        not relies_on(mesh, works, hop, roof)
+          and not relies_on(mesh, List.filled(works.size, true), hop, roof)
       }
   } by {
     up = with_hop(works, hop, true)
@@ -138,7 +138,7 @@ proof fn saved_repairs_tell_all(
     routes.mending_saves_a_repair(mesh, works, repairs, hop, up, repairs_left, roof)
     routes.roof_with_repairs_is_offline(mesh, works, repairs, down, hop, roof)
     routes.online_roof_needs_no_repairs(mesh, up, repairs_left, up, roof)
-    if needs(mesh, mended, hop, roof) {
+    if relies_on(mesh, mended, hop, roof) {
       routes.best_route_has_a_lost_hop(
         mesh,
         works,

@@ -57,7 +57,7 @@ fn link_ends(stations: [Station]) -> Set<Size> {
   ends
 }
 
-fn hears(receiver: Station, transmitter: Station, formula: Formula) -> Bool {
+fn hears_on_its_channel(receiver: Station, transmitter: Station, formula: Formula) -> Bool {
   transmitter.radio.channel.overlaps(receiver.radio.channel)
     and formula.is_audible(formula.strength(transmitter, receiver))
 }
@@ -68,12 +68,16 @@ data Change { today: Station, tuned: Station }
 // While the other radio stays as it is, one of the two is a link's end and begins to hear the
 // other.
 fn Change.clashes_with(self, other: Station, ends: Set<Size>, formula: Formula) -> Bool {
-  (hears(@tuned, other, formula) and not hears(@today, other, formula) and ends.has(@today.id))
-    or (hears(other, @tuned, formula) and not hears(other, @today, formula) and ends.has(other.id))
+  (hears_on_its_channel(@tuned, other, formula)
+      and not hears_on_its_channel(@today, other, formula)
+      and ends.has(@today.id))
+    or (hears_on_its_channel(other, @tuned, formula)
+      and not hears_on_its_channel(other, @today, formula)
+      and ends.has(other.id))
 }
 
 // Whether the step would do harm with the earlier one left undone.
-fn needs(
+fn would_clash_without(
   changes: [Change],
   earlier: Step,
   stations: [Station],
@@ -115,7 +119,8 @@ pub fn add_to(edit is_chosen: List<Bool>, steps: [Step], stations: [Station], fo
       invariant is_chosen[at]
         and has_what_it_needs(at, earlier, is_chosen, steps, stations, formula)
 
-      if not is_chosen[earlier] and needs(changes, steps[earlier], stations, ends, formula) {
+      if not is_chosen[earlier]
+          and would_clash_without(changes, steps[earlier], stations, ends, formula) {
         is_chosen[earlier] = true
       }
     }

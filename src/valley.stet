@@ -224,7 +224,7 @@ fn roof_in(file: File) -> Roof? {
 }
 
 // The file has no mistake, and no earlier file describes the same roof.
-spec fn is_usable(files: [File], at: Int) -> Bool {
+spec fn describes_a_new_roof(files: [File], at: Int) -> Bool {
   files.get(at) is some(file)
     and roof_in(file) is some(roof)
     and every i in 0..at { roof_in(files[i])?.name.key != roof.name.key }
@@ -236,9 +236,11 @@ spec fn is_named_in(messages: [Text], file: File) -> Bool {
 
 // One bad file refuses them all, since its roof could be the route that keeps others online.
 pub fn load(files: [File]) -> Valley {
-  claim succeeds == every at in 0..files.size { is_usable(files, at) }
+  claim succeeds == every at in 0..files.size { describes_a_new_roof(files, at) }
   claim if fails BadFiles(bad) {
-    every at, file in files { is_usable(files, at) or is_named_in(bad.messages, file) }
+    every at, file in files {
+      describes_a_new_roof(files, at) or is_named_in(bad.messages, file)
+    }
   }
 
   // The valley has each file's roof, and no others.
@@ -254,8 +256,11 @@ pub fn load(files: [File]) -> Valley {
     invariant all_roofs.size + messages.size == at
     invariant every roof in all_roofs { file_of_roof.has(roof.name.key) }
     invariant all_roofs.all_distinct(roof => roof.name.key)
-    invariant messages.is_empty() == every i in 0..at { is_usable(files, i) }
-    invariant every i in 0..at { is_usable(files, i) or is_named_in(messages, files[i]) }
+    invariant messages.is_empty() == every i in 0..at { describes_a_new_roof(files, i) }
+    invariant every i in 0..at {
+      describes_a_new_roof(files, i) or is_named_in(messages, files[i])
+    }
+
     invariant every key, _ in file_of_roof {
       any i in 0..at { roof_in(files[i])?.name.key == key }
     }

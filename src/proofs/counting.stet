@@ -22,8 +22,8 @@ proof fn mesh_has_same_dependents(routing: Routing, network: Valley, all_links: 
   spec works = routing.works
   claim every roof in 0..network.roofs.size {
     depends_on(roof, at, all_links, network)
-      == (needs(mesh, works, at, roof)
-        or needs(mesh, List.filled(works.size, true), at, roof)
+      == (relies_on(mesh, works, at, roof)
+        or relies_on(mesh, List.filled(works.size, true), at, roof)
         or mesh.is_among_fewest_repairs(works, at, roof))
   }
 

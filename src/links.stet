@@ -5,8 +5,8 @@ import ./names { SortKey }
 import ./signal { Formula }
 import ./valley { Station, Target, Valley }
 
+// What's wrong between two ends that both exist.
 pub type Defect =
-  | partner_is_missing
   | not_named_back
   | channels_differ
   | same_position
@@ -14,13 +14,14 @@ pub type Defect =
   | points_away(station: Size, bearing: Direction)  // The bearing is where it should point.
   | too_weak(receiver: Size, strength: Decibels)
 
-// The station `near` names `far` as its partner.
+// The station `near` names `far` as its partner. If that's missing, `far` says so, and the link is
+// broken without any defects.
 pub data Link { near: Size, far: Target, defects: List<Defect> }
 
-pub fn Link.works(self) -> Bool { @defects.is_empty() }
+pub fn Link.works(self) -> Bool { @far is :station(_) and @defects.is_empty() }
 
 pub fn Link.is_named_back(self) -> Bool {
-  not @defects.has(:partner_is_missing) and not @defects.has(:not_named_back)
+  @far is :station(_) and not @defects.has(:not_named_back)
 }
 
 // Links go by the names in their headings, and a partner that doesn't exist by what was typed.
@@ -70,7 +71,6 @@ spec fn can_talk(near: Station, far: Station, formula: Formula) -> Bool {
 fn find_defects(near: Station, far: Station, formula: Formula) -> List<Defect> {
   claim result.is_empty() == can_talk(near, far, formula)
   claim result.has(:not_named_back) == not far.targets.has(:station(near.id))
-  claim not result.has(:partner_is_missing)
 
   var defects = List<Defect>()
   if not far.names(near) { defects.push(:not_named_back) }
@@ -181,7 +181,7 @@ fn pair_up(network: Valley, formula: Formula) -> List<Link> {
         if far.id < near.id and far.names(near) { continue }
         links.push(Link { near: near.id, far: target, defects: find_defects(near, far, formula) })
       } else {
-        links.push(Link { near: near.id, far: target, defects: [:partner_is_missing] })
+        links.push(Link { near: near.id, far: target, defects: [] })
       }
     }
   }

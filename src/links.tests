@@ -1,9 +1,16 @@
 import ./samples { radio, roof, valley_of }
 
-// The defects of each link between A's radios and those of B, which is to the east.
-fn defects_of(a_radios: Str, b_radios: Str, kilometers: F64 = 1.0) -> List<List<Defect>> {
+// The links between A's radios and those of B, which is to the east.
+fn links_of(a_radios: Str, b_radios: Str, kilometers: F64 = 1.0) -> List<Link> {
   network = valley_of([roof("A", 0.0, 0.0) + a_radios, roof("B", kilometers, 0.0) + b_radios])
-  find(network, signal.free_space).map(link => link.defects)
+  find(network, signal.free_space)
+}
+
+// The defects of each of them, where no partner is missing.
+fn defects_of(a_radios: Str, b_radios: Str, kilometers: F64 = 1.0) -> List<List<Defect>> {
+  found = links_of(a_radios, b_radios, kilometers)
+  expect found.all(link => link.far is :station(_))
+  found.map(link => link.defects)
 }
 
 const good_a = radio("x", 90, 36, ["B/x"])
@@ -32,8 +39,12 @@ test "every defect of a link is found" {
 
 test "a partner has to exist, and to name the radio back" {
   expect defects_of(radio("x", 90, 36), good_b) == [[:not_named_back]]
-  expect defects_of(radio("x", 90, 36, ["B/y", "C/x"]), "")
-    == [[:partner_is_missing], [:partner_is_missing]]
+
+  missing = links_of(radio("x", 90, 36, ["B/y", "C/x"]), "")
+  expect missing.map(link => link.far) is [:no_such_radio(1, _), :no_such_roof(_)]
+  expect missing.all(
+    link => not link.works() and not link.is_named_back() and link.defects.is_empty()
+  )
 }
 
 test "each end has to hear the other" {

@@ -112,12 +112,17 @@ fn Report.heading(self, fault: Fault) -> Text {
 fn Report.details(self, fault: Fault) -> List<Text> {
   link = @findings.links[fault.link]
   var lines: List<Text> = [@stakes(fault)]
-  for defect in link.defects { lines.push(@describe(link, defect)) }
-  if link.far is :station(id) {
-    near = @network.stations[link.near]
-    far = @network.stations[id]
-    lines.append(@interference_at(near, far, fault.heard_at_near))
-    lines.append(@interference_at(far, near, fault.heard_at_far))
+  match link.far {
+    :no_such_roof(partner) => lines.push("No file describes a roof named {partner.roof.text}.")
+    :no_such_radio(roof, partner) =>
+      lines.push("{@network.roofs[roof].name.text} has no radio named {partner.radio.text}.")
+    :station(id) => {
+      near = @network.stations[link.near]
+      far = @network.stations[id]
+      for defect in link.defects { lines.push(@describe(defect, near, far)) }
+      lines.append(@interference_at(near, far, fault.heard_at_near))
+      lines.append(@interference_at(far, near, fault.heard_at_far))
+    }
   }
 
   lines
@@ -128,18 +133,8 @@ fn Report.stakes(self, fault: Fault) -> Text {
   "Cut off without it: {@homes_at(fault.homes, fault.cut_off)}."
 }
 
-fn Report.describe(self, link: Link, defect: Defect) -> Text {
-  near = @network.stations[link.near]
-  far = match link.far {
-    :station(id) => @network.stations[id]
-    :no_such_roof(partner) => return "No file describes a roof named {partner.roof.text}."
-    :no_such_radio(roof, partner) => {
-      return "{@network.roofs[roof].name.text} has no radio named {partner.radio.text}."
-    }
-  }
-
+fn Report.describe(self, defect: Defect, near: Station, far: Station) -> Text {
   match defect {
-    :partner_is_missing => panic("a partner that was found isn't missing")
     :not_named_back => "{far.label} doesn't name {near.label} as a partner."
     :channels_differ =>
       "{near.label} is on {near.radio.channel}, but {far.label} is on {far.radio.channel}."

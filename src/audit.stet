@@ -1,9 +1,10 @@
 // Puts the checks together, and ranks the faults.
 part audit_rules, proofs/audit
 
-import ./counting { Counter, are_roofs_of, counts_against, homes_under }
+import ./counting { Counter, counts_against, homes_under }
 import ./interference { Heard, all_overlap, interferes, is_all_that_interferes }
 import ./links { Link }
+import ./outages { are_roofs_in_order }
 import ./reach { has_route }
 import ./signal { Formula }
 import ./valley { Station, Valley }
@@ -100,7 +101,6 @@ fn find_faults(
 // Among equals, a broken link comes first, and the rest go by name.
 fn rank(edit faults: List<Fault>, all_links: [Link], network: Valley) {
   claim is_permutation(faults, old faults)
-  claim every at in 1..faults.size { faults[at - 1].homes >= faults[at].homes }
   claim every at in 1..faults.size { faults[at - 1].may_precede(faults[at], all_links, network) }
 
   faults.sort_by(fault => {
@@ -144,12 +144,12 @@ pub fn run(network: Valley, formula: Formula) -> Audit {
   }
 
   // A roof is listed as cut off now exactly when it has no working route.
-  claim are_roofs_of(result.offline, network)
+  claim are_roofs_in_order(result.offline, network.roofs.size)
   claim every roof in 0..network.roofs.size {
     result.offline.has(roof) == not has_route(network, result.links, :today, roof)
   }
 
-  claim every at in 1..result.faults.size { result.faults[at - 1].homes >= result.faults[at].homes }
+  // Faults go by most homes, then broken before interference, then by name.
   claim every at in 1..result.faults.size {
     result.faults[at - 1].may_precede(result.faults[at], result.links, network)
   }

@@ -49,7 +49,7 @@ spec fn Fault.counts_fairly(self, all_links: [Link], network: Valley) -> Bool {
 // Just the roofs that count against the link are listed, and each one's homes are counted once.
 spec fn Fault.counts_exactly(self, all_links: [Link], network: Valley) -> Bool {
   opaque
-  are_roofs_of(@cut_off, network)
+  are_roofs_in_order(@cut_off, network.roofs.size)
     and @homes == homes_under(@cut_off, network.roofs)
     and every roof in 0..network.roofs.size {
       @cut_off.has(roof) == counts_against(roof, @link, all_links, network)

@@ -5,7 +5,7 @@ part counting_rules, proofs/counting
 
 import ./links { Link }
 import ./meshes
-import ./outages { Routing, relies_on, with_hop }
+import ./outages { Routing, are_roofs_in_order, relies_on, with_hop }
 import ./reach { has_route, is_among_fewest_repairs, is_mesh_of, mesh_has_same_routes }
 import ./roofs { Roof }
 import ./routes
@@ -44,7 +44,7 @@ fn position_once_tidied(at: Size, all_links: [Link]) -> Size? {
 pub fn Counter.roofs_against(self, at: Size, network: Valley, all_links: [Link]) -> List<Size> {
   require at < all_links.size
   proved require @is_for(network, all_links)
-  claim are_roofs_of(result, network)
+  claim are_roofs_in_order(result, network.roofs.size)
   claim every roof in 0..network.roofs.size {
     result.has(roof) == counts_against(roof, at, all_links, network)
   }
@@ -62,7 +62,7 @@ pub fn Counter.roofs_against(self, at: Size, network: Valley, all_links: [Link])
 // The roofs that have no working route today.
 pub fn Counter.offline(self, network: Valley, all_links: [Link]) -> List<Size> {
   proved require @is_for(network, all_links)
-  claim are_roofs_of(result, network)
+  claim are_roofs_in_order(result, network.roofs.size)
   claim every roof in 0..network.roofs.size {
     result.has(roof) == not has_route(network, all_links, :today, roof)
   }

@@ -29,12 +29,6 @@ pub spec fn counts_against(roof: Int, at: Int, all_links: [Link], network: Valle
     or (link.is_named_back() and depends_on(roof, kept_at, without_leftovers(all_links), network))
 }
 
-// These are roofs of the valley, in its order, and none is there twice.
-pub spec fn are_roofs_of(chosen: [Size], network: Valley) -> Bool {
-  (every roof in chosen { roof < network.roofs.size })
-    and every at in 1..chosen.size { chosen[at - 1] < chosen[at] }
-}
-
 pub spec fn homes_under(chosen: [Size], all_roofs: [Roof]) -> Int {
   chosen.sum(at => if all_roofs.get(at) is some(roof) { Int(roof.homes) } else { 0 })
 }

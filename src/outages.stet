@@ -31,6 +31,12 @@ pub spec fn relies_on(mesh: Mesh, is_up: [Bool], hop: Size, roof: Int) -> Bool {
     and not mesh.has_route(with_hop(is_up, hop, false), roof)
 }
 
+// Each is one of so many roofs. They're in order, and none is there twice.
+pub spec fn are_roofs_in_order(chosen: [Size], roof_count: Int) -> Bool {
+  (every roof in chosen { roof < roof_count })
+    and every at in 1..chosen.size { chosen[at - 1] < chosen[at] }
+}
+
 // A roof counts if it needs the hop as things are, or would need it with every link mended, or the
 // hop is among its fewest repairs.
 pub fn Routing.cut_off_by(self, hop: Size) -> List<Size> {
@@ -42,8 +48,7 @@ pub fn Routing.cut_off_by(self, hop: Size) -> List<Size> {
         or @mesh.is_among_fewest_repairs(@works, hop, roof))
   }
 
-  claim every roof in result { roof < @mesh.is_gateway.size }
-  claim every at in 1..result.size { result[at - 1] < result[at] }
+  claim are_roofs_in_order(result, @mesh.is_gateway.size)
 
   // For a broken hop, the last case takes in the other two, and holds if mending it saves a repair.
   if not @works[hop] {
@@ -75,8 +80,7 @@ pub fn Routing.offline(self) -> List<Size> {
     result.has(roof) == not @mesh.has_route(@works, roof)
   }
 
-  claim every roof in result { roof < @mesh.is_gateway.size }
-  claim every at in 1..result.size { result[at - 1] < result[at] }
+  claim are_roofs_in_order(result, @mesh.is_gateway.size)
 
   is_online = @mesh.online(@works)
   roofs_where(@mesh.is_gateway.size, roof => not is_online[roof])
@@ -86,8 +90,7 @@ pub fn Routing.offline(self) -> List<Size> {
 pub fn in_either(roof_count: Size, first: [Size], second: [Size]) -> List<Size> {
   claim every roof in 0..roof_count { result.has(roof) == (first.has(roof) or second.has(roof)) }
 
-  claim every roof in result { roof < roof_count }
-  claim every at in 1..result.size { result[at - 1] < result[at] }
+  claim are_roofs_in_order(result, roof_count)
 
   var is_listed = List.filled(roof_count, false)
   listed = first + second

@@ -189,11 +189,9 @@ fn Planner.make_step(edit self, link: Size, move: Move) -> Step {
 
 // Each step clears a link and troubles none, so the plan ends.
 pub fn plan(network: Valley, findings: Audit, listed: [Channel], formula: Formula) -> Plan {
-  // With the claims on Step, these say that we may stop after any step.
+  // With the claims on Step, these say that we may stop after any step. The second also has what it
+  // takes to leave some steps out safely.
   claim lead_to(result.steps, network.stations, result.retuned.stations)
-  claim every step in result.steps { step.formula == formula }
-
-  // This is what it takes to leave some steps out safely.
   claim is_plan_for(result.steps, network.stations, formula)
 
   groups = Groups(network.stations)

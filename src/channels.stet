@@ -40,7 +40,10 @@ pub spec fn is_in_a_band(center: Int) -> Bool {
 }
 
 // The channel takes up only frequencies that exist, and its center is one that the network uses.
-pub spec fn Channel.is_plausible(self) -> Bool { not @uses(0) and is_in_a_band(@center) }
+spec fn Channel.is_plausible(self) -> Bool { not @uses(0) and is_in_a_band(@center) }
+
+// That goes for every radio's channel, and every one that's listed for a plan.
+claim every channel: Channel { channel.is_plausible() }
 
 pub spec fn share_a_frequency(a: Channel, b: Channel) -> Bool {
   any kilohertz: Int { a.uses(kilohertz) and b.uses(kilohertz) }

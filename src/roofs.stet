@@ -22,7 +22,6 @@ pub type Radio {
   pub readonly partners: List<Partner>,
 }
   claim has_no_repeats(@partners)
-  claim @channel.is_plausible()
 
 pub type Roof {
   pub readonly name: Name,
@@ -85,8 +84,6 @@ fn read_center(entry: Entry) -> Megahertz {
 }
 
 fn read_channel(section: Section) -> Channel {
-  claim if succeeds { result.is_plausible() }
-
   width = section.optional(:width, parse_megahertz) else channels.default_width
   if section.find(:channel) is some(entry) and entry.value.lower_ascii().ends_with("mhz") {
     // The center is in a band by now, so only the width can be refused.

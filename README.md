@@ -1,10 +1,19 @@
 # linkcheck
 
-Checks a community network's rooftop radios for links that point the wrong way, disagree about
-channels or hear a neighbor's transmitter. It ranks the faults by how many homes depend on each link.
+linkcheck checks the rooftop radios of a community network. Each volunteer keeps a small file that
+describes their own roof. From those files, it finds the links that point the wrong way, disagree about
+channels or hear a neighbor's transmitter, and ranks them by how many homes depend on each. It never
+changes a file.
+
+## Running it
+
+Build the program, and give it roof files or folders of them. The folder example/ describes a valley of
+six roofs.
 
     stet build          # writes tmp/main, which you can install as linkcheck
-    tmp/main example    # takes roof files, or folders of .roof files
+    tmp/main example
+
+That prints this report, with the fault that matters to the most homes first.
 
 ```text
 6 roofs, 10 radios, 5 links: 2 good, 2 broken, 1 with interference.
@@ -24,15 +33,79 @@ Cut off from the internet now: 3 homes (Ca l'Andreu, La Granja).
    El Molí/granja is on 5220 MHz (20 wide), but La Granja/molí is on 5240 MHz (20 wide).
 ```
 
-`--all` lists the good links too, and doesn't shorten lists to five. The exit code is 0 if all is
-well, 1 if there's a fault or a roof is cut off, 2 if the input can't be used, and 3 if the
-report couldn't be written. A closed pipe, as with `| head`, ends it quietly with 141.
+Add `--all` to list the good links too, and to keep long lists from being shortened to five.
+
+The exit code is 0 if all is well, 1 if there's a fault or a roof is cut off, 2 if the input can't be used,
+and 3 if the report couldn't be written. A closed pipe, as with `| head`, ends the program quietly with 141.
+
+## Writing your roof's file
+
+Your file is plain UTF-8 text. It describes the roof first, and then each of its radios.
+
+```text
+roof: Can Puig
+latitude: 42.1250           # degrees north
+longitude: 2.3200           # degrees east
+homes: 3                    # the homes that this roof serves
+gateway: no                 # optional: yes if this roof has its own way to the internet
+
+radio: ermita               # repeat from here for each radio
+  direction: 251            # degrees clockwise from true north
+  beam: 20                  # the whole width in degrees, or 360 for all round
+  channel: 132              # a 2.4 or 5 GHz Wi-Fi number, or a center such as 5660 MHz
+  width: 20                 # optional: MHz. Above 20, the channel has to be a center in MHz
+  power: 20                 # optional: dBm
+  gain: 18.3                # optional: dBi, or else estimated from the beam
+  partner: Ermita/masies    # ROOF/RADIO, on a line each. A hotspot has none
+```
+
+Put it in the folder with the others, under a name that ends in `.roof` or `.roof.txt`, in any case. Other
+endings, such as `.roof.bak`, are passed over. Two files for one roof are duplicates, whichever of the two
+endings they have. Ask the volunteer at the other end of each link to name your radio in their file too.
+
+If any file has a mistake or can't be read, there's no report. Each such file is listed instead, with what's
+wrong with it.
+
+A channel's center has to lie in one of the network's bands, edges included: 2400 to 2500, 4900 to 7125,
+24000 to 24250 or 57000 to 71000 MHz. Any other center is a mistake, and so is a width that would reach
+below 0 MHz. A slip that lands inside a band, such as 5810 for 5180, can't be caught as one.
+
+## What the report means
+
+A link **works** if its ends exist, name each other, have the same center and width, lie within each
+other's beams, and hear each other. Otherwise it's **broken**. It has **interference** if either end
+hears an outside transmitter on an overlapping channel. Radios that name each other on one channel take
+turns, so a sector's clients aren't outside transmitters to its other links. A link is a **fault** if it's
+broken or has interference, but one that only has interference still carries traffic.
+
+A radio with no partner is a **hotspot**. It can interfere with a link, but what it hears isn't checked.
+Nor is a link whose partner is missing checked for interference.
+
+If an antenna points away from its partner, and good aim wouldn't give enough signal either, the report
+first says how far apart the roofs are, and to check their positions. A slip in a position that leaves a
+roof within reach still looks like bad aim.
+
+A home counts against a link that it can't do without. If it's cut off now, it also counts against
+each broken link on its planned routes that need the fewest repairs. A planned route is any chain of links
+to a gateway, whether they work or not. A `partner:` line that isn't named back may only be left over, so a
+home also counts, once, wherever it would if all such lines were deleted.
+
+Signals are estimated by this formula, which ignores heights, hills and trees.
+
+    signal in dBm = power + both antennas' gains - loss
+    loss = 32.45 + 20 × log10(km) + 20 × log10(MHz)
+
+An antenna has 25 dB less gain outside its beam, and a receiver hears -85 dBm or more. To supply
+other numbers, use `--loss-base`, `--loss-distance`, `--loss-frequency`, `--off-beam` and
+`--sensitivity`, as in `tmp/main example --loss-distance 25 --sensitivity -80`. NOTES.md has the finer
+rules.
 
 ## Planning channels
 
-`--plan LIST` says which radios to retune. The list has the channels that you may move to, each a
-Wi-Fi number, which is 20 MHz wide, or CENTER/WIDTH in MHz. The report and the exit code stay those of
-today's network, and no file is changed. `tmp/main example --plan 100,104,5590/40` adds:
+With `--plan LIST`, the report is followed by a plan that says which radios to retune. The list has the
+channels that you may move to. Each is a Wi-Fi number, which is 20 MHz wide, or CENTER/WIDTH in MHz. The
+report and the exit code stay those of today's network. `tmp/main example --plan 100,104,5590/40` adds
+this plan.
 
 ```text
 Channel plan:
@@ -105,59 +178,11 @@ one. It may take a channel that an earlier step frees. If a link's end would the
 transmitter without that earlier step, it's shown too. So you can get just your page's steps made, in
 their order, and stop after any of them.
 
-## A roof's file
+## What's proved
 
-Each volunteer keeps one UTF-8 file. example/ has six. In a folder, its name has to end in `.roof` or
-`.roof.txt`, in any case. Other endings, such as `.roof.bak`, are passed over. Two files for one roof are
-duplicates, whichever of the two endings they have.
-
-```text
-roof: Can Puig
-latitude: 42.1250           # degrees north
-longitude: 2.3200           # degrees east
-homes: 3                    # the homes that this roof serves
-gateway: no                 # optional: yes if this roof has its own way to the internet
-
-radio: ermita               # repeat from here for each radio
-  direction: 251            # degrees clockwise from true north
-  beam: 20                  # the whole width in degrees, or 360 for all round
-  channel: 132              # a 2.4 or 5 GHz Wi-Fi number, or a center such as 5660 MHz
-  width: 20                 # optional: MHz. Above 20, the channel has to be a center in MHz
-  power: 20                 # optional: dBm
-  gain: 18.3                # optional: dBi, or else estimated from the beam
-  partner: Ermita/masies    # ROOF/RADIO, on a line each. A hotspot has none
-```
-
-A center has to lie in one of the network's bands, edges included: 2400 to 2500, 4900 to 7125,
-24000 to 24250 or 57000 to 71000 MHz. Any other is a mistake. A slip that lands inside a band, such
-as 5810 for 5180, can't be caught as one.
-
-## What's checked
-
-A link **works** if its ends name each other, have the same center and width, lie within each
-other's beams, and hear each other. Otherwise it's **broken**. It has **interference** if either end
-hears an outside transmitter on an overlapping channel. A link with interference still carries traffic.
-What a hotspot hears isn't checked, and nor is a link whose partner is missing.
-
-If an antenna points away from its partner, and good aim wouldn't give enough signal either, the report
-first says how far apart the roofs are, and to check their positions. A slip in a position that leaves a
-roof within reach still looks like bad aim.
-
-A home counts against a link that it can't do without. If it's cut off now, it also counts against
-each broken link on its planned routes that need the fewest repairs. A `partner:` line that isn't named
-back may only be left over, so a home also counts, once, wherever it would if all such lines were deleted.
-
-    signal in dBm = power + both antennas' gains - loss
-    loss = 32.45 + 20 × log10(km) + 20 × log10(MHz)
-
-An antenna has 25 dB less gain outside its beam, and a receiver hears -85 dBm or more. To supply
-other numbers, use `--loss-base`, `--loss-distance`, `--loss-frequency`, `--off-beam` and
-`--sensitivity`, as in `tmp/main example --loss-distance 25 --sensitivity -80`. Heights, hills and
-trees are ignored. NOTES.md has the finer rules.
-
-## What's proved, and what's tested
-
-These are proved, for every check that runs to its end.
+The compiler proves these for every check that runs to its end. The proofs start from the roofs as they
+were read, take bearings and signal strengths as the program works them out, and stop before anything is
+printed.
 
 **Files**
 - The network is judged only if every file can be read, has no mistake and describes a roof of its own.
@@ -170,67 +195,89 @@ These are proved, for every check that runs to its end.
 
 **Links**
 - A link works exactly when its ends exist, name each other, agree on the channel, lie within each
-  other's beams and hear each other. Which reasons are given for a broken one is only tested.
+  other's beams and hear each other.
 - A transmitter is never blamed unless it shares a frequency with the end that hears it.
 - If both ends of a link exist, each one's list has every outside transmitter that overlaps and is
   loud enough, and no other, once each and loudest first. "Outside" leaves out the two ends, and any
-  radio that's on an end's channel, names it and is named by it, as a sector's clients are.
+  radio that's on an end's channel, names it and is named by it.
 - A link is a fault, and listed once, exactly when it's broken or has interference.
 
 **Homes and ranking**
 - No roof is counted as cut off by a fault while another working route remains. Just the roofs that
   depend on the link, by the rule in NOTES.md, are counted, and the fault's homes are those roofs' sum.
-- That includes every roof that would depend on it if only the links that are named back were left. That
-  deleting the other lines from the files leaves just those links is only tested.
+  That includes every roof that would depend on it if only the links that are named back were left.
 - A roof is listed as cut off now exactly when no chain of working links leads from it to a gateway.
 - Such a roof counts against every broken link on its planned routes that have the fewest broken links.
   So if it has any planned route, it counts against at least one. A link to an unknown roof is no route.
-- Faults go by most homes, then broken before interference, then by name. Good links go by name. How
-  names are compared, and which end of a link comes first, are only tested.
+- Faults go by most homes, then broken before interference, then by name. The list of links, from which
+  the good ones are taken, goes by name.
 - Once the report is written, the exit code is 0 if today's network has no fault and no roof cut off,
   and otherwise 1.
 
 **Plans and pages**
 - You can stop after any step of a plan: none breaks a working link, or makes a link's end hear an
   outside transmitter that it didn't. "After the plan" judges today's radios, with just the listed ones
-  retuned. The rest is only tested: the other conditions on a step, that it clears its link, which step
-  is chosen, that none is left, which steps leave their link broken, and the counts.
+  retuned.
 - You can also make just the steps on a roof's page, in order, and stop after any. That protects links,
   but not hotspots: one may hear a retuned radio until the steps that aren't on your page are made.
 - The faults picked for a roof are exactly those that concern it, even where a shortened list hides it,
   and they keep their order. Every step that retunes one of its radios, or one in those faults, is picked
-  too. That no other step is added without need is only tested. So are the page's good links and
-  "No step clears" lines.
+  too.
 - A name is matched to its roof if there is one. A name that has none, or a list of channels that's
   refused, gives exit code 2 and no report.
 
-**Only tested, for all of these**
-- Reading the input: finding the files, reading their lines and values, what counts as a mistake, and
-  which spellings are one name. The proofs start from the roofs as they were read.
-- The options: which lists of channels are accepted, and that the roof, the channels and the formula
-  that you give are the ones used.
-- The arithmetic of bearings and signal strengths, which the proofs take as the program works it out.
-- Everything that's printed, since the proofs stop at the findings. That includes whether a page prints
-  all that was picked for it, word for word as without `--roof`, and its line for a roof that's cut off.
-- That the order of the files, their radios and their partners doesn't change the report or the plan.
+## What's only tested
+
+- **Reading the input** is only tested. That's finding the files, reading their lines and values, what
+  counts as a mistake, and which spellings are one name.
+- **The options** are only tested: which lists of channels are accepted, and that the roof, the channels
+  and the formula that you give are the ones used.
+- **The arithmetic** of bearings and signal strengths is only tested, and so are the reasons that are given
+  for a broken link.
+- **For homes,** it's only tested that deleting the `partner:` lines that aren't named back would leave just
+  the links that are.
+- **For the order,** it's only tested how names are compared, which end of a link comes first, and that the
+  order of the files, their radios and their partners changes neither the report nor the plan.
+- **For a plan,** all else is only tested: the other conditions on a step, that it clears its link, which
+  step is chosen, that none is left, which steps leave their link broken, and the counts after it.
+- **For a page,** it's only tested that no step is added without need, which good links and "No step
+  clears" lines it has, and whether it says that its roof is cut off.
+- **Everything that's printed** is only tested. That includes whether a page prints all that was picked for
+  it, word for word as without `--roof`.
 
 Indexes and sums that aren't proved safe are checked at run time.
 
 The tests compare the whole report with a plain model, which has its own geometry, on valleys of up
 to 8 roofs and 12 planned links. Those are drawn with varied places, gateways, channel widths, powers,
 beams, formulas and missing partners. Some get a roof moved, and some get leftover `partner:` lines, to
-compare with the same files without them. Other tests put a slip on each line of a few such valleys, and
-run a chain of 3,000 roofs, a sector with 6,000 clients and other lopsided networks. Time and memory
-grow with the square of the network: that chain takes under a second, that sector about 2 seconds,
-and a chain of 10,000 roofs takes 6 to 9 seconds and 600 MB, or about 11 with a line that isn't named back.
+compare with the same files without them. Other tests put a slip on each line of a few such valleys.
 
 Plans are compared with a model that tries every group on every channel, on such valleys with hotspots
-added. Their printed steps are also typed into the files, to check each stage and the final counts. With
-eleven channels, 3,000 roofs with a thousand faults or more are planned in 1 to 5 seconds. If their
-6,000 radios all share one channel, the report alone takes about 8 seconds, and with a plan 15 to 20.
-Planning grows with the square too, so the chain of 10,000 roofs, all faults, takes over a minute.
+added. Their printed steps are also typed into the files, to check each stage and the final counts.
 
 Every roof's page is compared with one that's cut from the whole printed report and plan, on such valleys
 and on crowded ones of 12 roofs. The model makes the page's steps, to see which earlier ones they need.
 Each roof is also misspelled in turn, and those that lose their route by it have to be told so.
-The whole network is still checked and planned, so a page takes at least as long as the whole report.
+
+## Large networks
+
+Time and memory grow with the square of the network. A chain of 3,000 roofs takes under a second, and a
+sector with 6,000 clients about 2 seconds. A chain of 10,000 roofs takes 6 to 9 seconds and 600 MB, or
+about 11 seconds with a line that isn't named back.
+
+With eleven channels, 3,000 roofs with a thousand faults or more are planned in 1 to 5 seconds. If their
+6,000 radios all share one channel, the report alone takes about 8 seconds, and with a plan 15 to 20.
+Planning grows with the square too, so the chain of 10,000 roofs, all faults, takes over a minute.
+
+A page takes at least as long as the whole report, since the whole network is still checked and planned.
+
+## Changing the program
+
+Run `stet prove --thorough` to check the proofs, and `stet test --thorough --scripts` to run the tests.
+
+The command is in src/main.stet. It loads the files with valley.stet, finds the faults with audit.stet and
+plans with planner.stet. Then pages.stet picks what's shown, and report.stet words it. The lemmas in
+src/proofs/ only help the prover, so you can skip them.
+
+A module's own tests are beside it. The tests in src/end_to_end/ run the whole command, with a file for
+each subject. The scripts in test/ run the built program on large and lopsided networks.

@@ -19,3 +19,15 @@ test "the example prints what README.md shows" with scenarios {
     expect page.exit_code == 1 and readme.contains("```text\n{page.stdout}```")
   })
 }
+
+test "the roof's file that README.md shows can stand in for the example's" with scenarios {
+  blocks = readme.utf8_lossy().split_text("```text\n").map(rest => Text(rest.cut_text("```").0))
+  shown =
+    blocks.first_where(block => block.starts_with("roof: Can Puig")) else panic("a roof's file")
+  with_tool(() => {
+    for (name, bytes) in example_files { write_file("example/{name}", bytes) }
+    before = run_command("example")
+    write_file("example/can-puig.roof", shown)
+    expect run_command("example") == before
+  })
+}

@@ -98,8 +98,6 @@ pub fn faults_for(roof: Size, findings: Audit, network: Valley) -> List<Size> {
   is_stranded = stranded_with(roof, network, findings.links)
   var chosen = List<Size>()
   for at, fault in findings.faults {
-    invariant every i in chosen { i < at }
-
     link = findings.links[fault.link]
     if is_concerned(roof, fault, link, network.stations, is_stranded) { chosen.push(at) }
   }

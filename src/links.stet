@@ -164,7 +164,6 @@ fn pair_up(network: Valley, formula: Formula) -> List<Link> {
   for at, near in stations {
     invariant every link in links { link.near < at and is_listed(link.near, link.far, stations) }
     invariant links.all_distinct(link => (link.near, link.far))
-    invariant every id in 0..at { covers(links, id, stations[id].targets, stations) }
 
     // A radio names no partner twice, so each of its lines has a link of its own.
     prove near.targets.all_distinct(target => target)

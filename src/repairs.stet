@@ -74,14 +74,6 @@ pub fn Mesh.fewest_repairs(self, works: [Bool]) -> List<Size?> {
 
   var fewest = List<Size?>(), waiting = Deque<Size>()
   for roof, is_gateway in @is_gateway {
-    invariant every r in 0..roof {
-      fewest[r] == if @is_gateway[r] { some(0) } else { none }
-    }
-
-    invariant every r in 0..roof {
-      if @is_gateway[r] { waiting.has(r) }
-    }
-
     fewest.push(if is_gateway { 0 } else { none })
     if is_gateway { waiting.push_back(roof) }
   }

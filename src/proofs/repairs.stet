@@ -183,6 +183,7 @@ pub proof fn mending_saves_a_repair(
         takes_at_most(once_mended, roof, if route.crossed.has(hop) { count - 1 } else { count })
       }
     } by {
+      // Mending the hop makes a route cheaper just if the route crosses it.
       mending_saves_on_routes_across(works, hop, mended, route.crossed)
 
       // Today's best route is still there once the hop is mended, so it limits the new count.
